@@ -1,0 +1,3 @@
+# The Two Screen Cinema
+
+A terminal game about programming a small movie house. SPEC.md describes it.

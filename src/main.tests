@@ -1,0 +1,24 @@
+// These tests run the real main on a simulated machine.
+import server/scenarios { run_command }
+
+fn with_game(scene: fn()) { scenarios.run(main, autostart: false, scene) }
+
+test "quit ends the game, and later lines aren't obeyed" with scenarios {
+  with_game(() => {
+    played = run_command("", input: "quit\nhelp\n")
+    expect played.exit_code == 0 and played.stderr == ""
+    expect played.stdout.ends_with("You switch off the marquee and go home.\n\n")
+  })
+}
+
+test "the game goes on after a line that isn't text, and ends with its input" with scenarios {
+  with_game(() => {
+    played = run_command("", input: concat([[u8(255), 10], "help"]))
+    expect played.exit_code == 0
+    expect played.stdout.contains("That isn't a command.") and played.stdout.contains("COMMANDS")
+  })
+}
+
+test "an unknown option is refused" with scenarios {
+  with_game(() => { expect run_command("--popcorn").exit_code == 2 })
+}
