@@ -5,12 +5,14 @@ import io
 import ./session { Session }
 
 // Run a small movie house for a season. Type help at any time for the commands.
-data Options {}
+data Options {
+  seed: Int?,  // play town N, which has the same people and films every time
+}
 
 Options is cli.Cli
 
-fn play() {
-  var session = Session.new(), input = io.stdin()
+fn play(seed: Int) {
+  var session = Session.new(seed), input = io.stdin()
   print_page(session.welcome())
   while not session.is_over() {
     line = input.read_line() else return
@@ -25,7 +27,7 @@ fn print_page(lines: [Text]) {
 }
 
 fn main() -> u8 {
-  _ = cli.read<Options>("cinema") catch e { return cli.report(e) }
-  play() catch e { return io.report(1, "cinema: {e}") }
+  options = cli.read<Options>("cinema") catch e { return cli.report(e) }
+  play(options.seed else Random.below(100_000)) catch e { return io.report(1, "cinema: {e}") }
   0
 }

@@ -1,10 +1,110 @@
 // The pages that the player reads while planning a week.
+import ./cinema { Cinema, Refusal, Run, evenings_per_week }
+import ./contracts { Contract, RunWeek }
+import ./films { Film }
+import ./layout { paragraph }
+import ./slate { Offer }
 
-pub fn welcome() -> List<Text> { ["THE TWO SCREEN CINEMA", "", "Type help for the commands."] }
+pub fn welcome(seed: Int) -> List<Text> {
+  ["THE TWO SCREEN CINEMA (town {seed})", "", "Type help for the commands."]
+}
 
 pub fn help() -> List<Text> {
-  [
-    "COMMANDS",
-    "  help, quit",
-  ]
+  """
+    COMMANDS
+      offers                  films that you can book this week
+      book 3                  sign the contract for film #3
+      films                   your films, and where each contract stands
+      drop 3                  send a film back, before it opens or after its minimum
+      help, quit
+    """.lines()
+    .map(line => "{line}")
+}
+
+pub fn offers(heading: Str, listed: [Offer]) -> List<Text> {
+  var lines: List<Text> = [heading]
+  for offer in listed {
+    film = offer.film
+    lines.push(headline(film))
+    lines += details("{film.premise} Critics: {film.stars}/5.")
+    lines += details(
+      "From {film.distributor}, with {campaign(film)}. Book by week {offer.last_week()}."
+    )
+    lines += details("Minimum {minimum(film.contract)}. You keep {shares(film.contract, 1)}.")
+  }
+
+  if listed.is_empty() { lines.push("  Nothing more until next week.") }
+  lines
+}
+
+pub fn bookings(cinema: Cinema) -> List<Text> {
+  if cinema.runs.is_empty() {
+    return ["You have no films. Type offers to see what you can book."]
+  }
+
+  var lines: List<Text> = ["YOUR FILMS"]
+  for run in cinema.runs {
+    lines.push(headline(run.film))
+    lines += details(standing(run))
+    lines += details("From this week you keep {shares(run.film.contract, run.weeks_played + 1)}.")
+  }
+
+  lines.push("Contracts claim {cinema.evenings_owed()} of your {evenings_per_week} evening slots.")
+  lines
+}
+
+pub fn booked(film: Film) -> List<Text> {
+  paragraph("Booked {film.label()}, for at least {minimum(film.contract)}.")
+}
+
+pub fn refusal(reason: Refusal) -> List<Text> {
+  paragraph(match reason {
+    :not_on_offer(id) => "Film #{Int(id)} isn't on offer this week. Type offers for the list."
+    :not_booked(id) => "You haven't booked film #{Int(id)}. Type films for the ones that you have."
+    :already_booked(film) => "You already have {film.label()}."
+    :overbooked(film, free) =>
+      "{film.label()} needs {film.contract.evenings} evening showings a week, "
+        + "and your other contracts leave room for {free}."
+    :minimum_not_served(run) => "{run.film.label()} has played {run.weeks_played} of the "
+      + "{run.film.contract.minimum_weeks} weeks that you signed for, so it has to stay."
+  })
+}
+
+fn details(text: Str) -> List<Text> { paragraph(text, lead: "      ") }
+
+fn headline(film: Film) -> Text {
+  "  {film.label()} ({film.genre.name}, {film.rating.label}, {film.runtime} min)"
+}
+
+fn campaign(film: Film) -> Str {
+  match film.publicity {
+    ..20 => "hardly any ads"
+    20..34 => "a fair campaign"
+    else => "ads everywhere"
+  }
+}
+
+fn minimum(contract: Contract) -> Text {
+  "{contract.minimum_weeks} weeks of {contract.evenings} evening showings"
+}
+
+// Lists the house's share in each week from `first` on, until it stops rising.
+fn shares(contract: Contract, first: RunWeek) -> Text {
+  var week = first, listed = "{100 - contract.cut(first)}"
+  while contract.cut(week) > contract.final_cut {
+    week += 1
+    listed.add("/{100 - contract.cut(week)}")
+  }
+
+  "{listed}%"
+}
+
+fn standing(run: Run) -> Text {
+  week = run.weeks_played + 1
+  if run.evenings_owed() == 0 {
+    return "Week {week}, held over. You can drop it when you like."
+  }
+
+  "Week {week} of at least {run.film.contract.minimum_weeks}, "
+    + "with {run.evenings_owed()} evening showings owed."
 }

@@ -1,0 +1,66 @@
+// The state of a game, and each thing that the player can do to it.
+import random
+import ./films { Film, FilmId }
+import ./slate { Offer }
+
+// Any film fits at both 6pm and 9pm, on two screens, seven nights a week.
+pub const evenings_per_week = 28
+
+// A film that's booked.
+pub data Run { film: Film, weeks_played: Size = 0 }
+
+pub fn Run.evenings_owed(self) -> Int { @film.contract.evenings_owed(@weeks_played + 1) }
+
+// A booking can be called off until the film opens. After that, it has to play out its minimum.
+pub fn Run.is_binding(self) -> Bool { 0 < @weeks_played < @film.contract.minimum_weeks }
+
+pub type Refusal =
+  | not_on_offer(FilmId)
+  | not_booked(FilmId)
+  | already_booked(Film)
+  | overbooked(Film, evenings_free: Int)
+  | minimum_not_served(Run)
+
+pub type Cinema {
+  pub readonly week: Int = 1,
+  pub readonly runs: List<Run> = [],
+  slate: List<Offer>,
+}
+  // The contracts never demand more evenings than the screens have.
+  claim @runs.sum(run => run.evenings_owed()) <= evenings_per_week
+
+pub fn Cinema.new(seed: Int) -> Cinema {
+  var rng = random.new(seed)
+  Cinema { slate: slate.invent(edit rng) }
+}
+
+pub fn Cinema.offers(self) -> List<Offer> {
+  @slate.filter(offer => offer.is_open(@week) and @find_run(offer.film.id) is none)
+}
+
+pub fn Cinema.evenings_owed(self) -> Int { @runs.sum(run => run.evenings_owed()) }
+
+fn Cinema.find_run(self, id: FilmId) -> Size? { @runs.find_where(run => run.film.id == id) }
+
+pub fn Cinema.book(edit self, id: FilmId) -> Film {
+  if @find_run(id) is some(at) { fail Refusal.already_booked(@runs[at].film) }
+  offers = @offers()
+  offer = offers.first_where(each => each.film.id == id) else fail Refusal.not_on_offer(id)
+  run = Run { film: offer.film }
+  evenings_free = evenings_per_week - @evenings_owed()
+  if run.evenings_owed() > evenings_free { fail Refusal.overbooked(offer.film, evenings_free) }
+  @runs.push(run)
+  offer.film
+}
+
+// Sends a film back to its distributor.
+pub fn Cinema.drop(edit self, id: FilmId) -> Film {
+  // A film that has opened stays until its minimum run is over.
+  claim every run in old @runs {
+    if 0 < run.weeks_played < run.film.contract.minimum_weeks { @runs.has(run) }
+  }
+
+  at = @find_run(id) else fail Refusal.not_booked(id)
+  if @runs[at].is_binding() { fail Refusal.minimum_not_served(@runs[at]) }
+  @runs.remove(at).film
+}
