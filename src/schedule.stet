@@ -1,0 +1,85 @@
+// The week's showings. Only this module can change a Schedule, and it never lets two overlap.
+import ./films { FilmId, Runtime }
+import ./times { Day, Showtime, hour }
+
+pub table Screen | seats: Size {
+  large          | 120
+  small          | 40
+}
+
+// The time that it takes to empty and sweep a screen.
+pub const cleaning_minutes = 20
+
+// The showings that count toward a contract begin between these times.
+pub const first_evening_start = 18 * hour
+pub const last_evening_start = 21 * hour + 30
+
+pub data Showing { film: FilmId, runtime: Runtime, screen: Screen, day: Day, start: Showtime }
+
+pub fn Showing.end(self) -> Int { @start + @runtime }
+
+// When the screen is ready for its next showing.
+pub fn Showing.cleared(self) -> Int { @end() + cleaning_minutes }
+
+pub fn Showing.is_evening(self) -> Bool { first_evening_start <= @start <= last_evening_start }
+
+fn clashes(a: Showing, b: Showing) -> Bool {
+  a.screen == b.screen and a.day == b.day and a.start < b.cleared() and b.start < a.cleared()
+}
+
+// This counts from the start of the week, so it would notice a film that ran into the next day.
+spec fn minute_of_week(showing: Showing) -> Int { Int(showing.day) * 24 * 60 + showing.start }
+
+spec fn are_apart(a: Showing, b: Showing) -> Bool {
+  a.screen != b.screen
+    or minute_of_week(a) + a.runtime + 20 <= minute_of_week(b)
+    or minute_of_week(b) + b.runtime + 20 <= minute_of_week(a)
+}
+
+pub type Schedule { pub readonly showings: List<Showing> = [] }
+  // Showings never overlap on a screen, and there's always time to clean between them.
+  claim every i in 0..@showings.size {
+    every j in 0..i { are_apart(@showings[i], @showings[j]) }
+  }
+
+pub fn Schedule.new() -> Schedule { Schedule {} }
+
+pub data Clash { wanted: Showing, existing: Showing }
+
+pub fn Schedule.add(edit self, wanted: Showing) {
+  // A showing is refused only if its screen is in use.
+  claim succeeds == every existing in old @showings { are_apart(wanted, existing) }
+  claim @showings == if succeeds { old @showings + [wanted] } else { old @showings }
+
+  if @showings.first_where(each => clashes(wanted, each)) is some(existing) {
+    fail Clash { wanted, existing }
+  }
+
+  @showings.push(wanted)
+}
+
+// Picks out some showings. A part that's none or empty matches all of them.
+pub data Selection {
+  film: FilmId? = none,
+  screen: Screen? = none,
+  days: List<Day> = [],
+  starts: List<Showtime> = [],
+}
+
+fn Selection.has(self, showing: Showing) -> Bool {
+  (@film is none or @film == showing.film)
+    and (@screen is none or @screen == showing.screen)
+    and (@days.is_empty() or @days.has(showing.day))
+    and (@starts.is_empty() or @starts.has(showing.start))
+}
+
+// Returns how many showings it removed.
+pub fn Schedule.cancel(edit self, selection: Selection) -> Int {
+  size_before = @showings.size
+  @showings.retain(showing => not selection.has(showing))
+  size_before - @showings.size
+}
+
+pub fn Schedule.evenings(self, film: FilmId) -> Int {
+  @showings.count(showing => showing.film == film and showing.is_evening())
+}

@@ -1,0 +1,39 @@
+pub fn friday_at(start: Showtime) -> Showing {
+  Showing { film: FilmId(1), runtime: 100, screen: :large, day: :friday, start }
+}
+
+fn schedule_of(showings: [Showing]) -> Schedule {
+  var schedule = Schedule.new()
+  for showing in showings { schedule.add(showing) }
+  schedule
+}
+
+test "a screen is taken until it has been cleaned" {
+  var schedule = schedule_of([friday_at(18 * hour)])
+  expect schedule.add(friday_at(each(16 * hour + 1, 18 * hour, 20 * hour - 1))) fails Clash { .. }
+  schedule.add(friday_at(16 * hour))
+  schedule.add(friday_at(20 * hour))
+}
+
+test "the same time is free on the other screen, and on another day" {
+  first = friday_at(18 * hour)
+  _ = schedule_of([first, Showing { ..first, screen: :small }, Showing { ..first, day: :monday }])
+}
+
+test "canceling removes the showings that match every part of the selection" {
+  early = friday_at(18 * hour)
+  kept = [
+    friday_at(21 * hour),
+    Showing { ..early, screen: :small },
+    Showing { ..early, day: :monday },
+  ]
+  var schedule = schedule_of(kept + [early])
+  expect schedule.cancel(Selection { film: FilmId(2) }) == 0
+  expect schedule.cancel(Selection { screen: :large, days: [:friday], starts: [18 * hour] }) == 1
+  expect schedule.showings == kept
+}
+
+test "evenings run from 6pm to 9:30pm" {
+  expect friday_at(each(18 * hour, 21 * hour + 30)).is_evening()
+  expect not friday_at(each(18 * hour - 1, 21 * hour + 31)).is_evening()
+}
