@@ -1,6 +1,7 @@
 // The state of a game, and each thing that the player can do to it.
 import random
 import ./films { Film, FilmId }
+import ./schedule { Schedule, Selection, Slots }
 import ./slate { Offer }
 
 // Any film fits at both 6pm and 9pm, on two screens, seven nights a week.
@@ -24,6 +25,7 @@ pub type Refusal =
 pub type Cinema {
   pub readonly week: Int = 1,
   pub readonly runs: List<Run> = [],
+  pub readonly schedule: Schedule = Schedule.new(),
   slate: List<Offer>,
 }
   // The contracts never demand more evenings than the screens have.
@@ -62,5 +64,14 @@ pub fn Cinema.drop(edit self, id: FilmId) -> Film {
 
   at = @find_run(id) else fail Refusal.not_booked(id)
   if @runs[at].is_binding() { fail Refusal.minimum_not_served(@runs[at]) }
+  _ = @schedule.cancel(Selection { film: id })
   @runs.remove(at).film
 }
+
+pub fn Cinema.show(edit self, id: FilmId, slots: Slots) {
+  at = @find_run(id) else fail Refusal.not_booked(id)
+  @schedule.fill(@runs[at].film, slots)
+}
+
+// Returns how many showings it removed.
+pub fn Cinema.cancel(edit self, selection: Selection) -> Int { @schedule.cancel(selection) }

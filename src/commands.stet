@@ -1,14 +1,27 @@
 // Turns a line that the player typed into a command.
 import ./films { FilmId }
+import ./schedule { Screen, Selection, Slots }
+import ./times { Day, Showtime }
 
-pub type Command = nothing | help | quit | offers | films | book(FilmId) | drop(FilmId)
+pub type Command =
+  | nothing
+  | help
+  | quit
+  | offers
+  | films
+  | book(FilmId)
+  | drop(FilmId)
+  | times
+  | show(FilmId, Slots)
+  | cancel(Selection)
 
 // A line that isn't a command. The advice says what to type instead.
 pub data Mistake { advice: Text }
 
 pub fn parse(line: Str) -> Command {
   lowered = line.lower_ascii()
-  match lowered.words().list() {
+  words = lowered.words().list()
+  match words {
     [] => :nothing
     ["help"] | ["?"] => :help
     ["quit"] => :quit
@@ -16,6 +29,11 @@ pub fn parse(line: Str) -> Command {
     ["films"] => :films
     ["book", film] => :book(parse_film(film))
     ["drop", film] => :drop(parse_film(film))
+    ["times"] => :times
+    ["show", film, screen, _, ..] => :show(parse_film(film), parse_slots(screen, words[3..]))
+    ["cancel", _, ..] => :cancel(parse_selection(words[1..]))
+    ["show", ..] => fail usage("show 3 large 6:30 9:15, or show 3 small 2pm sat sun")
+    ["cancel", ..] => fail usage("cancel 3, or cancel small, or cancel large 9:15 mon-thu")
     ["book", ..] => fail usage("book 3")
     ["drop", ..] => fail usage("drop 3")
     else => fail Mistake { advice: "That isn't a command. Type help for the list." }
@@ -30,8 +48,50 @@ fn parse_film(word: Str) -> FilmId {
   FilmId(number)
 }
 
-expect parse("book #12") == :book(FilmId(12))
-expect parse("drop twelve") fails Mistake { .. }
-expect parse("  ") == :nothing
-expect parse(" HELP ") == :help
-expect parse("help me") fails Mistake { .. }
+fn parse_screen(word: Str) -> Screen {
+  Screen.from_name(word) else fail Mistake { advice: "The screens are called large and small." }
+}
+
+fn parse_slots(screen_name: Str, words: [Str]) -> Slots {
+  screen = parse_screen(screen_name)
+  (days, starts) = parse_days_and_times(words)
+  if starts.is_empty() {
+    fail Mistake { advice: "Give at least one time, such as 7pm." }
+  }
+
+  Slots { screen, days: if days.is_empty() { copy Day.all[..] } else { days }, starts }
+}
+
+// Reads "FILM SCREEN TIMES DAYS", of which any may be left out. A number at the front is a film.
+fn parse_selection(words: [Str]) -> Selection {
+  var film: FilmId? = none, screen: Screen? = none, at = 0
+  if words.first()?.trim_prefix("#").parse_digits(10) is some(number) {
+    film = FilmId(number)
+    at += 1
+  }
+
+  if words.get(at) is some(word) and Screen.from_name(word) is some(named) {
+    screen = named
+    at += 1
+  }
+
+  (days, starts) = parse_days_and_times(words[at..])
+  Selection { film, screen, days, starts }
+}
+
+fn parse_days_and_times(words: [Str]) -> (List<Day>, List<Showtime>) {
+  var days = List<Day>(), starts = List<Showtime>()
+  for word in words {
+    if times.parse_days(word) is some(named) {
+      for day in named { days.push_unique(day) }
+    } else if times.parse_showtime(word) is some(start) {
+      starts.push_unique(start)
+    } else {
+      fail Mistake {
+        advice: "Times run from noon to 11pm, as in 7:30. Days look like sat or mon-thu.",
+      }
+    }
+  }
+
+  (days, starts)
+}

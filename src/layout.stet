@@ -1,5 +1,7 @@
 // Fits text to the terminal.
 import unicode/wrapping
+import ./schedule { Screen, Showing }
+import ./times { Day, clock }
 
 const line_width = 80
 
@@ -11,6 +13,35 @@ pub fn paragraph(text: Str, lead: Str = "") -> List<Text> {
   }
 
   lines
+}
+
+// Puts each showing's cell in a grid, with a column for each day and a row for each time and film.
+pub fn week_grid(cells: [(Showing, Text)]) -> List<Text> {
+  Screen.all.flat_map(screen => screen_grid(screen, cells.filter(cell => cell.0.screen == screen)))
+}
+
+fn screen_grid(screen: Screen, cells: [(Showing, Text)]) -> List<Text> {
+  name = "{screen.name} screen, {screen.seats} seats"
+  if cells.is_empty() { return ["  {name}: dark"] }
+
+  var lines: List<Text> = [grid_row(name, Day.all.map(day => "{day.label}"))]
+  for row in Set.of(cells.map(cell => row_key(cell.0))).keys().sorted() {
+    (start, film, end) = row
+    label = "{clock(start).pad_start(9)}-{clock(end).pad_end(8)}#{film}"
+    lines.push(grid_row(label, Day.all.map(day => {
+      cells.first_where(cell => row_key(cell.0) == row and cell.0.day == day)?.1 else "."
+    })))
+  }
+
+  lines
+}
+
+fn row_key(showing: Showing) -> (Int, Int, Int) {
+  (showing.start, Int(showing.film), showing.end())
+}
+
+fn grid_row(label: Str, cells: [Text]) -> Text {
+  "  " + label.pad_end(24) + cells.map(cell => cell.pad_start(6)).join("")
 }
 
 test "a paragraph hangs from its lead" {

@@ -3,7 +3,9 @@ import ./cinema { Cinema, Refusal, Run, evenings_per_week }
 import ./contracts { Contract, RunWeek }
 import ./films { Film }
 import ./layout { paragraph }
+import ./schedule { Clash, Showing }
 import ./slate { Offer }
+import ./times { clock }
 
 pub fn welcome(seed: Int) -> List<Text> {
   ["THE TWO SCREEN CINEMA (town {seed})", "", "Type help for the commands."]
@@ -16,6 +18,10 @@ pub fn help() -> List<Text> {
       book 3                  sign the contract for film #3
       films                   your films, and where each contract stands
       drop 3                  send a film back, before it opens or after its minimum
+      show 3 large 6:30 9:15  add showings every day
+      show 3 small 2 sat sun  or on some days: fri, mon-thu, weekend, weekdays
+      cancel small 9:15 mon   remove showings, by any of: film, screen, times, days
+      times                   this week's showtimes, which carry over to the next
       help, quit
     """.lines()
     .map(line => "{line}")
@@ -51,6 +57,32 @@ pub fn bookings(cinema: Cinema) -> List<Text> {
 
   lines.push("Contracts claim {cinema.evenings_owed()} of your {evenings_per_week} evening slots.")
   lines
+}
+
+pub fn showtimes(cinema: Cinema) -> List<Text> {
+  var lines: List<Text> = ["SHOWTIMES FOR WEEK {cinema.week}"]
+  lines += layout.week_grid(cinema.schedule.showings.map(showing => (showing, "x")))
+  for run in cinema.runs { lines.push("  {run.film.label()}: {coverage(cinema, run)}") }
+  lines
+}
+
+fn coverage(cinema: Cinema, run: Run) -> Text {
+  count = cinema.schedule.showings.count(showing => showing.film == run.film.id)
+  showings = count.with_noun("showing", "showings")
+  missing = run.evenings_owed() - cinema.schedule.evenings(run.film.id)
+  if missing > 0 { "{showings}, and OWES {missing} more in the evening" } else { showings }
+}
+
+pub fn clash(problem: Clash) -> List<Text> {
+  Clash { wanted, existing } = problem
+  paragraph(
+    "Nothing was changed. On {wanted.day.label}, {occupancy(wanted)} would overlap "
+      + "{occupancy(existing)} on the {wanted.screen.name} screen. That includes cleaning up."
+  )
+}
+
+fn occupancy(showing: Showing) -> Text {
+  "#{Int(showing.film)} ({clock(showing.start)} to {clock(showing.cleared())})"
 }
 
 pub fn booked(film: Film) -> List<Text> {

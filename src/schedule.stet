@@ -1,5 +1,5 @@
 // The week's showings. Only this module can change a Schedule, and it never lets two overlap.
-import ./films { FilmId, Runtime }
+import ./films { Film, FilmId, Runtime }
 import ./times { Day, Showtime, hour }
 
 pub table Screen | seats: Size {
@@ -56,6 +56,23 @@ pub fn Schedule.add(edit self, wanted: Showing) {
   }
 
   @showings.push(wanted)
+}
+
+// Each of these times, on each of these days.
+pub data Slots { screen: Screen, days: List<Day>, starts: List<Showtime> }
+
+// Adds a showing in every slot, or in none of them.
+pub fn Schedule.fill(edit self, film: Film, slots: Slots) {
+  claim if fails { @showings == old @showings }
+
+  var filled = copy self
+  for day in slots.days {
+    for start in slots.starts {
+      filled.add(Showing { film: film.id, runtime: film.runtime, screen: slots.screen, day, start })
+    }
+  }
+
+  self = filled
 }
 
 // Picks out some showings. A part that's none or empty matches all of them.

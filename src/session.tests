@@ -16,3 +16,31 @@ test "a refusal says why" {
   expect reply_to(["book 77"]) == "Film #77 isn't on offer this week. Type offers for the list."
   expect reply_to(["book 1", "book 2", "book 4", "book 3"]).ends_with("room for 3.")
 }
+
+test "showtimes are laid out by screen, time and day" {
+  expect reply_to(["book 4", "show 4 small 7 mon-wed", "show 4 small 2:15 weekend"]) == """
+    SHOWTIMES FOR WEEK 1
+      large screen, 120 seats: dark
+      small screen, 40 seats     Fri   Sat   Sun   Mon   Tue   Wed   Thu
+         2:15pm-4:20pm  #4         .     x     x     .     .     .     .
+         7:00pm-9:05pm  #4         .     .     .     x     x     x     .
+      #4 The Salt Piano: 5 showings, and OWES 1 more in the evening
+    """
+}
+
+test "if one showing clashes, none of the others is added" {
+  before = ["book 4", "show 4 large 7 thu"]
+  expect reply_to(before + ["show 4 large 2 9"])
+    .starts_with("Nothing was changed. On Thu, #4 (9:00pm")
+  expect reply_to(before + ["show 4 large 2 9", "times"]) == reply_to(before)
+}
+
+test "only a booked film is on the schedule" {
+  expect reply_to(["show 4 large 7"]).starts_with("You haven't booked film #4.")
+  expect not reply_to(["book 4", "show 4 large 7", "drop 4", "times"]).contains("#4")
+}
+
+test "cancel says so if it finds nothing" {
+  expect reply_to(["book 4", "show 4 large 7", "cancel small"]) == "No showing matches that."
+  expect reply_to(["book 4", "show 4 large 7", "cancel mon-thu"]).contains("3 showings")
+}

@@ -1,0 +1,40 @@
+import ./times { hour }
+
+test "case and spacing don't matter" {
+  expect parse("  ") == :nothing
+  expect parse(" HELP ") == :help
+  expect parse("Book  #12") == :book(FilmId(12))
+}
+
+test "show takes times and days in any order, and means every day if none is named" {
+  expect parse("show 3 small sun 2pm weekend 4:30 2") == :show(FilmId(3), Slots {
+    screen: :small,
+    days: [:sunday, :saturday],
+    starts: [14 * hour, 16 * hour + 30],
+  })
+
+  expect parse("show 3 large 7") == parse("show 3 large 7 daily")
+}
+
+test "cancel takes a film, a screen, times and days, and any may be left out" {
+  expect parse("cancel 7") == :cancel(Selection { film: FilmId(7) })
+  expect parse("cancel 7pm") == :cancel(Selection { starts: [19 * hour] })
+  expect parse("cancel 2 large 7 mon")
+    == :cancel(Selection { film: FilmId(2), screen: :large, days: [:monday], starts: [19 * hour] })
+}
+
+test "a line that's only nearly a command is a mistake" {
+  line = each(
+    "help me",
+    "drop twelve",
+    "book",
+    "cancel",
+    "show 3 large",
+    "show 3 big 7",
+    "show 3 large sat",
+    "show 3 large 9am",
+    "cancel large soon",
+    "book 99999999999999999999",
+  )
+  expect parse(line) fails Mistake { .. }
+}
