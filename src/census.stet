@@ -1,0 +1,118 @@
+// Invents a town. It's made of circles, which are three households with similar tastes.
+import arrays
+import random { Rng }
+import ./town { Crowd, Party, Person, PersonId, Town, Window }
+import ./times { Day, hour }
+
+const households_per_circle = 3
+
+// In Genre's order: action, comedy, drama, romance, horror, mystery, cartoon.
+table usual_tastes(crowd: Crowd) -> [Int; 7] {
+  :children     => [26, 28, 0, 0, 0, 8, 44]
+  :teens        => [34, 28, 10, 22, 34, 16, 12]
+  :young_adults => [27, 27, 23, 27, 29, 22, 12]
+  :workers      => [23, 25, 27, 26, 14, 28, 16]
+  :retirees     => [8, 21, 34, 28, 2, 33, 6]
+}
+
+table Circle | crowd: Crowd  | count: Int | has_children: Bool {
+  families   | :workers      | 70         | true
+  school     | :teens        | 60         | false
+  young      | :young_adults | 100        | false
+  working    | :workers      | 80         | false
+  retired    | :retirees     | 80         | false
+}
+
+pub fn invent(edit rng: Rng) -> Town {
+  var town = Town {}
+  for circle in Circle.all {
+    first = town.people.size
+    for _ in 0..circle.count { add_circle(edit rng, edit town, circle) }
+    add_friends(edit rng, edit town, first, 5)
+  }
+
+  // A few friendships cross the town, so that word can get from one crowd to another.
+  add_friends(edit rng, edit town, 0, 2)
+  town
+}
+
+// Each household goes out as a couple, or with its children. One from each also go out together.
+fn add_circle(edit rng: Rng, edit town: Town, circle: Circle) {
+  leanings = arrays.map([0; 7], _ => rng.between(-10, 10))
+  var gang = List<PersonId>()
+  for _ in 0..households_per_circle {
+    surname = pick(edit rng, surnames)
+    var members = List<PersonId>()
+    for _ in 0..2 {
+      // Teenagers pair off with someone from another house.
+      family_name = if circle is :school { pick(edit rng, surnames) } else { surname }
+      members.push(
+        add_person(edit town, invent_person(edit rng, circle.crowd, family_name, leanings))
+      )
+    }
+
+    gang.push(members[0])
+    town.parties.push(Party { kind: :couple, members })
+    if not circle.has_children { continue }
+    for _ in 0..rng.between(1, 3) {
+      members.push(add_person(edit town, invent_person(edit rng, :children, surname, leanings)))
+    }
+
+    town.parties.push(Party { kind: :family, members })
+  }
+
+  for id in gang { town.people[id].friends += gang.filter(other => other != id) }
+  town.parties.push(Party { kind: :friends, members: gang })
+}
+
+fn add_person(edit town: Town, take person: Person) -> PersonId {
+  town.people.push(person)
+  PersonId.at(town.people, town.people.size - 1)
+}
+
+// Gives everyone from `first` on some more friends, from among the same people.
+fn add_friends(edit rng: Rng, edit town: Town, first: Int, count: Int) {
+  for at in first..town.people.size {
+    for _ in 0..count {
+      other = rng.between(first, town.people.size - 1)
+      friend = PersonId.at(town.people, other)
+      if other != at { town.people[at].friends.push_unique(friend) }
+    }
+  }
+}
+
+fn invent_person(edit rng: Rng, crowd: Crowd, surname: Str, leanings: [Int; 7]) -> Person {
+  var tastes = usual_tastes(crowd), windows: [Window?; 7] = [none; 7]
+  for at, leaning in leanings { tastes[at] += leaning + rng.between(-10, 10) }
+
+  taken_day = rng.below(7)
+  for day in Day.all {
+    if Int(day) != taken_day { windows[Int(day)] = invent_window(edit rng, crowd, day) }
+  }
+
+  age = rng.between(crowd.youngest, crowd.oldest)
+  Person { name: "{pick(edit rng, first_names)} {surname}", age, crowd, tastes, windows }
+}
+
+fn invent_window(edit rng: Rng, crowd: Crowd, day: Day) -> Window {
+  from = if day.is_weekend() { min(crowd.from, 13) } else { crowd.from }
+  until = if day is :friday | :saturday { crowd.until_on_nights_out } else { crowd.until }
+  Window { from: from * hour + rng.between(-60, 30), until: until * hour + rng.between(-15, 60) }
+}
+
+fn pick(edit rng: Rng, names: Str) -> Text {
+  choices = names.words().list()
+  choices[rng.below(choices.size)]
+}
+
+const first_names = """
+  Ada Amir Bea Ben Carla Cyrus Dot Dev Edith Eli Faye Felix Greta Gus Hana Hugo Ida Ivan June Jonah
+  Kit Kofi Lena Lou Mabel Milo Nell Nico Opal Otis Pia Priya Quinn Rosa Ray Sadie Sam Tess Theo Uma
+  Vera Vic Wanda Walt Yara Yusuf Zoe Zeke
+  """
+
+const surnames = """
+  Abbott Alvarez Baptiste Birch Chen Crabtree Dahl Duffy Ekwueme Finch Fontaine Garza Haddad Holt
+  Ito Jessup Kowalski Lindqvist Lomax Mercer Moreno Nakamura Novak Okafor Pike Pruitt Quill Rao
+  Rossi Sandoval Stroud Thorne Tran Underhill Vance Weiss Whitlock Yoon Zielinski
+  """

@@ -1,0 +1,39 @@
+// The townspeople: what they like, when they're free, and who they go out with.
+import ./films { Genre }
+import ./times { Day }
+
+pub type PersonId = index of Town.people
+
+// On a weekday, a crowd is free between these hours, give or take. Friday and Saturday nights run
+// later, and everyone's weekend begins by early afternoon.
+pub table Crowd | youngest: Int | oldest: Int | from: Int | until: Int | until_on_nights_out: Int {
+  children      | 6             | 12          | 16        | 20         | 21
+  teens         | 14            | 17          | 16        | 22         | 24
+  young_adults  | 19            | 29          | 19        | 25         | 26
+  workers       | 30            | 59          | 18        | 23         | 24
+  retirees      | 62            | 85          | 12        | 21         | 21
+}
+
+// The part of a day when someone can be at the cinema.
+pub data Window { from: Int, until: Int }
+
+pub data Person {
+  name: Text,
+  age: Int,
+  crowd: Crowd,
+  tastes: [Int; 7],       // by Genre
+  windows: [Window?; 7],  // by Day, with none for a day that's taken
+  // The people that they tell about films.
+  friends: List<PersonId> = [],
+}
+
+pub fn Person.taste(self, genre: Genre) -> Int { @tastes[Int(genre)] }
+
+pub fn Person.window(self, day: Day) -> Window? { @windows[Int(day)] }
+
+pub type PartyKind = couple | family | friends
+
+// People who go out together. Someone can be in several, such as a couple and a circle of friends.
+pub data Party { kind: PartyKind, members: List<PersonId> where it.size >= 2 }
+
+pub data Town { people: List<Person> = [], parties: List<Party> = [] }
