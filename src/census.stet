@@ -1,13 +1,13 @@
 // Invents a town. It's made of circles, which are three households with similar tastes.
 import arrays
 import random { Rng }
-import ./town { Crowd, Party, Person, PersonId, Town, Window }
+import ./town { Crowd, Party, Person, PersonId, Taste, Town, Window }
 import ./times { Day, hour }
 
 const households_per_circle = 3
 
 // In Genre's order: action, comedy, drama, romance, horror, mystery, cartoon.
-table usual_tastes(crowd: Crowd) -> [Int; 7] {
+table usual_tastes(crowd: Crowd) -> [Taste; 7] {
   :children     => [26, 28, 0, 0, 0, 8, 44]
   :teens        => [34, 28, 10, 22, 34, 16, 12]
   :young_adults => [27, 27, 23, 27, 29, 22, 12]

@@ -1,19 +1,12 @@
 // The state of a game, and each thing that the player can do to it.
 import random
 import ./films { Film, FilmId }
+import ./runs { Run }
 import ./schedule { Schedule, Selection, Slots }
 import ./slate { Offer }
 
 // Any film fits at both 6pm and 9pm, on two screens, seven nights a week.
 pub const evenings_per_week = 28
-
-// A film that's booked.
-pub data Run { film: Film, weeks_played: Size = 0 }
-
-pub fn Run.evenings_owed(self) -> Int { @film.contract.evenings_owed(@weeks_played + 1) }
-
-// A booking can be called off until the film opens. After that, it has to play out its minimum.
-pub fn Run.is_binding(self) -> Bool { 0 < @weeks_played < @film.contract.minimum_weeks }
 
 pub type Refusal =
   | not_on_offer(FilmId)

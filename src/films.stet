@@ -23,7 +23,7 @@ pub data Film {
   runtime: Runtime,
   distributor: Text,
   // How much the advertising adds to everyone's interest in the opening week.
-  publicity: Int,
+  publicity: Int where 0 <= it <= 100,
   // The critics' stars, which are a rough guide to the appeal.
   stars: Int where 1 <= it <= 5,
   // How much people enjoy it once they're in their seats. The player is never shown this.

@@ -1,9 +1,13 @@
-// People for tests to use.
-import ./town { Person, PersonId, Town, Window }
-import ./times { hour }
+// People and films for tests to use.
+import ./contracts { Contract }
+import ./films { Film, FilmId, Genre }
+import ./runs { Run }
+import ./schedule { Showing }
+import ./town { Party, Person, PersonId, Taste, Town, Window }
+import ./times { Showtime, hour }
 
 // Someone who's free from noon to midnight every day, and has the same taste for every genre.
-pub fn easygoing(taste: Int) -> Person {
+pub fn easygoing(taste: Taste) -> Person {
   Person {
     name: "Pat",
     age: 40,
@@ -14,3 +18,45 @@ pub fn easygoing(taste: Int) -> Person {
 }
 
 pub fn id_in(town: Town, at: Int) -> PersonId { PersonId.at(town.people, at) }
+
+// A town whose people all go out as one party.
+pub fn town_of(people: [Person]) -> Town {
+  var town = Town { people: copy people }
+  town.parties.push(Party {
+    kind: :friends,
+    members: List.filled_by(people.size, at => id_in(town, at)),
+  })
+
+  town
+}
+
+// A film of 100 minutes, for all ages and with no publicity.
+pub fn plain_run(number: Int, genre: Genre = :drama) -> Run {
+  contract = Contract {
+    minimum_weeks: 2,
+    evenings: 4,
+    opening_cut: 70,
+    weekly_drop: 10,
+    final_cut: 30,
+  }
+
+  film = Film {
+    id: FilmId(number),
+    title: "Film",
+    premise: "",
+    genre,
+    rating: :everyone,
+    runtime: 100,
+    distributor: "",
+    publicity: 0,
+    stars: 3,
+    appeal: 50,
+    contract,
+  }
+
+  Run { film }
+}
+
+pub fn friday_showing(number: Int, start: Showtime) -> Showing {
+  Showing { film: FilmId(number), runtime: 100, screen: :small, day: :friday, start }
+}

@@ -1,8 +1,9 @@
 // The pages that the player reads while planning a week.
-import ./cinema { Cinema, Refusal, Run, evenings_per_week }
+import ./cinema { Cinema, Refusal, evenings_per_week }
 import ./contracts { Contract, RunWeek }
 import ./films { Film }
 import ./layout { paragraph }
+import ./runs { Run }
 import ./schedule { Clash, Showing }
 import ./slate { Offer }
 import ./times { clock }

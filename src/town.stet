@@ -17,17 +17,20 @@ pub table Crowd | youngest: Int | oldest: Int | from: Int | until: Int | until_o
 // The part of a day when someone can be at the cinema.
 pub data Window { from: Int, until: Int }
 
+// How much a genre adds to someone's interest in a film.
+pub type Taste = Int where -100 <= it <= 100
+
 pub data Person {
   name: Text,
   age: Int,
   crowd: Crowd,
-  tastes: [Int; 7],       // by Genre
+  tastes: [Taste; 7],     // by Genre
   windows: [Window?; 7],  // by Day, with none for a day that's taken
   // The people that they tell about films.
   friends: List<PersonId> = [],
 }
 
-pub fn Person.taste(self, genre: Genre) -> Int { @tastes[Int(genre)] }
+pub fn Person.taste(self, genre: Genre) -> Taste { @tastes[Int(genre)] }
 
 pub fn Person.window(self, day: Day) -> Window? { @windows[Int(day)] }
 

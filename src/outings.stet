@@ -1,0 +1,89 @@
+// How a party decides what to see. It takes one member who wants to go, and nobody who refuses.
+import ./runs { Run }
+import ./schedule { Showing }
+import ./town { Party, Person, PersonId, Town }
+
+// With this much interest, someone will go along with the others.
+const willing = 30
+
+// With this much, they'll suggest it themselves.
+pub const keen = 50
+
+// Friends can talk someone into a film, but only so far.
+const most_sway = 40
+
+pub fn interest(town: Town, id: PersonId, run: Run) -> Int {
+  // Someone who loved a film will come again with others, and nobody else sees one twice.
+  if run.buzz.verdicts.get(id) is some(verdict) {
+    return if verdict is :loved { willing } else { 0 }
+  }
+
+  town.people[id].taste(run.film.genre) + run.publicity() + min(run.buzz.sway(id), most_sway)
+}
+
+pub fn accepts(town: Town, id: PersonId, run: Run) -> Bool {
+  claim if result { town.people[id].age >= run.film.rating.minimum_age }
+
+  town.people[id].age >= run.film.rating.minimum_age and interest(town, id, run) >= willing
+}
+
+fn can_make(person: Person, showing: Showing) -> Bool {
+  window = person.window(showing.day) else return false
+  window.from <= showing.start and showing.end() <= window.until
+}
+
+pub fn can_all_make(town: Town, party: Party, showing: Showing) -> Bool {
+  party.members.all(id => can_make(town.people[id], showing))
+}
+
+// How much a party wants to see a film, or none if it won't go. The keenest and the most reluctant
+// member count equally, so a film that suits everyone can beat one member's favorite.
+pub fn enthusiasm(town: Town, party: Party, run: Run) -> Int? {
+  if not party.members.all(id => accepts(town, id, run)) { return none }
+  interests = party.members.map(id => interest(town, id, run))
+  highest = try interests.max()
+  lowest = try interests.min()
+  if highest >= keen { (highest + lowest) / 2 } else { none }
+}
+
+// The showing is of this film, and every member accepts it and is free from its start to its end.
+pub spec fn suits(town: Town, party: Party, run: Run, showing: Showing) -> Bool {
+  showing.film == run.film.id and every id in party.members {
+    0 <= Int(id) < town.people.size
+      and accepts(town, id, run)
+      and town.people[id].windows[Int(showing.day)] is some(window)
+      and window.from <= showing.start
+      and showing.start + showing.runtime <= window.until
+  }
+}
+
+// `run` and `showing` are positions in the lists that `plans` was given.
+pub data Plan { run: Size, showing: Size, enthusiasm: Int }
+
+// Returns the showings that a party would go to, best first. The film matters more than the time.
+pub fn plans(
+  town: Town,
+  party: Party,
+  runs: [Run],
+  showings: [Showing],
+  ideal_start: Int,
+) -> List<Plan> {
+  claim every plan in result {
+    plan.run < runs.size
+      and plan.showing < showings.size
+      and suits(town, party, runs[plan.run], showings[plan.showing])
+  }
+
+  var found = List<Plan>()
+  for run_at, run in runs {
+    level = enthusiasm(town, party, run) else continue
+    for showing_at, showing in showings {
+      if showing.film == run.film.id and can_all_make(town, party, showing) {
+        found.push(Plan { run: run_at, showing: showing_at, enthusiasm: level })
+      }
+    }
+  }
+
+  found.sort_by(plan => (-plan.enthusiasm, (showings[plan.showing].start - ideal_start).abs()))
+  found
+}
