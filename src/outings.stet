@@ -4,7 +4,7 @@ import ./schedule { Showing }
 import ./town { Party, Person, PersonId, Town }
 
 // With this much interest, someone will go along with the others.
-const willing = 30
+pub const willing = 30
 
 // With this much, they'll suggest it themselves.
 pub const keen = 50

@@ -1,0 +1,55 @@
+// A showing with its audience. `admit` is the only way to get a seat, or to see a film.
+import random { Rng }
+import ./buzz { Verdict }
+import ./films { Film }
+import ./outings
+import ./runs { Run }
+import ./schedule { Showing }
+import ./town { Party, Person, PersonId, Town }
+
+pub type Screening {
+  pub readonly showing: Showing,
+  pub readonly parties: List<Party> = [],
+  pub readonly tickets: Size = 0,
+  // The people who wanted this showing most, and went home because it was full.
+  pub readonly turned_away: Size = 0,
+}
+  claim @tickets == @parties.sum(party => party.members.size)
+  claim @tickets <= @showing.screen.seats
+
+pub fn Screening.new(showing: Showing) -> Screening { Screening { showing } }
+
+pub fn Screening.has_room(self, party: Party) -> Bool {
+  party.members.size <= @showing.screen.seats - @tickets
+}
+
+pub fn Screening.turn_away(edit self, party: Party) { @turned_away += party.members.size }
+
+pub fn Screening.admit(edit self, edit rng: Rng, town: Town, party: Party, edit run: Run) {
+  // A group attends only a showing that all its members can make and will accept.
+  proved require outings.suits(town, party, run, @showing)
+  proved require @has_room(party)
+
+  // The whole party is seated, and they're the only ones to gain an opinion of the film.
+  claim @parties == old @parties + [party]
+  claim every id: PersonId {
+    run.buzz.verdicts.has(id) == (party.members.has(id) or (old run.buzz.verdicts).has(id))
+  }
+
+  @parties.push(party)
+  @tickets += party.members.size
+  for id in party.members {
+    run.buzz.watch(id, judge(edit rng, town.people[id], run.film))
+  }
+}
+
+// Publicity plays no part here, so a film can fill seats and still disappoint.
+fn judge(edit rng: Rng, viewer: Person, film: Film) -> Verdict {
+  enjoyment = film.appeal + viewer.taste(film.genre) / 2 + rng.between(-20, 20)
+  match enjoyment {
+    ..45 => :disliked
+    45..65 => :shrugged
+    65..88 => :liked
+    else => :loved
+  }
+}

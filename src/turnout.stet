@@ -1,0 +1,68 @@
+// Plays out a week in the town, a day at a time.
+import random { Rng }
+import ./outings
+import ./runs { Run }
+import ./schedule { Schedule }
+import ./screenings { Screening }
+import ./times { Day, hour }
+import ./town { Party, PersonId, Town }
+
+// The chance that a party thinks of going out.
+table chance_of_outing(day: Day) -> F64 {
+  :friday   => 0.26
+  :saturday => 0.36
+  :sunday   => 0.26
+  else      => 0.14
+}
+
+// With this much enthusiasm, a party that thinks of going out always does.
+const irresistible = 80
+
+// Returns each of the schedule's showings with its audience, and updates each film's word of mouth.
+pub fn play_week(
+  edit rng: Rng,
+  town: Town,
+  schedule: Schedule,
+  edit runs: [Run],
+) -> List<Screening> {
+  var week = List<Screening>(), been_out = Set<PersonId>(), queue = copy town.parties
+  for day in Day.all {
+    var today =
+      schedule.showings.filter(showing => showing.day == day).map(showing => Screening.new(showing))
+
+    // Nobody is always first in line.
+    rng.shuffle(edit queue)
+    for party in queue {
+      if not rng.chance(chance_of_outing(day)) { continue }
+      if party.members.any(id => been_out.has(id)) { continue }
+      if go_out(edit rng, town, party, edit today, edit runs) { been_out.extend(party.members) }
+    }
+
+    for edit run in runs { run.buzz.spread(edit rng, town) }
+    week += today
+  }
+
+  week
+}
+
+// Returns whether the party saw a film. If its first choice is full, it tries the others in turn.
+fn go_out(
+  edit rng: Rng,
+  town: Town,
+  party: Party,
+  edit today: [Screening],
+  edit runs: [Run],
+) -> Bool {
+  ideal_start = rng.between(16 * hour, 22 * hour)
+  plans = outings.plans(town, party, runs, today.map(screening => screening.showing), ideal_start)
+  favorite = plans.first() else return false
+  if favorite.enthusiasm < rng.between(outings.willing, irresistible) { return false }
+
+  plan = plans.first_where(each => today[each.showing].has_room(party)) else {
+    today[favorite.showing].turn_away(party)
+    return false
+  }
+
+  today[plan.showing].admit(edit rng, town, party, edit runs[plan.run])
+  true
+}

@@ -1,0 +1,65 @@
+import ./census
+import ./fixtures { plain_run }
+import ./schedule { Screen, Slots }
+import ./times { Showtime }
+
+fn advertised(number: Int, publicity: Int) -> Run {
+  var run = plain_run(number, if number == 1 { :comedy } else { :horror })
+  run.film.publicity = publicity
+  run
+}
+
+data Played { town: Town, runs: List<Run>, week: List<Screening> }
+
+// Plays the first film on the large screen and the second on the small one. Any others aren't
+// shown.
+fn played(seed: Int, take runs: List<Run>) -> Played {
+  var rng = random.new(seed), schedule = Schedule.new()
+  town = census.invent(edit rng)
+  for at, screen in Screen.all {
+    starts: List<Showtime> = [13 * hour, 18 * hour, 22 * hour]
+    schedule.fill(runs[at].film, Slots { screen, days: copy Day.all[..], starts })
+  }
+
+  week = play_week(edit rng, town, schedule, edit runs)
+  Played { town, runs, week }
+}
+
+fn audience(week: [Screening]) -> List<PersonId> {
+  week.flat_map(screening => screening.parties.flat_map(party => party.members))
+}
+
+test "nobody goes out twice in a week, even with another party" {
+  everyone = audience(played(each(1, 2), [advertised(1, 50), advertised(2, 50)]).week)
+  expect everyone.size > 500 and Set.of(everyone).size == everyone.size
+}
+
+test "a film's viewers are exactly the people who had tickets for it" {
+  result = played(each(1, 2), [advertised(1, 40), advertised(2, 30), advertised(3, 60)])
+  for run in result.runs {
+    ticketed = audience(result.week.filter(screening => screening.showing.film == run.film.id))
+    expect Set.of(run.buzz.verdicts.keys()) == Set.of(ticketed)
+    expect run.buzz.heard.is_empty() == (Int(run.film.id) == 3)
+  }
+}
+
+test "everyone in the audience is old enough, and free for the whole showing" {
+  var runs: List<Run> = [advertised(1, 60), advertised(2, 60)]
+  runs[1].film.rating = :adult
+  Played { town, week, .. } = played(3, runs)
+  for screening in week {
+    showing = screening.showing
+    for id in audience([screening]) {
+      expect town.people[id].window(showing.day) is some(window)
+        and window.from <= showing.start
+        and showing.start + 100 <= window.until
+      expect showing.screen is :large or town.people[id].age >= 18
+    }
+  }
+}
+
+test "a hit fills the small screen, and only a full house turns people away" {
+  week = played(4, [advertised(1, 0), advertised(2, 70)]).week
+  crowded = week.filter(screening => screening.turned_away > 0)
+  expect crowded.size > 3 and crowded.all(screening => 36 <= screening.tickets <= 40)
+}
