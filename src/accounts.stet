@@ -1,0 +1,67 @@
+// What a week earned and cost.
+import ./contracts { RunWeek, Split }
+import ./films { Film }
+import ./money { Usd }
+import ./runs { Run }
+import ./schedule { Showing }
+import ./screenings { Screening }
+import ./times { hour }
+
+// Ticket prices are in whole dollars.
+pub const full_price = 9
+pub const matinee_price = 6
+pub const matinees_end = 17 * hour
+
+pub const snacks_per_ticket: Usd = 1.50
+pub const wages_per_showing: Usd = 25
+pub const weekly_rent: Usd = 2_000
+
+fn ticket_price(showing: Showing) -> Size {
+  if showing.start < matinees_end { matinee_price } else { full_price }
+}
+
+// One film's week at the box office.
+pub data Statement { film: Film, week: RunWeek, tickets: Size, takings: Usd, split: Split }
+
+// `week` is all of the week's screenings, including those of other films.
+fn settle(run: Run, week: [Screening]) -> Statement {
+  claim result.film == run.film and result.week == run.weeks_played + 1
+
+  // The takings are the price of each ticket that was sold for this film.
+  claim result.takings.units
+    == 100 * week
+      .filter(each => each.showing.film == run.film.id)
+      .sum(each => each.tickets * ticket_price(each.showing))
+
+  // The distributor gets its percentage for this week of the run, and the house gets the rest.
+  claim result.split.distributor.units * 100
+    == result.takings.units * run.film.contract.cut(run.weeks_played + 1)
+  claim result.split.house.units == result.takings.units - result.split.distributor.units
+
+  own = week.filter(each => each.showing.film == run.film.id)
+  dollars = own.sum(each => each.tickets * ticket_price(each.showing))
+  Statement {
+    film: run.film,
+    week: run.weeks_played + 1,
+    tickets: own.sum(each => each.tickets),
+    takings: Usd.units(100 * dollars),
+    split: run.film.contract.split(run.weeks_played + 1, dollars),
+  }
+}
+
+pub data Accounts { statements: List<Statement>, screenings: List<Screening> }
+
+pub fn Accounts.new(runs: [Run], take screenings: List<Screening>) -> Accounts {
+  Accounts { statements: runs.map(run => settle(run, screenings)), screenings }
+}
+
+pub fn Accounts.tickets(self) -> Int { @statements.sum(statement => statement.tickets) }
+
+pub fn Accounts.house_share(self) -> Usd { @statements.sum(statement => statement.split.house) }
+
+// Distributors get none of this.
+pub fn Accounts.snacks(self) -> Usd { snacks_per_ticket * @tickets() }
+
+pub fn Accounts.wages(self) -> Usd { wages_per_showing * @screenings.size }
+
+pub fn Accounts.profit(self) -> Usd { @house_share() + @snacks() - @wages() - weekly_rent }

@@ -1,0 +1,31 @@
+import random
+import ./fixtures { easygoing, friday_showing, plain_run, town_of }
+import ./times { Showtime }
+
+fn screening_for(number: Int, start: Showtime, viewers: Size) -> Screening {
+  town = town_of(List.filled(viewers, easygoing(60)))
+  var screening = Screening.new(friday_showing(number, start))
+  var run = plain_run(number)
+  var rng = random.new(1)
+  screening.admit(edit rng, town, town.parties[0], edit run)
+  screening
+}
+
+test "each film is settled on its own takings, by its own week" {
+  runs = [plain_run(1), Run { ..plain_run(2), weeks_played: 3 }]
+  accounts = Accounts.new(runs, [
+    screening_for(1, 17 * hour - 1, 3),
+    screening_for(2, 19 * hour, 11),
+    screening_for(1, 17 * hour, 5),
+  ])
+
+  // Film 1 sold 3 at $6 and 5 at $9, with a cut of 70%. Film 2 sold 11 at $9, with a cut of 40%.
+  expect accounts.statements.map(each => (each.tickets, each.takings, each.split)) == [
+    (8, 63, Split { distributor: 44.10, house: 18.90 }),
+    (11, 99, Split { distributor: 39.60, house: 59.40 }),
+  ]
+  expect accounts.snacks() == 28.50 and accounts.wages() == 75
+  expect accounts.profit() == 31.80 - weekly_rent
+}
+
+test "a dark week still costs the rent" { expect Accounts.new([], []).profit() == -weekly_rent }
