@@ -1,12 +1,19 @@
 // The state of a game, and each thing that the player can do to it.
-import random
+import random { Rng }
+import ./accounts { Accounts }
+import ./census
 import ./films { Film, FilmId }
+import ./money { Usd }
 import ./runs { Run }
 import ./schedule { Schedule, Selection, Slots }
-import ./slate { Offer }
+import ./slate { Offer, season_weeks }
+import ./town { Town }
+import ./turnout
 
 // Any film fits at both 6pm and 9pm, on two screens, seven nights a week.
 pub const evenings_per_week = 28
+
+pub const opening_cash: Usd = 5_000
 
 pub type Refusal =
   | not_on_offer(FilmId)
@@ -14,23 +21,35 @@ pub type Refusal =
   | already_booked(Film)
   | overbooked(Film, evenings_free: Int)
   | minimum_not_served(Run)
+  | too_few_evenings(Run, scheduled: Int)
 
 pub type Cinema {
-  pub readonly week: Int = 1,
+  pub readonly town: Town,
   pub readonly runs: List<Run> = [],
   pub readonly schedule: Schedule = Schedule.new(),
+  pub readonly past_weeks: List<Accounts> = [],
   slate: List<Offer>,
+  rng: Rng,
 }
   // The contracts never demand more evenings than the screens have.
   claim @runs.sum(run => run.evenings_owed()) <= evenings_per_week
 
 pub fn Cinema.new(seed: Int) -> Cinema {
   var rng = random.new(seed)
-  Cinema { slate: slate.invent(edit rng) }
+  offers = slate.invent(edit rng)
+  town = census.invent(edit rng)
+  Cinema { town, slate: offers, rng }
 }
 
+// The week that's being planned, counting from 1.
+pub fn Cinema.week(self) -> Int { @past_weeks.size + 1 }
+
+pub fn Cinema.cash(self) -> Usd { opening_cash + @past_weeks.sum(week => week.profit()) }
+
+pub fn Cinema.is_over(self) -> Bool { @week() > season_weeks or @cash() < 0 }
+
 pub fn Cinema.offers(self) -> List<Offer> {
-  @slate.filter(offer => offer.is_open(@week) and @find_run(offer.film.id) is none)
+  @slate.filter(offer => offer.is_open(@week()) and @find_run(offer.film.id) is none)
 }
 
 pub fn Cinema.evenings_owed(self) -> Int { @runs.sum(run => run.evenings_owed()) }
@@ -68,3 +87,28 @@ pub fn Cinema.show(edit self, id: FilmId, slots: Slots) {
 
 // Returns how many showings it removed.
 pub fn Cinema.cancel(edit self, selection: Selection) -> Int { @schedule.cancel(selection) }
+
+// Opens the doors for a week. Returns the films that went back because they had no showings.
+pub fn Cinema.play_week(edit self) -> List<Film> {
+  // A week is played exactly when every film in its minimum run has the evenings that it's owed.
+  claim succeeds == every run in old @runs {
+    if run.weeks_played < run.film.contract.minimum_weeks {
+      (old @schedule).evenings(run.film.id) >= run.film.contract.evenings
+    }
+  }
+
+  for run in @runs {
+    scheduled = @schedule.evenings(run.film.id)
+    if scheduled < run.evenings_owed() { fail Refusal.too_few_evenings(run, scheduled) }
+  }
+
+  returned = @runs.filter(run => not @schedule.has_film(run.film.id)).map(run => run.film)
+  var playing = @runs.filter(run => @schedule.has_film(run.film.id))
+  screenings = turnout.play_week(edit @rng, @town, @schedule, edit playing)
+  @past_weeks.push(Accounts.new(playing, screenings))
+
+  // A film only gets one run.
+  @slate.retain(offer => not playing.any(run => run.film.id == offer.film.id))
+  @runs = playing.map(run => Run { ..run, weeks_played: run.weeks_played + 1 })
+  returned
+}

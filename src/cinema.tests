@@ -1,3 +1,6 @@
+import ./schedule { Screen }
+import ./times { Day, Showtime, hour }
+
 // In week 1, film 1 owes 14 evenings, films 2 and 3 owe 7 each, and films 4 and 5 owe 4 each.
 fn cinema_with(numbers: [Int]) -> Cinema {
   var cinema = Cinema.new(1)
@@ -27,4 +30,59 @@ test "a booking can be called off before the film opens" {
   _ = cinema.drop(FilmId(1))
   expect numbers_on_offer(cinema) == [1, 3, 4, 5]
   expect cinema.drop(FilmId(1)) fails :not_booked(_)
+}
+
+fn Cinema.show_daily(edit self, number: Int, screen: Screen, start: Showtime) {
+  @show(FilmId(number), Slots { screen, days: copy Day.all[..], starts: [start] })
+}
+
+test "the doors stay shut until each contract has its evenings" {
+  var cinema = cinema_with([2])
+  cinema.show_daily(2, :large, 14 * hour)
+  cinema.show_daily(2, :small, 22 * hour)
+  expect cinema.play_week() fails :too_few_evenings(_, 0)
+  cinema.show_daily(2, :large, 19 * hour)
+  _ = cinema.cancel(Selection { days: [:monday] })
+  expect cinema.play_week() fails :too_few_evenings(_, 6)
+  expect cinema.week() == 1 and cinema.cash() == opening_cash
+}
+
+test "a film can leave after its minimum run, and isn't offered again" {
+  var cinema = cinema_with([2])
+  expect cinema.runs[0].film.contract.minimum_weeks == 2
+  cinema.show_daily(2, :large, 19 * hour)
+  _ = cinema.play_week()
+  expect cinema.drop(FilmId(2)) fails :minimum_not_served(_)
+  _ = cinema.play_week()
+  if each(true, false) {
+    _ = cinema.drop(FilmId(2))
+  } else {
+    _ = cinema.cancel(Selection {})
+    expect cinema.play_week().map(film => film.id) == [FilmId(2)]
+  }
+
+  expect cinema.runs.is_empty()
+  expect cinema.book(FilmId(2)) fails :not_on_offer(_)
+}
+
+test "a cinema that shows nothing goes broke" {
+  var cinema = cinema_with([])
+  while not cinema.is_over() { _ = cinema.play_week() }
+  expect cinema.week() == 4 and cinema.cash() < 0
+}
+
+test "the longest films can fill all 28 evenings" {
+  var cinema = cinema_with([1, 2, 3])
+  for edit run in cinema.runs { run.film.runtime = 160 }
+  for (number, screen, start) in [
+    (1, Screen.large, 18),
+    (1, :large, 21),
+    (2, :small, 18),
+    (3, :small, 21),
+  ] {
+    cinema.show_daily(number, screen, start * hour)
+  }
+
+  _ = cinema.play_week()
+  expect cinema.past_weeks[0].screenings.size == 28
 }

@@ -4,7 +4,7 @@ import ./contracts { Contract, RunWeek }
 import ./films { Film }
 import ./layout { paragraph }
 import ./runs { Run }
-import ./schedule { Clash, Showing }
+import ./schedule { Clash, Showing, first_evening_start, last_evening_start }
 import ./slate { Offer }
 import ./times { clock }
 
@@ -61,7 +61,7 @@ pub fn bookings(cinema: Cinema) -> List<Text> {
 }
 
 pub fn showtimes(cinema: Cinema) -> List<Text> {
-  var lines: List<Text> = ["SHOWTIMES FOR WEEK {cinema.week}"]
+  var lines: List<Text> = ["SHOWTIMES FOR WEEK {cinema.week()}"]
   lines += layout.week_grid(cinema.schedule.showings.map(showing => (showing, "x")))
   for run in cinema.runs { lines.push("  {run.film.label()}: {coverage(cinema, run)}") }
   lines
@@ -71,7 +71,8 @@ fn coverage(cinema: Cinema, run: Run) -> Text {
   count = cinema.schedule.showings.count(showing => showing.film == run.film.id)
   showings = count.with_noun("showing", "showings")
   missing = run.evenings_owed() - cinema.schedule.evenings(run.film.id)
-  if missing > 0 { "{showings}, and OWES {missing} more in the evening" } else { showings }
+  if missing > 0 { return "{showings}, and OWES {missing} more in the evening" }
+  if count == 0 { "no showings, so it goes back when you open" } else { showings }
 }
 
 pub fn clash(problem: Clash) -> List<Text> {
@@ -100,6 +101,10 @@ pub fn refusal(reason: Refusal) -> List<Text> {
         + "and your other contracts leave room for {free}."
     :minimum_not_served(run) => "{run.film.label()} has played {run.weeks_played} of the "
       + "{run.film.contract.minimum_weeks} weeks that you signed for, so it has to stay."
+    :too_few_evenings(run, scheduled) =>
+      "You can't open yet. The contract for {run.film.label()} demands {run.evenings_owed()} "
+        + "showings that start from {clock(first_evening_start)} to {clock(last_evening_start)}, "
+        + "and you have {scheduled}."
   })
 }
 

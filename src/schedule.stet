@@ -100,3 +100,7 @@ pub fn Schedule.cancel(edit self, selection: Selection) -> Int {
 pub fn Schedule.evenings(self, film: FilmId) -> Int {
   @showings.count(showing => showing.film == film and showing.is_evening())
 }
+
+pub fn Schedule.has_film(self, film: FilmId) -> Bool {
+  @showings.any(showing => showing.film == film)
+}
