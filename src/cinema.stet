@@ -1,6 +1,6 @@
 // The state of a game, and each thing that the player can do to it.
 import random { Rng }
-import ./accounts { Accounts }
+import ./accounts { Accounts, Statement }
 import ./census
 import ./films { Film, FilmId }
 import ./money { Usd }
@@ -45,6 +45,11 @@ pub fn Cinema.new(seed: Int) -> Cinema {
 pub fn Cinema.week(self) -> Int { @past_weeks.size + 1 }
 
 pub fn Cinema.cash(self) -> Usd { opening_cash + @past_weeks.sum(week => week.profit()) }
+
+// A film's weeks so far, in order.
+pub fn Cinema.statements(self, id: FilmId) -> List<Statement> {
+  @past_weeks.flat_map(week => week.statements.filter(statement => statement.film.id == id))
+}
 
 pub fn Cinema.is_over(self) -> Bool { @week() > season_weeks or @cash() < 0 }
 

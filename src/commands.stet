@@ -14,6 +14,9 @@ pub type Command =
   | times
   | show(FilmId, Slots)
   | cancel(Selection)
+  | next
+  | report
+  | ledger
 
 // A line that isn't a command. The advice says what to type instead.
 pub data Mistake { advice: Text }
@@ -29,6 +32,9 @@ pub fn parse(line: Str) -> Command {
     ["films"] => :films
     ["book", film] => :book(parse_film(film))
     ["drop", film] => :drop(parse_film(film))
+    ["next"] => :next
+    ["report"] => :report
+    ["ledger"] => :ledger
     ["times"] => :times
     ["show", film, screen, _, ..] => :show(parse_film(film), parse_slots(screen, words[3..]))
     ["cancel", _, ..] => :cancel(parse_selection(words[1..]))

@@ -1,4 +1,5 @@
 // Fits text to the terminal.
+import unicode { Align }
 import unicode/wrapping
 import ./schedule { Screen, Showing }
 import ./times { Day, clock }
@@ -13,6 +14,12 @@ pub fn paragraph(text: Str, lead: Str = "") -> List<Text> {
   }
 
   lines
+}
+
+// Lines up a table, with the first column to the left and the others to the right.
+pub fn columns(rows: [List<Text>]) -> List<Text> {
+  alignments = List.filled_by(rows[0].size, at => if at == 0 { Align.left } else { Align.right })
+  unicode.format_table(rows, alignments).lines().map(line => "  {line}")
 }
 
 // Puts each showing's cell in a grid, with a column for each day and a row for each time and film.

@@ -22,3 +22,13 @@ test "the game goes on after a line that isn't text, and ends with its input" wi
 test "an unknown option is refused" with scenarios {
   with_game(() => { expect run_command("--popcorn").exit_code == 2 })
 }
+
+test "the game ends by itself when the money runs out" with scenarios {
+  with_game(() => {
+    played = run_command("--seed 1", input: "next\n".repeat(9))
+    expect played.exit_code == 0 and played.stdout.count("AT THE BOX OFFICE") == 3
+    expect played.stdout.contains(
+      "THE END, after 3 weeks, with -$1,000.00\nThe bank chains the doors."
+    )
+  })
+}

@@ -3,9 +3,10 @@ import ./cinema { Cinema, Refusal, evenings_per_week }
 import ./contracts { Contract, RunWeek }
 import ./films { Film }
 import ./layout { paragraph }
+import ./money { dollars }
 import ./runs { Run }
 import ./schedule { Clash, Showing, first_evening_start, last_evening_start }
-import ./slate { Offer }
+import ./slate { Offer, season_weeks }
 import ./times { clock }
 
 pub fn welcome(seed: Int) -> List<Text> {
@@ -23,9 +24,24 @@ pub fn help() -> List<Text> {
       show 3 small 2 sat sun  or on some days: fri, mon-thu, weekend, weekdays
       cancel small 9:15 mon   remove showings, by any of: film, screen, times, days
       times                   this week's showtimes, which carry over to the next
+      next                    open the doors and play the week
+      report, ledger          last week's figures, or every film's so far
       help, quit
     """.lines()
     .map(line => "{line}")
+}
+
+pub fn new_week(cinema: Cinema) -> List<Text> {
+  var lines =
+    offers("NEW ON OFFER", cinema.offers().filter(offer => offer.first_week == cinema.week()))
+  lines += ["", "WEEK {cinema.week()} OF {season_weeks}, with {dollars(cinema.cash())} in the bank"]
+  for run in cinema.runs {
+    share = 100 - run.film.contract.cut(run.weeks_played + 1)
+    choice = if run.is_binding() { "It has to stay." } else { "Hold it over?" }
+    lines.push("  {run.film.label()}: you'd keep {share}%. {choice}")
+  }
+
+  lines
 }
 
 pub fn offers(heading: Str, listed: [Offer]) -> List<Text> {
@@ -90,6 +106,8 @@ fn occupancy(showing: Showing) -> Text {
 pub fn booked(film: Film) -> List<Text> {
   paragraph("Booked {film.label()}, for at least {minimum(film.contract)}.")
 }
+
+pub fn returned(film: Film) -> Text { "{film.label()} goes back to {film.distributor}." }
 
 pub fn refusal(reason: Refusal) -> List<Text> {
   paragraph(match reason {

@@ -2,15 +2,16 @@
 import ./cinema { Cinema, Refusal }
 import ./commands { Command, Mistake }
 import ./pages
+import ./reports
 import ./schedule { Clash }
 
 pub type Session { seed: Int, cinema: Cinema, has_quit: Bool = false }
 
 pub fn Session.new(seed: Int) -> Session { Session { seed, cinema: Cinema.new(seed) } }
 
-pub fn Session.welcome(self) -> List<Text> { pages.welcome(@seed) }
+pub fn Session.welcome(self) -> List<Text> { pages.welcome(@seed) + [""] + pages.new_week(@cinema) }
 
-pub fn Session.is_over(self) -> Bool { @has_quit }
+pub fn Session.is_over(self) -> Bool { @has_quit or @cinema.is_over() }
 
 pub fn Session.respond(edit self, line: Str) -> List<Text> {
   command = commands.parse(line) catch Mistake { advice } { return [advice] }
@@ -29,7 +30,7 @@ fn Session.obey(edit self, command: Command) -> List<Text> {
     :offers => pages.offers("ON OFFER", @cinema.offers())
     :films => pages.bookings(@cinema)
     :book(id) => pages.booked(@cinema.book(id))
-    :drop(id) => ["{@cinema.drop(id).label()} goes back to its distributor."]
+    :drop(id) => [pages.returned(@cinema.drop(id))]
     :times => pages.showtimes(@cinema)
     :show(id, slots) => {
       @cinema.show(id, slots)
@@ -39,9 +40,18 @@ fn Session.obey(edit self, command: Command) -> List<Text> {
       if @cinema.cancel(selection) == 0 { return ["No showing matches that."] }
       pages.showtimes(@cinema)
     }
+    :next => @play_week()
+    :report => reports.last_week(@cinema)
+    :ledger => reports.ledger(@cinema)
     :quit => {
       @has_quit = true
       ["You switch off the marquee and go home."]
     }
   }
+}
+
+fn Session.play_week(edit self) -> List<Text> {
+  var lines = @cinema.play_week().map(film => pages.returned(film))
+  lines += reports.last_week(@cinema) + [""]
+  lines + if @cinema.is_over() { reports.ending(@cinema) } else { pages.new_week(@cinema) }
 }

@@ -44,3 +44,15 @@ test "cancel says so if it finds nothing" {
   expect reply_to(["book 4", "show 4 large 7", "cancel small"]) == "No showing matches that."
   expect reply_to(["book 4", "show 4 large 7", "cancel mon-thu"]).contains("3 showings")
 }
+
+test "next says which contract is keeping the doors shut" {
+  expect reply_to(["book 4", "show 4 small 7 weekend", "next"]).replace("\n", " ")
+    == "You can't open yet. The contract for #4 The Salt Piano demands 4 showings that start from "
+      + "6:00pm to 9:30pm, and you have 2."
+}
+
+test "report repeats the figures that next printed" {
+  expect reply_to(["report"]) == "There are no figures until you've played a week."
+  week = ["book 4", "show 4 small 7", "next"]
+  expect reply_to(week).starts_with(reply_to(week + ["drop 4", "cancel 4", "book 1", "report"]))
+}
