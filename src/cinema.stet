@@ -5,7 +5,7 @@ import ./census
 import ./films { Film, FilmId }
 import ./money { Usd }
 import ./runs { Run }
-import ./schedule { Schedule, Selection, Slots }
+import ./schedule { Schedule, Screen, Selection, Slots }
 import ./slate { Offer, season_weeks }
 import ./town { Town }
 import ./turnout
@@ -89,6 +89,13 @@ pub fn Cinema.show(edit self, id: FilmId, slots: Slots) {
   at = @find_run(id) else fail Refusal.not_booked(id)
   @schedule.fill(@runs[at].film, slots)
 }
+
+pub fn Cinema.dedicate(edit self, id: FilmId, screen: Screen) {
+  at = @find_run(id) else fail Refusal.not_booked(id)
+  @schedule.dedicate(@runs[at].film, screen)
+}
+
+pub fn Cinema.swap_screens(edit self) { @schedule.swap_screens() }
 
 // Returns how many showings it removed.
 pub fn Cinema.cancel(edit self, selection: Selection) -> Int { @schedule.cancel(selection) }

@@ -1,4 +1,3 @@
-import ./schedule { Screen }
 import ./times { Day, Showtime, hour }
 
 // In week 1, film 1 owes 14 evenings, films 2 and 3 owe 7 each, and films 4 and 5 owe 4 each.

@@ -13,6 +13,8 @@ pub type Command =
   | drop(FilmId)
   | times
   | show(FilmId, Slots)
+  | run(FilmId, Screen)
+  | swap
   | cancel(Selection)
   | next
   | report
@@ -37,9 +39,12 @@ pub fn parse(line: Str) -> Command {
     ["ledger"] => :ledger
     ["times"] => :times
     ["show", film, screen, _, ..] => :show(parse_film(film), parse_slots(screen, words[3..]))
+    ["run", film, screen] => :run(parse_film(film), parse_screen(screen))
+    ["swap"] => :swap
     ["cancel", _, ..] => :cancel(parse_selection(words[1..]))
     ["show", ..] => fail usage("show 3 large 6:30 9:15, or show 3 small 2pm sat sun")
     ["cancel", ..] => fail usage("cancel 3, or cancel small, or cancel large 9:15 mon-thu")
+    ["run", ..] => fail usage("run 3 large")
     ["book", ..] => fail usage("book 3")
     ["drop", ..] => fail usage("drop 3")
     else => fail Mistake { advice: "That isn't a command. Type help for the list." }

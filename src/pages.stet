@@ -20,9 +20,11 @@ pub fn help() -> List<Text> {
       book 3                  sign the contract for film #3
       films                   your films, and where each contract stands
       drop 3                  send a film back, before it opens or after its minimum
+      run 3 large             give a film a whole screen, at the usual times
       show 3 large 6:30 9:15  add showings every day
       show 3 small 2 sat sun  or on some days: fri, mon-thu, weekend, weekdays
       cancel small 9:15 mon   remove showings, by any of: film, screen, times, days
+      swap                    trade the two screens' showings
       times                   this week's showtimes, which carry over to the next
       next                    open the doors and play the week
       report, ledger          last week's figures, or every film's so far

@@ -7,6 +7,10 @@ pub table Screen | seats: Size {
   small          | 40
 }
 
+fn Screen.other(self) -> Screen {
+  if self is :large { :small } else { :large }
+}
+
 // The time that it takes to empty and sweep a screen.
 pub const cleaning_minutes = 20
 
@@ -73,6 +77,20 @@ pub fn Schedule.fill(edit self, film: Film, slots: Slots) {
   }
 
   self = filled
+}
+
+// Gives a film a screen to itself, with two showings each evening and a matinee at weekends.
+pub fn Schedule.dedicate(edit self, film: Film, screen: Screen) {
+  early = 18 * hour + 30
+  late = (early + film.runtime + cleaning_minutes).round_up(15)
+  _ = @cancel(Selection { screen })
+  @fill(film, Slots { screen, days: copy Day.all[..], starts: [early, late] })
+  @fill(film, Slots { screen, days: [:saturday, :sunday], starts: [14 * hour] })
+}
+
+// Moves every showing to the other screen.
+pub fn Schedule.swap_screens(edit self) {
+  @showings = @showings.map(showing => Showing { ..showing, screen: showing.screen.other() })
 }
 
 // Picks out some showings. A part that's none or empty matches all of them.

@@ -1,4 +1,6 @@
-pub fn friday_at(start: Showtime) -> Showing {
+import ./fixtures { plain_run }
+
+fn friday_at(start: Showtime) -> Showing {
   Showing { film: FilmId(1), runtime: 100, screen: :large, day: :friday, start }
 }
 
@@ -36,4 +38,21 @@ test "canceling removes the showings that match every part of the selection" {
 test "evenings run from 6pm to 9:30pm" {
   expect friday_at(each(18 * hour, 21 * hour + 30)).is_evening()
   expect not friday_at(each(18 * hour - 1, 21 * hour + 31)).is_evening()
+}
+
+test "a screen of its own meets any film's contract, and leaves the other screen alone" (
+  runtime: Runtime,
+) {
+  other = Showing { ..friday_at(19 * hour), screen: :small }
+  var schedule = schedule_of([friday_at(19 * hour), other])
+  schedule.dedicate(Film { ..plain_run(2).film, runtime }, :large)
+  expect schedule.evenings(FilmId(2)) == 14
+  expect schedule.showings.filter(showing => showing.film == FilmId(1)) == [other]
+}
+
+test "swapping the screens keeps the times" {
+  (early, late) = (friday_at(18 * hour), friday_at(19 * hour))
+  var schedule = schedule_of([early, Showing { ..late, screen: :small }])
+  schedule.swap_screens()
+  expect schedule.showings == [Showing { ..early, screen: :small }, late]
 }

@@ -36,6 +36,14 @@ fn Session.obey(edit self, command: Command) -> List<Text> {
       @cinema.show(id, slots)
       pages.showtimes(@cinema)
     }
+    :run(id, screen) => {
+      @cinema.dedicate(id, screen)
+      pages.showtimes(@cinema)
+    }
+    :swap => {
+      @cinema.swap_screens()
+      pages.showtimes(@cinema)
+    }
     :cancel(selection) => {
       if @cinema.cancel(selection) == 0 { return ["No showing matches that."] }
       pages.showtimes(@cinema)

@@ -56,3 +56,9 @@ test "report repeats the figures that next printed" {
   week = ["book 4", "show 4 small 7", "next"]
   expect reply_to(week).starts_with(reply_to(week + ["drop 4", "cancel 4", "book 1", "report"]))
 }
+
+test "run and swap reach the screens that they name" {
+  lines = ["book 4", "run 4 small"]
+  expect reply_to(lines).contains("large screen, 120 seats: dark")
+  expect reply_to(lines + ["swap"]) == reply_to(["book 4", "run 4 large"])
+}
