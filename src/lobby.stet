@@ -1,0 +1,132 @@
+// Listens in the lobby after a week. Every remark is true of real townspeople, but it's a small
+// sample, so it can still mislead.
+import random { Rng }
+import ./buzz { Verdict }
+import ./films { Film }
+import ./outings
+import ./runs { Run }
+import ./schedule { Showing }
+import ./screenings { Screening }
+import ./times { Day, Showtime, hour }
+import ./town { Party, PersonId, Town }
+
+// The kinds of showing that people ask for.
+pub table Wish    | label: Str            | start: Showtime | on_weekend: Bool {
+  weekday_matinee | "a weekday matinee"   | 14 * hour       | false
+  weekend_matinee | "a weekend matinee"   | 14 * hour       | true
+  after_school    | "a weekday show at 5" | 17 * hour       | false
+  weekday_evening | "a weekday show at 7" | 19 * hour       | false
+  weekend_evening | "a weekend show at 7" | 19 * hour       | true
+}
+
+pub type Remark =
+  | exit_poll(asked: Int, pleased: Int, sent_by_friends: Int)
+  | review(viewer: PersonId, Verdict)
+  | recommended(viewer: PersonId, source: PersonId)
+  | warned_off(listener: PersonId, source: PersonId)
+  | compromise(viewer: PersonId, wanted: Film, objector: PersonId)
+  | request(caller: PersonId, Wish)
+
+const poll_size = 12
+
+// A wish gets a mention when this many parties share it.
+const parties_for_a_request = 25
+
+// Returns what's being said about one of the films that just played.
+pub fn overhear(
+  edit rng: Rng,
+  town: Town,
+  run: Run,
+  playing: [Run],
+  week: [Screening],
+) -> List<Remark> {
+  own = week.filter(screening => screening.showing.film == run.film.id)
+  parties = own.flat_map(screening => screening.parties)
+  polled = rng.sample(parties.flat_map(party => party.members), poll_size)
+
+  var remarks = List<Remark>()
+  if polled.first() is some(viewer) {
+    remarks.push(exit_poll(run, polled))
+    remarks.push(:review(viewer, verdict_of(run, viewer)))
+  }
+
+  anecdotes = [
+    rng.choice(polled.filter_map(viewer => recommendation(run, viewer))),
+    rng.choice(rng.sample(run.buzz.heard.keys(), poll_size).filter_map(id => warning(run, id))),
+    rng.choice(parties.filter_map(party => compromise(town, party, playing))),
+  ]
+  if rng.choice(anecdotes.filter_map(found => found)) is some(anecdote) { remarks.push(anecdote) }
+  if request(edit rng, town, run, own.map(screening => screening.showing)) is some(asked) {
+    remarks.push(asked)
+  }
+
+  remarks
+}
+
+fn verdict_of(run: Run, viewer: PersonId) -> Verdict {
+  run.buzz.verdicts.get(viewer) else panic("everyone who's admitted gets a verdict")
+}
+
+fn exit_poll(run: Run, polled: [PersonId]) -> Remark {
+  pleased = polled.count(viewer => verdict_of(run, viewer) is :loved | :liked)
+  :exit_poll(polled.size, pleased, polled.count(viewer => run.buzz.sway(viewer) > 0))
+}
+
+fn told_firsthand(run: Run, listener: PersonId, verdict: Verdict) -> PersonId? {
+  words = try run.buzz.heard.get(listener)
+  words.first_where(word => word.verdict == verdict and not word.is_secondhand)?.source
+}
+
+fn recommendation(run: Run, viewer: PersonId) -> Remark? {
+  :recommended(viewer, try told_firsthand(run, viewer, :loved))
+}
+
+fn warning(run: Run, listener: PersonId) -> Remark? {
+  if run.buzz.verdicts.has(listener) or run.buzz.sway(listener) >= 0 { return none }
+  :warned_off(listener, try told_firsthand(run, listener, :disliked))
+}
+
+// Finds a member who's keen on another film, which a companion refuses to try.
+fn compromise(town: Town, party: Party, playing: [Run]) -> Remark? {
+  for other in playing {
+    if party.members.any(id => other.buzz.verdicts.has(id)) { continue }
+    fan = party.members.first_where(id => {
+      outings.accepts(town, id, other) and outings.interest(town, id, other) >= outings.keen
+    }) else continue
+
+    objector = party.members.first_where(id => not outings.accepts(town, id, other)) else continue
+    return :compromise(fan, other.film, objector)
+  }
+
+  none
+}
+
+// Finds the missing showing that the most parties would come to.
+fn request(edit rng: Rng, town: Town, run: Run, showings: [Showing]) -> Remark? {
+  waiting = town.parties.filter(party => outings.enthusiasm(town, party, run) is not none)
+  wishes = Wish.all.map(
+    wish => (wish, waiting.filter(party => would_gain(town, party, run.film, showings, wish)))
+  )
+  (wish, parties) = try wishes.max_by(each => each.1.size)
+  if parties.size < parties_for_a_request { return none }
+  :request(parties[rng.below(parties.size)].members[0], wish)
+}
+
+// Whether the party could make the showing that's wished for, but none that's on those days now.
+fn would_gain(town: Town, party: Party, film: Film, showings: [Showing], wish: Wish) -> Bool {
+  is_served = showings.any(showing => {
+    showing.day.is_weekend() == wish.on_weekend and outings.can_all_make(town, party, showing)
+  })
+
+  not is_served and Day.all.any(day => {
+    wished = Showing {
+      film: film.id,
+      runtime: film.runtime,
+      screen: :small,
+      day,
+      start: wish.start,
+    }
+
+    day.is_weekend() == wish.on_weekend and outings.can_all_make(town, party, wished)
+  })
+}
