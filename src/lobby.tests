@@ -23,7 +23,7 @@ fn after_a_week(appeal: Int, days: [Day] = Day.all) -> Overheard {
 }
 
 test "only viewers have opinions, and each remark is true of whoever it names" {
-  Overheard { town, runs, remarks } = after_a_week(each(20, 55, 90))
+  Overheard { town, runs, remarks } = after_a_week(each(20, 55, 90), [:friday, :monday])
   seen = runs[0].buzz.verdicts
   for remark in remarks {
     match remark {

@@ -27,7 +27,7 @@ pub fn help() -> List<Text> {
       swap                    trade the two screens' showings
       times                   this week's showtimes, which carry over to the next
       next                    open the doors and play the week
-      report, ledger          last week's figures, or every film's so far
+      report, ledger          last week's figures and gossip, or every film so far
       help, quit
     """.lines()
     .map(line => "{line}")

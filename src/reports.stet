@@ -5,8 +5,8 @@ import ./layout
 import ./money { dollars }
 import ./screenings { Screening }
 
-pub fn last_week(cinema: Cinema) -> List<Text> {
-  week = cinema.past_weeks.last() else return ["There are no figures until you've played a week."]
+// `week` is the one that was just played.
+pub fn figures(cinema: Cinema, week: Accounts) -> List<Text> {
   var lines: List<Text> = ["WEEK {cinema.past_weeks.size} AT THE BOX OFFICE"]
   lines += layout.week_grid(week.screenings.map(each => (each.showing, headcount(each))))
   if week.screenings.any(each => each.turned_away > 0) { lines.push("  * people were turned away") }

@@ -1,11 +1,18 @@
 // One sitting at the game: takes the player's lines, and returns the lines to print.
+import random
 import ./cinema { Cinema, Refusal }
 import ./commands { Command, Mistake }
+import ./gossip
 import ./pages
 import ./reports
 import ./schedule { Clash }
 
-pub type Session { seed: Int, cinema: Cinema, has_quit: Bool = false }
+pub type Session {
+  seed: Int,
+  cinema: Cinema,
+  last_report: List<Text> = ["There are no figures until you've played a week."],
+  has_quit: Bool = false,
+}
 
 pub fn Session.new(seed: Int) -> Session { Session { seed, cinema: Cinema.new(seed) } }
 
@@ -49,7 +56,7 @@ fn Session.obey(edit self, command: Command) -> List<Text> {
       pages.showtimes(@cinema)
     }
     :next => @play_week()
-    :report => reports.last_week(@cinema)
+    :report => @last_report
     :ledger => reports.ledger(@cinema)
     :quit => {
       @has_quit = true
@@ -60,6 +67,13 @@ fn Session.obey(edit self, command: Command) -> List<Text> {
 
 fn Session.play_week(edit self) -> List<Text> {
   var lines = @cinema.play_week().map(film => pages.returned(film))
-  lines += reports.last_week(@cinema) + [""]
+  week = @cinema.past_weeks.last() else panic("a week was just played")
+
+  // The gossip has its own random numbers, so that its wording can't change the game.
+  var rng = random.stream(@seed, @cinema.week())
+  talk = gossip.page(edit rng, @cinema.town, @cinema.runs, week.screenings)
+  @last_report = reports.figures(@cinema, week) + [""] + talk
+
+  lines += @last_report + [""]
   lines + if @cinema.is_over() { reports.ending(@cinema) } else { pages.new_week(@cinema) }
 }

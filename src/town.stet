@@ -30,6 +30,8 @@ pub data Person {
   friends: List<PersonId> = [],
 }
 
+pub fn Person.first_name(self) -> Str { @name.cut(' ').0 }
+
 pub fn Person.taste(self, genre: Genre) -> Taste { @tastes[Int(genre)] }
 
 pub fn Person.window(self, day: Day) -> Window? { @windows[Int(day)] }
