@@ -12,9 +12,9 @@ pub const full_price = 9
 pub const matinee_price = 6
 pub const matinees_end = 17 * hour
 
-pub const snacks_per_ticket: Usd = 1.50
-pub const wages_per_showing: Usd = 25
-pub const weekly_rent: Usd = 2_000
+pub const snacks_per_ticket: Usd = 1
+pub const wages_per_showing: Usd = 20
+pub const weekly_rent: Usd = 1_400
 
 fn ticket_price(showing: Showing) -> Size {
   if showing.start < matinees_end { matinee_price } else { full_price }

@@ -24,8 +24,8 @@ test "each film is settled on its own takings, by its own week" {
     (8, 63, Split { distributor: 44.10, house: 18.90 }),
     (11, 99, Split { distributor: 39.60, house: 59.40 }),
   ]
-  expect accounts.snacks() == 28.50 and accounts.wages() == 75
-  expect accounts.profit() == 31.80 - weekly_rent
+  expect accounts.snacks() == 19 and accounts.wages() == 60
+  expect accounts.profit() == 37.30 - weekly_rent
 }
 
 test "a dark week still costs the rent" { expect Accounts.new([], []).profit() == -weekly_rent }

@@ -4,14 +4,14 @@ import ./town { PersonId, Town }
 
 // `sway` is how much a friend's verdict adds to someone's interest in the film.
 pub table Verdict | sway: Int | is_worth_repeating: Bool {
-  loved           | 12        | true
-  liked           | 5         | false
-  shrugged        | -2        | false
-  disliked        | -10       | true
+  loved           | 16        | true
+  liked           | 7         | false
+  shrugged        | -1        | false
+  disliked        | -8        | true
 }
 
-const days_of_talk = 14
-const chance_of_talking = 0.6
+const days_of_talk = 21
+const chance_of_talking = 0.5
 const chance_of_repeating = 0.3
 
 // What `source` thought of the film. It's secondhand if someone else is passing it on.

@@ -21,12 +21,12 @@ fn outcomes(verdict: Verdict) -> Set<List<Int>> {
 }
 
 test "a mild verdict reaches a friend, counts once and goes no further" {
-  expect outcomes(:liked).keys() == [[0, 5, 0, 0]]
+  expect outcomes(:liked).keys() == [[0, 7, 0, 0]]
 }
 
 test "a strong verdict is sometimes passed on, one step and at half strength" {
-  expect outcomes(:loved).keys().sorted() == [[0, 12, 0, 0], [0, 12, 6, 0]]
-  expect outcomes(:disliked).keys().sorted() == [[0, -10, -5, 0], [0, -10, 0, 0]]
+  expect outcomes(:loved).keys().sorted() == [[0, 16, 0, 0], [0, 16, 8, 0]]
+  expect outcomes(:disliked).keys().sorted() == [[0, -8, -4, 0], [0, -8, 0, 0]]
 }
 
 test "a second viewing doesn't change a verdict, and the talk dies down" {

@@ -67,7 +67,7 @@ test "a film can leave after its minimum run, and isn't offered again" {
 test "a cinema that shows nothing goes broke" {
   var cinema = cinema_with([])
   while not cinema.is_over() { _ = cinema.play_week() }
-  expect cinema.week() == 4 and cinema.cash() < 0
+  expect cinema.week() == 5 and cinema.cash() < 0
 }
 
 test "the longest films can fill all 28 evenings" {

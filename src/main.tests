@@ -26,9 +26,9 @@ test "an unknown option is refused" with scenarios {
 test "the game ends by itself when the money runs out" with scenarios {
   with_game(() => {
     played = run_command("--seed 1", input: "next\n".repeat(9))
-    expect played.exit_code == 0 and played.stdout.count("AT THE BOX OFFICE") == 3
+    expect played.exit_code == 0 and played.stdout.count("AT THE BOX OFFICE") == 4
     expect played.stdout.contains(
-      "THE END, after 3 weeks, with -$1,000.00\nThe bank chains the doors."
+      "THE END, after 4 weeks, with -$600.00\nThe bank chains the doors."
     )
   })
 }

@@ -10,4 +10,4 @@ pub fn Run.evenings_owed(self) -> Int { @film.contract.evenings_owed(@weeks_play
 pub fn Run.is_binding(self) -> Bool { 0 < @weeks_played < @film.contract.minimum_weeks }
 
 // The campaign fades as the run goes on, and leaves the film to its reputation.
-pub fn Run.publicity(self) -> Int { @film.publicity * 5 / (5 + @weeks_played) }
+pub fn Run.publicity(self) -> Int { @film.publicity * 8 / (8 + @weeks_played) }

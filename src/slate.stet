@@ -9,9 +9,9 @@ const weeks_on_offer = 3
 
 // The louder a distributor's campaigns, the harder its terms.
 table Distributor | title: Str        | publicity: Int | opening_cut: Int | evenings: Int {
-  studio          | "Monolith"        | 40             | 80               | 14
-  midsize         | "Harbor Pictures" | 26             | 70               | 7
-  independent     | "Lantern Films"   | 13             | 60               | 4
+  studio          | "Monolith"        | 40             | 85               | 14
+  midsize         | "Harbor Pictures" | 24             | 75               | 7
+  independent     | "Lantern Films"   | 10             | 60               | 4
 }
 
 pub data Offer { film: Film, first_week: Int }
@@ -62,7 +62,7 @@ fn invent_film(edit rng: Rng, distributor: Distributor, earlier: [Offer]) -> Fil
     rating: pick_rating(edit rng, genre),
     runtime: if genre is :cartoon { 5 * rng.between(16, 20) } else { 5 * rng.between(18, 32) },
     distributor: distributor.title,
-    publicity: distributor.publicity + rng.between(-4, 4),
+    publicity: distributor.publicity + rng.between(-3, 3),
     stars: (1 + (appeal + rng.between(-30, 30)) / 22).clamp(1, 5),
     appeal,
     contract: invent_contract(edit rng, distributor),
@@ -95,7 +95,7 @@ fn invent_contract(edit rng: Rng, distributor: Distributor) -> Contract {
     minimum_weeks: rng.between(2, 3) + if distributor is :studio { 1 } else { 0 },
     evenings: distributor.evenings,
     opening_cut: distributor.opening_cut + 5 * rng.between(-1, 1),
-    weekly_drop: rng.between(7, 10),
+    weekly_drop: rng.between(10, 12),
     final_cut: 5 * rng.between(5, 7),
   }
 }

@@ -9,14 +9,14 @@ import ./town { Party, PersonId, Town }
 
 // The chance that a party thinks of going out.
 table chance_of_outing(day: Day) -> F64 {
-  :friday   => 0.26
-  :saturday => 0.36
-  :sunday   => 0.26
-  else      => 0.14
+  :friday   => 0.15
+  :saturday => 0.22
+  :sunday   => 0.15
+  else      => 0.07
 }
 
 // With this much enthusiasm, a party that thinks of going out always does.
-const irresistible = 80
+const irresistible = 70
 
 // Returns each of the schedule's showings with its audience, and updates each film's word of mouth.
 pub fn play_week(
