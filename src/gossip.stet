@@ -41,7 +41,7 @@ fn wording(edit rng: Rng, town: Town, genre: Genre, remark: Remark) -> Text {
       reason = if companion.age < wanted.rating.minimum_age { "is too young" } else { "won't go" }
       quote(
         town.people[viewer],
-        "I'd like to see {wanted.title}, but {companion.first_name()} {reason}.",
+        "I wanted to see {wanted.title}, but {companion.first_name()} {reason}.",
       )
     }
     :request(caller, wish) => "Several calls like this one, from "

@@ -5,10 +5,10 @@ test "a compromise names who objected, and why" {
   town = town_of([Person { ..easygoing(0), name: "Ada Dahl" }, child])
   var rng = random.new(1), wanted = plain_run(2).film
   expect wording(edit rng, town, :comedy, :compromise(id_in(town, 0), wanted, id_in(town, 1)))
-    == `Ada Dahl, 40: "I'd like to see Film, but Kit won't go."`
+    == `Ada Dahl, 40: "I wanted to see Film, but Kit won't go."`
   wanted.rating = :teen
   expect wording(edit rng, town, :comedy, :compromise(id_in(town, 0), wanted, id_in(town, 1)))
-    == `Ada Dahl, 40: "I'd like to see Film, but Kit is too young."`
+    == `Ada Dahl, 40: "I wanted to see Film, but Kit is too young."`
 }
 
 test "a film that nobody cares about still gets a line" {

@@ -53,7 +53,7 @@ pub fn overhear(
   anecdotes = [
     rng.choice(polled.filter_map(viewer => recommendation(run, viewer))),
     rng.choice(rng.sample(run.buzz.heard.keys(), poll_size).filter_map(id => warning(run, id))),
-    rng.choice(parties.filter_map(party => compromise(town, party, playing))),
+    rng.choice(parties.filter_map(party => compromise(town, party, run.film, playing))),
   ]
   if rng.choice(anecdotes.filter_map(found => found)) is some(anecdote) { remarks.push(anecdote) }
   if request(edit rng, town, run, own.map(screening => screening.showing)) is some(asked) {
@@ -86,12 +86,13 @@ fn warning(run: Run, listener: PersonId) -> Remark? {
   :warned_off(listener, try told_firsthand(run, listener, :disliked))
 }
 
-// Finds a member who's keen on another film, which a companion refuses to try.
-fn compromise(town: Town, party: Party, playing: [Run]) -> Remark? {
+// Finds a member who would rather have seen another film, which a companion refuses to try.
+fn compromise(town: Town, party: Party, seen: Film, playing: [Run]) -> Remark? {
   for other in playing {
     if party.members.any(id => other.buzz.verdicts.has(id)) { continue }
     fan = party.members.first_where(id => {
-      outings.accepts(town, id, other) and outings.interest(town, id, other) >= outings.keen
+      person = town.people[id]
+      outings.accepts(town, id, other) and person.taste(other.film.genre) > person.taste(seen.genre)
     }) else continue
 
     objector = party.members.first_where(id => not outings.accepts(town, id, other)) else continue

@@ -14,6 +14,8 @@ fn after_a_week(appeal: Int, days: [Day] = Day.all) -> Overheard {
     run.film.appeal = appeal
   }
 
+  runs[1].film.publicity = 10
+
   town = census.invent(edit rng)
   schedule.fill(runs[0].film, Slots { screen: :large, days: copy days, starts: [19 * hour] })
   schedule.fill(runs[1].film, Slots { screen: :small, days: copy Day.all[..], starts: [19 * hour] })
@@ -38,7 +40,8 @@ test "only viewers have opinions, and each remark is true of whoever it names" {
       }
       :compromise(viewer, wanted, objector) => {
         expect seen.has(viewer) and seen.has(objector) and wanted == runs[1].film
-        expect not outings.accepts(town, objector, runs[1])
+        expect outings.accepts(town, viewer, runs[1])
+          and not outings.accepts(town, objector, runs[1])
       }
       :request(caller, _) => { expect outings.accepts(town, caller, runs[0]) }
     }

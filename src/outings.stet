@@ -7,12 +7,12 @@ import ./town { Party, Person, PersonId, Town }
 pub const willing = 30
 
 // With this much, they'll suggest it themselves.
-pub const keen = 50
+const keen = 50
 
 // Friends can talk someone into a film, but only so far.
 const most_sway = 40
 
-pub fn interest(town: Town, id: PersonId, run: Run) -> Int {
+fn interest(town: Town, id: PersonId, run: Run) -> Int {
   // Someone who loved a film will come again with others, and nobody else sees one twice.
   if run.buzz.verdicts.get(id) is some(verdict) {
     return if verdict is :loved { willing } else { 0 }
