@@ -6,6 +6,7 @@ import ./times { Day, Showtime }
 pub type Command =
   | nothing
   | help
+  | rules
   | quit
   | offers
   | films
@@ -29,6 +30,7 @@ pub fn parse(line: Str) -> Command {
   match words {
     [] => :nothing
     ["help"] | ["?"] => :help
+    ["rules"] => :rules
     ["quit"] => :quit
     ["offers"] => :offers
     ["films"] => :films
@@ -42,8 +44,8 @@ pub fn parse(line: Str) -> Command {
     ["run", film, screen] => :run(parse_film(film), parse_screen(screen))
     ["swap"] => :swap
     ["cancel", _, ..] => :cancel(parse_selection(words[1..]))
-    ["show", ..] => fail usage("show 3 large 6:30 9:15, or show 3 small 2pm sat sun")
-    ["cancel", ..] => fail usage("cancel 3, or cancel small, or cancel large 9:15 mon-thu")
+    ["show", ..] => fail usage("show 3 large 6:30 9:30, or show 3 small 2pm sat sun")
+    ["cancel", ..] => fail usage("cancel 3, or cancel small, or cancel large 9:30 mon-thu")
     ["run", ..] => fail usage("run 3 large")
     ["book", ..] => fail usage("book 3")
     ["drop", ..] => fail usage("drop 3")

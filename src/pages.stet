@@ -9,30 +9,6 @@ import ./schedule { Clash, Showing, first_evening_start, last_evening_start }
 import ./slate { Offer, season_weeks }
 import ./times { clock }
 
-pub fn welcome(seed: Int) -> List<Text> {
-  ["THE TWO SCREEN CINEMA (town {seed})", "", "Type help for the commands."]
-}
-
-pub fn help() -> List<Text> {
-  """
-    COMMANDS
-      offers                  films that you can book this week
-      book 3                  sign the contract for film #3
-      films                   your films, and where each contract stands
-      drop 3                  send a film back, before it opens or after its minimum
-      run 3 large             give a film a whole screen, at the usual times
-      show 3 large 6:30 9:15  add showings every day
-      show 3 small 2 sat sun  or on some days: fri, mon-thu, weekend, weekdays
-      cancel small 9:15 mon   remove showings, by any of: film, screen, times, days
-      swap                    trade the two screens' showings
-      times                   this week's showtimes, which carry over to the next
-      next                    open the doors and play the week
-      report, ledger          last week's figures and gossip, or every film so far
-      help, quit
-    """.lines()
-    .map(line => "{line}")
-}
-
 pub fn new_week(cinema: Cinema) -> List<Text> {
   var lines =
     offers("NEW ON OFFER", cinema.offers().filter(offer => offer.first_week == cinema.week()))

@@ -3,6 +3,7 @@ import random
 import ./cinema { Cinema, Refusal }
 import ./commands { Command, Mistake }
 import ./gossip
+import ./guide
 import ./pages
 import ./reports
 import ./schedule { Clash }
@@ -16,7 +17,7 @@ pub type Session {
 
 pub fn Session.new(seed: Int) -> Session { Session { seed, cinema: Cinema.new(seed) } }
 
-pub fn Session.welcome(self) -> List<Text> { pages.welcome(@seed) + [""] + pages.new_week(@cinema) }
+pub fn Session.welcome(self) -> List<Text> { guide.welcome(@seed) + [""] + pages.new_week(@cinema) }
 
 pub fn Session.is_over(self) -> Bool { @has_quit or @cinema.is_over() }
 
@@ -33,7 +34,8 @@ pub fn Session.respond(edit self, line: Str) -> List<Text> {
 fn Session.obey(edit self, command: Command) -> List<Text> {
   match command {
     :nothing => []
-    :help => pages.help()
+    :help => guide.help()
+    :rules => guide.rules()
     :offers => pages.offers("ON OFFER", @cinema.offers())
     :films => pages.bookings(@cinema)
     :book(id) => pages.booked(@cinema.book(id))

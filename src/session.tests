@@ -62,3 +62,17 @@ test "run and swap reach the screens that they name" {
   expect reply_to(lines).contains("large screen, 120 seats: dark")
   expect reply_to(lines + ["swap"]) == reply_to(["book 4", "run 4 large"])
 }
+
+test "the welcome's first steps work in any town" (seed: Int) {
+  var session = Session.new(seed)
+  expect session.welcome().join("\n").contains("book 2, run 2 large, next")
+  for line in ["book 2", "run 2 large", "next"] { _ = session.respond(line) }
+  expect session.cinema.week() == 2
+}
+
+test "every example in the help is a command" {
+  for line in guide.help()[1..] {
+    examples = line.trim().cut_text("  ").0
+    for example in examples.split(',') { expect commands.parse(example) is not :nothing }
+  }
+}

@@ -1,0 +1,73 @@
+// The pages that teach the game.
+import ./accounts
+import ./layout { paragraph }
+import ./money { dollars }
+import ./schedule { Screen, cleaning_minutes, first_evening_start, last_evening_start }
+import ./slate { season_weeks }
+import ./times { clock }
+
+pub fn welcome(seed: Int) -> List<Text> {
+  title: List<Text> = ["THE TWO SCREEN CINEMA (town {seed})", ""]
+  title
+    + paragraph(
+      "You have {Screen.large.seats} seats downstairs, {Screen.small.seats} upstairs, and "
+        + "{season_weeks} weeks to make the place pay. Distributors take most of a film's early "
+        + "money, so the trick is to find the ones that last."
+    )
+    + ["", "To begin, try these, one on each line: book 2, run 2 large, next."]
+    + ["Type help for the commands, and rules for how the business works."]
+}
+
+pub fn rules() -> List<Text> {
+  topic(
+    "Contracts",
+    "Each week of a film's minimum run needs its evening showings, which start from "
+      + "{clock(first_evening_start)} to {clock(last_evening_start)}. \"You keep 30/40/50%\" is "
+      + "your share of its takings in weeks 1, 2, and 3 onward. A film that leaves can't return.",
+  )
+    + topic(
+      "Money",
+      "Tickets are ${accounts.full_price}, or ${accounts.matinee_price} before "
+        + "{clock(accounts.matinees_end)}, and each brings you {dollars(accounts.snacks_per_ticket)} "
+        + "in snacks. A showing costs {dollars(accounts.wages_per_showing)} in wages, and rent is "
+        + "{dollars(accounts.weekly_rent)} a week. If you end a week in debt, you close.",
+    )
+    + topic(
+      "Screens",
+      "Showings start from noon to 11pm, with {cleaning_minutes} minutes to clean up after each. "
+        + "Two films can share a screen.",
+    )
+    + topic(
+      "The town",
+      "People come in couples, families and groups. One has to be keen, and all have to be "
+        + "willing, old enough and free. Retirees have all day but leave by 9, children need a "
+        + "parent and an early night, workers get out at 6, and the young stay up late.",
+    )
+    + topic(
+      "Gossip",
+      "Ads fill the first week, and then fade. After that it's what viewers tell their friends. A "
+        + "quiet film that nearly everyone enjoys may take a month to catch on.",
+    )
+}
+
+fn topic(name: Str, text: Str) -> List<Text> { paragraph(text, lead: name.pad_end(11)) }
+
+pub fn help() -> List<Text> {
+  """
+    COMMANDS
+      offers                  films that you can book this week
+      book 3                  sign the contract for film #3
+      films                   your films, and where each contract stands
+      drop 3                  send a film back, before it opens or after its minimum
+      run 3 large             give a film a whole screen, at the usual times
+      show 3 large 6:30 9:30  add showings every day
+      show 3 small 2 sat sun  or on some days: fri, mon-thu, weekend, weekdays
+      cancel small 9:30 mon   remove showings, by any of: film, screen, times, days
+      swap                    trade the two screens' showings
+      times                   this week's showtimes, which carry over to the next
+      next                    open the doors and play the week
+      report, ledger          last week's figures and gossip, or all films so far
+      rules, help, quit
+    """.lines()
+    .map(line => "{line}")
+}
