@@ -8,3 +8,24 @@ expect_text() {
 
 printf 'help\nquit\n' | "$PROGRAM" > out
 expect_text 'COMMANDS'
+
+# A town plays out the same way each time, and another town doesn't.
+printf 'book 2\nrun 2 large\nnext\nnext\n' > moves
+"$PROGRAM" --seed 7 < moves > out
+expect_text 'WEEK 2 AT THE BOX OFFICE'
+"$PROGRAM" --seed 7 < moves | cmp - out
+if "$PROGRAM" --seed 8 < moves | tail -n 20 | grep -qF "$(grep 'WEEK 3 OF 20' out)"; then
+  echo 'two towns earned the same'
+  exit 1
+fi
+
+# The fullest week there can be, with an 80-minute film, and a line of a megabyte.
+{
+  echo 'book 1'
+  echo 'show 1 large 12 1:40 3:20 5 6:40 8:20 10'
+  printf 'show 1 small 12 1:40 3:20 5 6:40 8:20 10'
+  yes ' mon-sun' | head -n 131072 | tr -d '\n'
+  printf '\nnext\n'
+} | "$PROGRAM" --seed 7 > out
+expect_text '98 showings'
+expect_text 'WEEK 1 AT THE BOX OFFICE'

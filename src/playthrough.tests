@@ -1,0 +1,115 @@
+// Types generated commands at the game, and checks the rules after each.
+import ./cinema { Cinema }
+import ./films { FilmId }
+import ./schedule { Screen, Selection, Slots }
+import ./session { Session }
+import ./times { Day, Showtime, hour }
+
+type Pick = Int where 0 <= it <= 4
+
+type Move =
+  | book(Pick)
+  | drop(Pick)
+  | dedicate(Pick, Screen)
+  | show(Pick, Screen, Day, Showtime)
+  | cancel(Screen, Day)
+  | swap
+  | try_to_open
+  | honor_contracts_and_open
+
+fn pick(ids: [FilmId], choice: Pick) -> FilmId {
+  if ids.is_empty() { FilmId(0) } else { ids[choice % ids.size] }
+}
+
+// A move may be refused, which is part of the game.
+fn attempt(edit cinema: Cinema, move: Move) {
+  booked = cinema.runs.map(run => run.film.id)
+  match move {
+    :book(choice) => {
+      _ = cinema.book(pick(cinema.offers().map(offer => offer.film.id), choice))
+    }
+    :drop(choice) => { _ = cinema.drop(pick(booked, choice)) }
+    :dedicate(choice, screen) => cinema.dedicate(pick(booked, choice), screen)
+    :show(choice, screen, day, start) =>
+      cinema.show(pick(booked, choice), Slots { screen, days: [day], starts: [start] })
+    :cancel(screen, day) => { _ = cinema.cancel(Selection { screen, days: [day] }) }
+    :swap => cinema.swap_screens()
+    :try_to_open | :honor_contracts_and_open => { _ = cinema.play_week() }
+  }
+}
+
+// Deals out the 6pm and 9pm slots to the films that are owed them.
+fn honor_contracts(edit cinema: Cinema) {
+  _ = cinema.cancel(Selection {})
+  var slot = 0
+  for run in copy cinema.runs {
+    for _ in 0..run.evenings_owed() {
+      start = if slot / 7 % 2 == 0 { 18 * hour } else { 21 * hour }
+      cinema.show(run.film.id, Slots {
+        screen: Screen.all[slot / 14],
+        days: [Day.all[slot % 7]],
+        starts: [start],
+      })
+
+      slot += 1
+    }
+  }
+}
+
+test "whatever the player does, the contracts can be honored, and are" (
+  seed: u8,
+  moves: List<Move>,
+) {
+  var cinema = Cinema.new(seed)
+  for move in moves {
+    if cinema.is_over() { break }
+    if move is :honor_contracts_and_open {
+      honor_contracts(edit cinema)
+      attempt(edit cinema, move)
+    } else {
+      attempt(edit cinema, move) catch _ {}
+    }
+
+    for showing in cinema.schedule.showings {
+      expect cinema.runs.count(
+        run => run.film.id == showing.film and run.film.runtime == showing.runtime
+      ) == 1
+    }
+  }
+
+  for at, week in cinema.past_weeks {
+    expect week.tickets() == week.screenings.sum(screening => screening.tickets)
+    for statement in week.statements {
+      film = statement.film
+      expect cinema.statements(film.id).count(each => each.week == statement.week) == 1
+      if statement.week <= film.contract.minimum_weeks {
+        expect week.screenings.count(
+          each => each.showing.film == film.id and each.showing.is_evening()
+        ) >= film.contract.evenings
+      }
+
+      if statement.week < film.contract.minimum_weeks
+          and cinema.past_weeks.get(at + 1) is some(next) {
+        expect next.statements.any(each => each.film == film and each.week == statement.week + 1)
+      }
+    }
+  }
+}
+
+const vocabulary = """
+  book drop run show cancel swap times next report ledger films offers rules help
+  1 2 4 #5 0 99999999999999999999 large small 7 9:30pm 23:00 noon sat mon-thu - : é
+  """
+
+test "no line crashes the game, or gets a reply that's wider than a terminal" (
+  lines: List<List<u8>>,
+) {
+  words = vocabulary.words().list()
+  var session = Session.new(1)
+  for line in ["book 1", "book 4", "run 1 large", "run 4 small"] { _ = session.respond(line) }
+  for picks in lines {
+    if session.is_over() { break }
+    reply = session.respond(picks.map(at => words[Int(at) % words.size]).join(" "))
+    expect reply.all(line => line.size <= 80)
+  }
+}

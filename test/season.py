@@ -1,0 +1,86 @@
+#!/usr/bin/env python3
+"""Plays whole seasons through pipes, as a person would, and audits the figures that are printed."""
+import os
+import re
+import subprocess
+from fractions import Fraction
+
+
+class Game:
+    def __init__(self, seed):
+        self.process = subprocess.Popen(
+            [os.environ["PROGRAM"], "--seed", str(seed)],
+            stdin=subprocess.PIPE, stdout=subprocess.PIPE, text=True)
+        self.say("")
+
+    def say(self, command):
+        """Returns the reply. A line that isn't a command follows it, to mark where it ends."""
+        self.process.stdin.write(f"{command}\nmarker\n")
+        self.process.stdin.flush()
+        reply = ""
+        while (line := self.process.stdout.readline()) and "isn't a command" not in line:
+            assert len(line) <= 81, line
+            reply += line
+        return reply.lstrip("\n")
+
+
+def money(text):
+    return Fraction(text.replace("$", "").replace(",", ""))
+
+
+def read_offers(page):
+    """Returns each film's stars and its shares by week."""
+    found = re.findall(r"#(\d+) .*?Critics:\s+(\d).*?You\s+keep\s+([\d/]+)%", page, re.S)
+    return {film: (int(stars), [int(n) for n in shares.split("/")]) for film, stars, shares in found}
+
+
+def audit(page, shares, weeks_played):
+    """Works out the week from its headcounts and the offers' terms, and returns the profit."""
+    tickets, takings, showings = {}, {}, 0
+    for hour, film, cells in re.findall(r"^ +(\d+):\d\dpm-\S+ *#(\d+)(.*)$", page, re.M):
+        counts = [int(n) for n in re.findall(r"\d+", cells)]
+        price = 6 if int(hour) % 12 < 5 else 9
+        tickets[film] = tickets.get(film, 0) + sum(counts)
+        takings[film] = takings.get(film, 0) + sum(counts) * price
+        showings += len(counts)
+
+    rows = re.findall(r"^  #(\d+) .*?  +(\d+) +(\d+) +\S+ +(\$\S+) +(\d+)% +(\$\S+)$", page, re.M)
+    assert {row[0] for row in rows} == set(tickets), page
+    kept = 0
+    for film, week, sold, gross, cut, share in rows:
+        weeks_played[film] = weeks_played.get(film, 0) + 1
+        percent = shares[film][min(weeks_played[film], len(shares[film])) - 1]
+        assert (int(week), int(sold), int(cut)) == (weeks_played[film], tickets[film], 100 - percent)
+        assert (money(gross), money(share)) == (takings[film], Fraction(takings[film] * percent, 100))
+        kept += money(share)
+
+    snacks, wages, rent = sum(tickets.values()), 20 * showings, 1400
+    profit = kept + snacks - wages - rent
+    printed = [money(cell) for cell in re.search(r"to distributors.*\n(.*)", page)[1].split()]
+    assert printed == [sum(takings.values()) - kept, kept, snacks, -wages, -rent, profit], page
+    return profit
+
+
+def play(seed):
+    """Keeps each film for five weeks, and returns how many weeks the cinema lasted."""
+    game, cash, on_screen, shares, weeks_played = Game(seed), 5000, {}, {}, {}
+    for week in range(1, 21):
+        for screen in ["large", "small"]:
+            if screen in on_screen and weeks_played[on_screen[screen]] < 5:
+                continue
+            offers = read_offers(game.say("offers"))
+            film = max(offers, key=lambda number: offers[number][0])
+            on_screen[screen], shares[film] = film, offers[film][1]
+            assert game.say(f"book {film}").startswith("Booked")
+            game.say(f"run {film} {screen}")
+
+        page = game.say("next")
+        cash += audit(page, shares, weeks_played)
+        assert money(re.search(r"(OF 20|weeks?), with (\S+)", page)[2]) == cash
+        assert ("THE END" in page) == (week == 20 or cash < 0)
+        if "THE END" in page:
+            assert game.process.wait(timeout=10) == 0
+            return week
+
+
+assert 20 in [play(seed) for seed in range(1, 7)]
