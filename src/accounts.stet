@@ -52,6 +52,9 @@ fn settle(run: Run, week: [Screening]) -> Statement {
 pub data Accounts { statements: List<Statement>, screenings: List<Screening> }
 
 pub fn Accounts.new(runs: [Run], take screenings: List<Screening>) -> Accounts {
+  // Every film is settled, by its own contract.
+  claim result.statements == runs.map(run => settle(run, old screenings))
+
   Accounts { statements: runs.map(run => settle(run, screenings)), screenings }
 }
 

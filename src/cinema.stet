@@ -34,6 +34,15 @@ pub type Cinema {
   // The contracts never demand more evenings than the screens have.
   claim @runs.sum(run => run.evenings_owed()) <= evenings_per_week
 
+  // Whatever the player does, a film that has opened stays until its minimum run is over.
+  claim every method {
+    every run in old @runs {
+      if 0 < run.weeks_played < run.film.contract.minimum_weeks {
+        any kept in @runs { kept.film.id == run.film.id }
+      }
+    }
+  }
+
 pub fn Cinema.new(seed: Int) -> Cinema {
   var rng = random.new(seed)
   offers = slate.invent(edit rng)
@@ -74,11 +83,6 @@ pub fn Cinema.book(edit self, id: FilmId) -> Film {
 
 // Sends a film back to its distributor.
 pub fn Cinema.drop(edit self, id: FilmId) -> Film {
-  // A film that has opened stays until its minimum run is over.
-  claim every run in old @runs {
-    if 0 < run.weeks_played < run.film.contract.minimum_weeks { @runs.has(run) }
-  }
-
   at = @find_run(id) else fail Refusal.not_booked(id)
   if @runs[at].is_binding() { fail Refusal.minimum_not_served(@runs[at]) }
   _ = @schedule.cancel(Selection { film: id })

@@ -60,6 +60,10 @@ pub spec fn suits(town: Town, party: Party, run: Run, showing: Showing) -> Bool 
 // `run` and `showing` are positions in the lists that `plans` was given.
 pub data Plan { run: Size, showing: Size, enthusiasm: Int }
 
+spec fn has_plan(found: [Plan], run: Int, showing: Int) -> Bool {
+  any plan in found { plan.run == run and plan.showing == showing }
+}
+
 // Returns the showings that a party would go to, best first. The film matters more than the time.
 pub fn plans(
   town: Town,
@@ -74,10 +78,39 @@ pub fn plans(
       and suits(town, party, runs[plan.run], showings[plan.showing])
   }
 
+  // No showing that the party wants and can make is left out.
+  claim every r, run in runs {
+    every s, showing in showings {
+      if enthusiasm(town, party, run) is not none and suits(town, party, run, showing) {
+        has_plan(result, r, s)
+      }
+    }
+  }
+
   var found = List<Plan>()
   for run_at, run in runs {
+    invariant every r in 0..run_at {
+      every s, each in showings {
+        if enthusiasm(town, party, runs[r]) is not none and suits(town, party, runs[r], each) {
+          has_plan(found, r, s)
+        }
+      }
+    }
+
     level = enthusiasm(town, party, run) else continue
     for showing_at, showing in showings {
+      invariant every r in 0..run_at {
+        every s, each in showings {
+          if enthusiasm(town, party, runs[r]) is not none and suits(town, party, runs[r], each) {
+            has_plan(found, r, s)
+          }
+        }
+      }
+
+      invariant every s in 0..showing_at {
+        if suits(town, party, run, showings[s]) { has_plan(found, run_at, s) }
+      }
+
       if showing.film == run.film.id and can_all_make(town, party, showing) {
         found.push(Plan { run: run_at, showing: showing_at, enthusiasm: level })
       }
