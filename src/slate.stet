@@ -52,12 +52,17 @@ fn invent_film(edit rng: Rng, distributor: Distributor, earlier: [Offer]) -> Fil
     title = titles.invent_title(edit rng, genre)
   }
 
+  var premise = titles.invent_premise(edit rng, genre)
+  while earlier.any(offer => offer.film.premise == premise) {
+    premise = titles.invent_premise(edit rng, genre)
+  }
+
   // A quiet film has nothing else to sell it, so the ones that get distributed tend to be better.
   appeal = rng.between(15, 85) + if distributor is :independent { 12 } else { 0 }
   Film {
     id: FilmId(earlier.size + 1),
     title,
-    premise: titles.invent_premise(edit rng, genre),
+    premise,
     genre,
     rating: pick_rating(edit rng, genre),
     runtime: if genre is :cartoon { 5 * rng.between(16, 20) } else { 5 * rng.between(18, 32) },
@@ -69,7 +74,8 @@ fn invent_film(edit rng: Rng, distributor: Distributor, earlier: [Offer]) -> Fil
   }
 }
 
-// Avoids the genres of the last two films, so that there's a choice.
+// Avoids the genres of the last two films. That gives the player a choice, and keeps any one genre
+// from running out of titles or premises.
 fn pick_genre(edit rng: Rng, distributor: Distributor, earlier: [Offer]) -> Genre {
   usual: List<Genre> = match distributor {
     :studio => [:action, :action, :cartoon, :comedy]

@@ -3,10 +3,11 @@ fn slate_for(seed: Int) -> List<Offer> {
   invent(edit rng)
 }
 
-test "films are numbered from 1, and no title comes twice" (seed: Int) {
+test "films are numbered from 1, and no title or premise comes twice" (seed: Int) {
   offers = slate_for(seed)
   for at, offer in offers { expect Int(offer.film.id) == at + 1 }
   expect Set.of(offers.map(offer => offer.film.title)).size == offers.size
+  expect Set.of(offers.map(offer => offer.film.premise)).size == offers.size
 }
 
 test "there's a choice of films in every week" (seed: Int) {

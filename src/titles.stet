@@ -25,7 +25,7 @@ fn title_halves(genre: Genre) -> (Str, Str) {
       "Convoy/Protocol/Velocity/Reckoning/Horizon/Payload/Pursuit/Voltage",
     )
     :comedy => (
-      "The Wrong/My Other/Honk for the/The Accidental/Never Trust a/Bring Your Own/The Spare",
+      "The Wrong/My Other/Honk for the/The Accidental/Never Trust the/Bring Your Own/The Spare",
       "Mayor/Dentist/Best Man/Bishop/Llama/Landlord/Astronaut/Uncle",
     )
     :drama => (
@@ -42,7 +42,7 @@ fn title_halves(genre: Genre) -> (Str, Str) {
     )
     :mystery => (
       "Death of a/The Vanishing/Alibi for a/The Second/Ask the/The Left-Handed/Exit the",
-      "Botanist/Witness/Organist/Lodger/Colonel/Beekeeper/Notary/Twin",
+      "Botanist/Witness/Florist/Lodger/Colonel/Beekeeper/Notary/Twin",
     )
     :cartoon => (
       "Captain/Little/Professor/Hooray for/Here Comes/Brave Sir/Goodnight,",
