@@ -12,3 +12,17 @@
 4. Each week's takings split exactly as contracted, and my share never falls as a film ages.
 5. A film plays out its minimum run, and I can never sign more than my screens can honor.
 6. No showing sells more tickets than it has seats, and nobody is in two places at once.
+
+## Other rules
+The game's `rules` page gives the prices, costs and hours.
+- A week runs from Friday to Thursday. `weekend` means Saturday and Sunday, and a bare `7` is 7pm.
+- An offer is open for three weeks, and a film's age counts from its first week here.
+- A booking can be called off at no cost until the film opens.
+- A film that's past its minimum and has no showings goes back when the week is played.
+- A minimum run that would outlast the season costs nothing extra.
+- `run` replaces everything on its screen, with 6:30pm and a later show daily, and 2pm at weekends.
+- If one showing of a `show` command would overlap, none of them is added.
+- A person goes out at most once a week, and only sees a film again if they loved it.
+- A group is seated whole or not at all. If its first choice is full, it tries its others that day.
+- A viewer talks for three weeks. A strong verdict may be passed on once more, at half strength.
+- A film's appeal is never printed. The critics' stars and the usher's poll are rough guides to it.
