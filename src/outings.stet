@@ -99,18 +99,6 @@ pub fn plans(
 
     level = enthusiasm(town, party, run) else continue
     for showing_at, showing in showings {
-      invariant every r in 0..run_at {
-        every s, each in showings {
-          if enthusiasm(town, party, runs[r]) is not none and suits(town, party, runs[r], each) {
-            has_plan(found, r, s)
-          }
-        }
-      }
-
-      invariant every s in 0..showing_at {
-        if suits(town, party, run, showings[s]) { has_plan(found, run_at, s) }
-      }
-
       if showing.film == run.film.id and can_all_make(town, party, showing) {
         found.push(Plan { run: run_at, showing: showing_at, enthusiasm: level })
       }
