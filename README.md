@@ -3,7 +3,7 @@
 A terminal game. You run a movie house with 120 seats downstairs and 40 upstairs, for 20 weeks. You
 book invented films, set their showtimes, and decide from the figures and the lobby gossip what to
 hold over. Distributors take most of the early money, and a quiet film may need a month for the
-town's 2,600 or so people to tell each other about it.
+town's 2,800 or so people to tell each other about it.
 
 ## Playing
 
@@ -35,10 +35,11 @@ The schedule carries over, so `next` alone holds both films for another week. A 
 - No showing sells more tickets than it has seats.
 - A film's weekly takings are the price of its tickets. The distributor gets exactly its percentage
   for that week of the run, and the house gets the rest. The house's percentage rises each week until
-  the contract's last step. Counting the weeks, adding up the cash and printing it are only tested.
+  the contract's last step. Which price applies, counting the weeks, and adding up and printing the
+  cash are only tested.
 - A film that has opened stays booked until its minimum run is over, and a week is played exactly
-  when every such run has its evening showings. Contracts never claim more than 28 evenings a week.
-  Counting a film's evenings, and that 28 always fit, are only tested.
+  when every film in its minimum has its evening showings. Contracts never claim more than 28
+  evenings a week. Counting a film's evenings, and that 28 always fit, are only tested.
 
 ## What's only tested
 
