@@ -1,6 +1,6 @@
 // Invents a town. It's made of circles, which are three households with similar tastes.
-import arrays
 import random { Rng }
+import ./films { Genre }
 import ./town { Crowd, Party, Person, PersonId, Taste, Town, Window }
 import ./times { Day, hour }
 
@@ -38,7 +38,7 @@ pub fn invent(edit rng: Rng) -> Town {
 
 // Each household goes out as a couple, or with its children. One from each also go out together.
 fn add_circle(edit rng: Rng, edit town: Town, circle: Circle) {
-  leanings = arrays.map([0; 7], _ => rng.between(-10, 10))
+  leanings = Genre.all.map(_ => rng.between(-10, 10))
   var gang = List<PersonId>()
   for _ in 0..households_per_circle {
     surname = pick(edit rng, surnames)
@@ -81,7 +81,7 @@ fn add_friends(edit rng: Rng, edit town: Town, first: Int, count: Int) {
   }
 }
 
-fn invent_person(edit rng: Rng, crowd: Crowd, surname: Str, leanings: [Int; 7]) -> Person {
+fn invent_person(edit rng: Rng, crowd: Crowd, surname: Str, leanings: [Int]) -> Person {
   var tastes = usual_tastes(crowd), windows: [Window?; 7] = [none; 7]
   for at, leaning in leanings { tastes[at] += leaning + rng.between(-10, 10) }
 

@@ -1,5 +1,3 @@
-import ./films { Genre }
-
 pub fn town_for(seed: Int) -> Town {
   var rng = random.new(seed)
   invent(edit rng)
