@@ -43,6 +43,20 @@ pub type Cinema {
     }
   }
 
+  // Only playing a week ages a film, changes its word of mouth or adds to the accounts. No command
+  // changes a contract: a run is either just as it was, or a new booking on the terms offered.
+  claim every method except [play_week] {
+    identical(@past_weeks, old @past_weeks)
+      and identical(@slate, old @slate)
+      and every run in @runs {
+        (any was in old @runs { identical(run, was) })
+          or (run.weeks_played == 0 and any offer in old @slate { offer.film == run.film })
+      }
+  }
+
+  // Nothing changes the townspeople.
+  claim every method { identical(@town, old @town) }
+
 pub fn Cinema.new(seed: Int) -> Cinema {
   var rng = random.new(seed)
   offers = slate.invent(edit rng)
@@ -111,6 +125,31 @@ pub fn Cinema.play_week(edit self) -> List<Film> {
     if run.weeks_played < run.film.contract.minimum_weeks {
       (old @schedule).evenings(run.film.id) >= run.film.contract.evenings
     }
+  }
+
+  claim if fails { identical(self, old self) }
+  claim @schedule.showings == old @schedule.showings
+
+  // The films that have showings each age by one week and keep their contracts. The rest go back.
+  spec shown = (old @runs).filter(run => (old @schedule).has_film(run.film.id))
+  claim if succeeds {
+    @runs.size == shown.size and every at, was in shown {
+      @runs[at].film == was.film and @runs[at].weeks_played == was.weeks_played + 1
+    }
+  }
+
+  claim if succeeds {
+    result == (old @runs).filter(run => not @schedule.has_film(run.film.id)).map(run => run.film)
+  }
+
+  // The accounts gain one week, which settles each of those films at its new age.
+  claim if succeeds {
+    @past_weeks.last() is some(week)
+      and identical(@past_weeks, old @past_weeks + [week])
+      and week.statements.size == @runs.size
+      and every at, run in @runs {
+        week.statements[at].film == run.film and week.statements[at].week == run.weeks_played
+      }
   }
 
   for run in @runs {

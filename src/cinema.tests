@@ -64,6 +64,20 @@ test "a film can leave after its minimum run, and isn't offered again" {
   expect cinema.book(FilmId(2)) fails :not_on_offer(_)
 }
 
+test "each film ages from its own opening, and only when a week is played" {
+  var cinema = cinema_with([2])
+  cinema.show_daily(2, :large, 19 * hour)
+  _ = cinema.play_week()
+  _ = cinema.book(FilmId(4))
+  expect cinema.play_week() fails :too_few_evenings(_, 0)
+  cinema.show_daily(4, :small, 19 * hour)
+  cinema.swap_screens()
+  expect cinema.runs.map(run => run.weeks_played) == [1, 0]
+  _ = cinema.play_week()
+  expect cinema.runs.map(run => run.weeks_played) == [2, 1]
+  expect cinema.past_weeks.map(week => week.statements.map(each => each.week)) == [[1], [2, 1]]
+}
+
 test "a cinema that shows nothing goes broke" {
   var cinema = cinema_with([])
   while not cinema.is_over() { _ = cinema.play_week() }

@@ -18,6 +18,13 @@ table chance_of_outing(day: Day) -> F64 {
 // With this much enthusiasm, a party that thinks of going out always does.
 const irresistible = 70
 
+// The films, their contracts and their ages are the same. Only the word of mouth may differ.
+pub spec fn are_same_bookings(before: [Run], now: [Run]) -> Bool {
+  now.size == before.size and every at in 0..now.size {
+    now[at].film == before[at].film and now[at].weeks_played == before[at].weeks_played
+  }
+}
+
 // Returns each of the schedule's showings with its audience, and updates each film's word of mouth.
 pub fn play_week(
   edit rng: Rng,
@@ -25,6 +32,8 @@ pub fn play_week(
   schedule: Schedule,
   edit runs: [Run],
 ) -> List<Screening> {
+  claim are_same_bookings(old runs, runs)
+
   var week = List<Screening>(), been_out = Set<PersonId>(), queue = copy town.parties
   for day in Day.all {
     var today =
@@ -53,6 +62,8 @@ fn go_out(
   edit today: [Screening],
   edit runs: [Run],
 ) -> Bool {
+  claim are_same_bookings(old runs, runs)
+
   ideal_start = rng.between(16 * hour, 22 * hour)
   plans = outings.plans(town, party, runs, today.map(screening => screening.showing), ideal_start)
   favorite = plans.first() else return false
