@@ -4,7 +4,7 @@ import ./accounts { Accounts, Statement }
 import ./census
 import ./films { Film, FilmId }
 import ./money { Usd }
-import ./runs { Run }
+import ./runs { Run, are_distinct }
 import ./schedule { Schedule, Screen, Selection, Slots }
 import ./slate { Offer, season_weeks }
 import ./town { Town }
@@ -33,6 +33,14 @@ pub type Cinema {
 }
   // The contracts never demand more evenings than the screens have.
   claim @runs.sum(run => run.evenings_owed()) <= evenings_per_week
+
+  // No film is booked twice.
+  claim are_distinct(@runs)
+
+  // Every showing is of a booked film, and has that film's running time.
+  claim every showing in @schedule.showings {
+    any run in @runs { showing.is_of(run.film) }
+  }
 
   // Whatever the player does, a film that has opened stays until its minimum run is over.
   claim every method {

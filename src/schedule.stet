@@ -20,6 +20,11 @@ pub const last_evening_start = 21 * hour + 30
 
 pub data Showing { film: FilmId, runtime: Runtime, screen: Screen, day: Day, start: Showtime }
 
+// The showing is of this film, and lasts as long as the film does.
+pub spec fn Showing.is_of(self, film: Film) -> Bool {
+  @film == film.id and @runtime == film.runtime
+}
+
 pub fn Showing.end(self) -> Int { @start + @runtime }
 
 // When the screen is ready for its next showing.
@@ -68,6 +73,7 @@ pub data Slots { screen: Screen, days: List<Day>, starts: List<Showtime> }
 // Adds a showing in every slot, or in none of them.
 pub fn Schedule.fill(edit self, film: Film, slots: Slots) {
   claim if fails { @showings == old @showings }
+  claim every showing in @showings { (old @showings).has(showing) or showing.is_of(film) }
 
   var filled = copy self
   for day in slots.days {
@@ -81,6 +87,8 @@ pub fn Schedule.fill(edit self, film: Film, slots: Slots) {
 
 // Gives a film a screen to itself, with two showings each evening and a matinee at weekends.
 pub fn Schedule.dedicate(edit self, film: Film, screen: Screen) {
+  claim every showing in @showings { (old @showings).has(showing) or showing.is_of(film) }
+
   early = 18 * hour + 30
   late = (early + film.runtime + cleaning_minutes).round_up(15)
   _ = @cancel(Selection { screen })
