@@ -6,6 +6,7 @@ import ./films { Film, FilmId }
 import ./money { Usd }
 import ./runs { Run, are_distinct }
 import ./schedule { Schedule, Screen, Selection, Slots }
+import ./screenings { showings_of }
 import ./slate { Offer, season_weeks }
 import ./town { Town }
 import ./turnout
@@ -158,6 +159,12 @@ pub fn Cinema.play_week(edit self) -> List<Film> {
       and every at, run in @runs {
         week.statements[at].film == run.film and week.statements[at].week == run.weeks_played
       }
+  }
+
+  // What's screened is just what was scheduled.
+  claim if succeeds {
+    @past_weeks.last() is some(week)
+      and is_permutation(showings_of(week.screenings), @schedule.showings)
   }
 
   for run in @runs {

@@ -17,6 +17,10 @@ pub type Screening {
   claim @tickets == @parties.sum(party => party.members.size)
   claim @tickets <= @showing.screen.seats
 
+pub spec fn showings_of(screenings: [Screening]) -> [Showing] {
+  screenings.map(each => each.showing)
+}
+
 pub fn Screening.new(showing: Showing) -> Screening { Screening { showing } }
 
 pub fn Screening.has_room(self, party: Party) -> Bool {

@@ -3,7 +3,7 @@ import random { Rng }
 import ./outings
 import ./runs { Run }
 import ./schedule { Schedule }
-import ./screenings { Screening }
+import ./screenings { Screening, showings_of }
 import ./times { Day, hour }
 import ./town { Party, PersonId, Town }
 
@@ -32,16 +32,26 @@ pub fn play_week(
   schedule: Schedule,
   edit runs: [Run],
 ) -> List<Screening> {
+  // Each of the schedule's showings is screened once, and nothing else is.
+  claim is_permutation(showings_of(result), schedule.showings)
+
   claim are_same_bookings(old runs, runs)
 
   var week = List<Screening>(), been_out = Set<PersonId>(), queue = copy town.parties
-  for day in Day.all {
+  for day_at, day in Day.all {
+    invariant is_permutation(
+      showings_of(week),
+      schedule.showings.filter(each => Int(each.day) < day_at),
+    )
+
     var today =
       schedule.showings.filter(showing => showing.day == day).map(showing => Screening.new(showing))
 
     // Nobody is always first in line.
     rng.shuffle(edit queue)
     for party in queue {
+      invariant showings_of(today) == schedule.showings.filter(showing => showing.day == day)
+
       if not rng.chance(chance_of_outing(day)) { continue }
       if party.members.any(id => been_out.has(id)) { continue }
       if go_out(edit rng, town, party, edit today, edit runs) { been_out.extend(party.members) }
@@ -62,6 +72,7 @@ fn go_out(
   edit today: [Screening],
   edit runs: [Run],
 ) -> Bool {
+  claim showings_of(today) == showings_of(old today)
   claim are_same_bookings(old runs, runs)
 
   ideal_start = rng.between(16 * hour, 22 * hour)
