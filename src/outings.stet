@@ -21,8 +21,37 @@ fn interest(town: Town, id: PersonId, run: Run) -> Int {
   town.people[id].taste(run.film.genre) + run.publicity() + min(run.buzz.sway(id), most_sway)
 }
 
+// The next three state the rules for claims. They have their own numbers and share no helper with
+// the code, so that a slip in one can't change both.
+spec fn newcomers_interest(town: Town, id: PersonId, run: Run) -> Int {
+  words = run.buzz.heard.get(id) else []
+  talk = words.sum(word => word.verdict.sway / if word.is_secondhand { 2 } else { 1 })
+  ads = run.film.publicity * 8 / (8 + run.weeks_played)
+  town.people[id].tastes[Int(run.film.genre)] + ads + min(talk, 40)
+}
+
+pub spec fn will_accept(town: Town, id: PersonId, run: Run) -> Bool {
+  0 <= Int(id) < town.people.size
+    and town.people[id].age >= run.film.rating.minimum_age
+    and match run.buzz.verdicts.get(id) {
+      some(verdict) => verdict is :loved
+      none => newcomers_interest(town, id, run) >= 30
+    }
+}
+
+// Everyone accepts the film, and someone who hasn't seen it is keen.
+pub spec fn wants(town: Town, party: Party, run: Run) -> Bool {
+  (every id in party.members { will_accept(town, id, run) }) and any id in party.members {
+    not run.buzz.verdicts.has(id) and newcomers_interest(town, id, run) >= 50
+  }
+}
+
 pub fn accepts(town: Town, id: PersonId, run: Run) -> Bool {
+  claim result == will_accept(town, id, run)
+
+  // Nobody is let in under age, or is taken back to a film that they didn't love.
   claim if result { town.people[id].age >= run.film.rating.minimum_age }
+  claim if result { run.buzz.verdicts.get(id) is none | some(:loved) }
 
   town.people[id].age >= run.film.rating.minimum_age and interest(town, id, run) >= willing
 }
@@ -39,6 +68,8 @@ pub fn can_all_make(town: Town, party: Party, showing: Showing) -> Bool {
 // How much a party wants to see a film, or none if it won't go. The keenest and the most reluctant
 // member count equally, so a film that suits everyone can beat one member's favorite.
 pub fn enthusiasm(town: Town, party: Party, run: Run) -> Int? {
+  claim (result is not none) == wants(town, party, run)
+
   if not party.members.all(id => accepts(town, id, run)) { return none }
   interests = party.members.map(id => interest(town, id, run))
   highest = try interests.max()
@@ -49,8 +80,7 @@ pub fn enthusiasm(town: Town, party: Party, run: Run) -> Int? {
 // The showing is of this film, and every member accepts it and is free from its start to its end.
 pub spec fn suits(town: Town, party: Party, run: Run, showing: Showing) -> Bool {
   showing.film == run.film.id and every id in party.members {
-    0 <= Int(id) < town.people.size
-      and accepts(town, id, run)
+    will_accept(town, id, run)
       and town.people[id].windows[Int(showing.day)] is some(window)
       and window.from <= showing.start
       and showing.start + showing.runtime <= window.until
@@ -75,15 +105,14 @@ pub fn plans(
   claim every plan in result {
     plan.run < runs.size
       and plan.showing < showings.size
+      and wants(town, party, runs[plan.run])
       and suits(town, party, runs[plan.run], showings[plan.showing])
   }
 
   // No showing that the party wants and can make is left out.
   claim every r, run in runs {
     every s, showing in showings {
-      if enthusiasm(town, party, run) is not none and suits(town, party, run, showing) {
-        has_plan(result, r, s)
-      }
+      if wants(town, party, run) and suits(town, party, run, showing) { has_plan(result, r, s) }
     }
   }
 
@@ -91,7 +120,7 @@ pub fn plans(
   for run_at, run in runs {
     invariant every r in 0..run_at {
       every s, each in showings {
-        if enthusiasm(town, party, runs[r]) is not none and suits(town, party, runs[r], each) {
+        if wants(town, party, runs[r]) and suits(town, party, runs[r], each) {
           has_plan(found, r, s)
         }
       }

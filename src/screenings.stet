@@ -32,6 +32,7 @@ pub fn Screening.turn_away(edit self, party: Party) { @turned_away += party.memb
 pub fn Screening.admit(edit self, edit rng: Rng, town: Town, party: Party, edit run: Run) {
   // A group attends only a showing that all its members can make and will accept.
   proved require outings.suits(town, party, run, @showing)
+  proved require outings.wants(town, party, run)
   proved require @has_room(party)
 
   // The whole party is seated, and they're the only ones to gain an opinion of the film.
