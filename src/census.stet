@@ -36,14 +36,23 @@ pub fn invent(edit rng: Rng) -> Town {
   town
 }
 
+spec fn are_different_people(town: Town, ids: [PersonId]) -> Bool {
+  ids.all_distinct(id => id) and every id in ids { Int(id) < town.people.size }
+}
+
 // Each household goes out as a couple, or with its children. One from each also go out together.
 fn add_circle(edit rng: Rng, edit town: Town, circle: Circle) {
   leanings = Genre.all.map(_ => rng.between(-10, 10))
   var gang = List<PersonId>()
   for _ in 0..households_per_circle {
+    // Each newcomer gets the next id, so can't be in the party already.
+    invariant are_different_people(town, gang)
+
     surname = pick(edit rng, surnames)
     var members = List<PersonId>()
     for _ in 0..2 {
+      invariant are_different_people(town, gang + members)
+
       // Teenagers pair off with someone from another house.
       family_name = if circle is :school { pick(edit rng, surnames) } else { surname }
       members.push(
@@ -52,17 +61,19 @@ fn add_circle(edit rng: Rng, edit town: Town, circle: Circle) {
     }
 
     gang.push(members[0])
-    town.parties.push(Party { kind: :couple, members })
+    town.parties.push(Party.new(:couple, members))
     if not circle.has_children { continue }
     for _ in 0..rng.between(1, 3) {
+      invariant are_different_people(town, gang) and are_different_people(town, members)
+
       members.push(add_person(edit town, invent_person(edit rng, :children, surname, leanings)))
     }
 
-    town.parties.push(Party { kind: :family, members })
+    town.parties.push(Party.new(:family, members))
   }
 
   for id in gang { town.people[id].friends += gang.filter(other => other != id) }
-  town.parties.push(Party { kind: :friends, members: gang })
+  town.parties.push(Party.new(:friends, gang))
 }
 
 fn add_person(edit town: Town, take person: Person) -> PersonId {

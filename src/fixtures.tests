@@ -22,11 +22,7 @@ pub fn id_in(town: Town, at: Int) -> PersonId { PersonId.at(town.people, at) }
 // A town whose people all go out as one party.
 pub fn town_of(people: [Person]) -> Town {
   var town = Town { people: copy people }
-  town.parties.push(Party {
-    kind: :friends,
-    members: List.filled_by(people.size, at => id_in(town, at)),
-  })
-
+  town.parties.push(Party.new(:friends, List.filled_by(people.size, at => id_in(town, at))))
   town
 }
 

@@ -21,6 +21,13 @@ pub spec fn showings_of(screenings: [Screening]) -> [Showing] {
   screenings.map(each => each.showing)
 }
 
+// Everyone who had a seat, once for each ticket.
+pub spec fn Screening.audience(self) -> [PersonId] { @parties.flat_map(party => party.members) }
+
+pub spec fn tickets_held(screenings: [Screening], id: PersonId) -> Int {
+  screenings.sum(each => each.audience().count_of(id))
+}
+
 pub fn Screening.new(showing: Showing) -> Screening { Screening { showing } }
 
 pub fn Screening.has_room(self, party: Party) -> Bool {
@@ -37,6 +44,10 @@ pub fn Screening.admit(edit self, edit rng: Rng, town: Town, party: Party, edit 
 
   // The whole party is seated, and they're the only ones to gain an opinion of the film.
   claim @parties == old @parties + [party]
+  claim every id: PersonId {
+    @audience().count_of(id) == (old self).audience().count_of(id) + Int(party.members.has(id))
+  }
+
   claim every id: PersonId {
     run.buzz.verdicts.has(id) == (party.members.has(id) or (old run.buzz.verdicts).has(id))
   }

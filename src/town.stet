@@ -39,6 +39,17 @@ pub fn Person.window(self, day: Day) -> Window? { @windows[Int(day)] }
 pub type PartyKind = couple | family | friends
 
 // People who go out together. Someone can be in several, such as a couple and a circle of friends.
-pub data Party { kind: PartyKind, members: List<PersonId> where it.size >= 2 }
+pub type Party {
+  pub readonly kind: PartyKind,
+  pub readonly members: List<PersonId> where it.size >= 2,
+}
+  // Nobody takes up two of a party's seats.
+  claim @members.all_distinct(id => id)
+
+pub fn Party.new(kind: PartyKind, take members: List<PersonId>) -> Party {
+  proved require members.all_distinct(id => id)
+
+  Party { kind, members }
+}
 
 pub data Town { people: List<Person> = [], parties: List<Party> = [] }

@@ -3,7 +3,7 @@ import random { Rng }
 import ./outings
 import ./runs { Run }
 import ./schedule { Schedule }
-import ./screenings { Screening, showings_of }
+import ./screenings { Screening, showings_of, tickets_held }
 import ./times { Day, hour }
 import ./town { Party, PersonId, Town }
 
@@ -35,6 +35,9 @@ pub fn play_week(
   // Each of the schedule's showings is screened once, and nothing else is.
   claim is_permutation(showings_of(result), schedule.showings)
 
+  // Nobody has two tickets in a week, so nobody is in two places at once.
+  claim every id: PersonId { tickets_held(result, id) <= 1 }
+
   claim are_same_bookings(old runs, runs)
 
   var week = List<Screening>(), been_out = Set<PersonId>(), queue = copy town.parties
@@ -43,6 +46,7 @@ pub fn play_week(
       showings_of(week),
       schedule.showings.filter(each => Int(each.day) < day_at),
     )
+    invariant every id: PersonId { tickets_held(week, id) == Int(been_out.has(id)) }
 
     var today =
       schedule.showings.filter(showing => showing.day == day).map(showing => Screening.new(showing))
@@ -51,6 +55,9 @@ pub fn play_week(
     rng.shuffle(edit queue)
     for party in queue {
       invariant showings_of(today) == schedule.showings.filter(showing => showing.day == day)
+      invariant every id: PersonId {
+        tickets_held(week, id) + tickets_held(today, id) == Int(been_out.has(id))
+      }
 
       if not rng.chance(chance_of_outing(day)) { continue }
       if party.members.any(id => been_out.has(id)) { continue }
@@ -73,6 +80,10 @@ fn go_out(
   edit runs: [Run],
 ) -> Bool {
   claim showings_of(today) == showings_of(old today)
+  claim every id: PersonId {
+    tickets_held(today, id) == tickets_held(old today, id) + Int(result and party.members.has(id))
+  }
+
   claim are_same_bookings(old runs, runs)
 
   ideal_start = rng.between(16 * hour, 22 * hour)
