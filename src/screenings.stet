@@ -1,7 +1,7 @@
 // A showing with its audience. `admit` is the only way to get a seat, or to see a film.
 import random { Rng }
 import ./buzz { Verdict }
-import ./films { Film }
+import ./films { Film, FilmId }
 import ./outings
 import ./runs { Run }
 import ./schedule { Showing }
@@ -26,6 +26,12 @@ pub spec fn Screening.audience(self) -> [PersonId] { @parties.flat_map(party => 
 
 pub spec fn tickets_held(screenings: [Screening], id: PersonId) -> Int {
   screenings.sum(each => each.audience().count_of(id))
+}
+
+pub spec fn had_ticket(screenings: [Screening], film: FilmId, id: PersonId) -> Bool {
+  any each in screenings {
+    each.showing.film == film and each.audience().count_of(id) > 0
+  }
 }
 
 pub fn Screening.new(showing: Showing) -> Screening { Screening { showing } }

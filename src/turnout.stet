@@ -1,9 +1,9 @@
 // Plays out a week in the town, a day at a time.
 import random { Rng }
 import ./outings
-import ./runs { Run }
+import ./runs { Run, are_distinct }
 import ./schedule { Schedule }
-import ./screenings { Screening, showings_of, tickets_held }
+import ./screenings { Screening, had_ticket, showings_of, tickets_held }
 import ./times { Day, hour }
 import ./town { Party, PersonId, Town }
 
@@ -25,6 +25,16 @@ pub spec fn are_same_bookings(before: [Run], now: [Run]) -> Bool {
   }
 }
 
+// Each film's viewers are those that it had before, and the people with tickets for it.
+spec fn viewers_match_tickets(before: [Run], now: [Run], screenings: [Screening]) -> Bool {
+  now.size == before.size and every at in 0..now.size {
+    every id: PersonId {
+      now[at].buzz.verdicts.has(id)
+        == (before[at].buzz.verdicts.has(id) or had_ticket(screenings, before[at].film.id, id))
+    }
+  }
+}
+
 // Returns each of the schedule's showings with its audience, and updates each film's word of mouth.
 pub fn play_week(
   edit rng: Rng,
@@ -32,6 +42,8 @@ pub fn play_week(
   schedule: Schedule,
   edit runs: [Run],
 ) -> List<Screening> {
+  proved require are_distinct(runs)
+
   // Each of the schedule's showings is screened once, and nothing else is.
   claim is_permutation(showings_of(result), schedule.showings)
 
@@ -39,6 +51,7 @@ pub fn play_week(
   claim every id: PersonId { tickets_held(result, id) <= 1 }
 
   claim are_same_bookings(old runs, runs)
+  claim viewers_match_tickets(old runs, runs, result)
 
   var week = List<Screening>(), been_out = Set<PersonId>(), queue = copy town.parties
   for day_at, day in Day.all {
@@ -47,6 +60,7 @@ pub fn play_week(
       schedule.showings.filter(each => Int(each.day) < day_at),
     )
     invariant every id: PersonId { tickets_held(week, id) == Int(been_out.has(id)) }
+    invariant are_same_bookings(old runs, runs) and viewers_match_tickets(old runs, runs, week)
 
     var today =
       schedule.showings.filter(showing => showing.day == day).map(showing => Screening.new(showing))
@@ -58,6 +72,9 @@ pub fn play_week(
       invariant every id: PersonId {
         tickets_held(week, id) + tickets_held(today, id) == Int(been_out.has(id))
       }
+
+      invariant are_same_bookings(old runs, runs)
+        and viewers_match_tickets(old runs, runs, week + today)
 
       if not rng.chance(chance_of_outing(day)) { continue }
       if party.members.any(id => been_out.has(id)) { continue }
@@ -79,12 +96,25 @@ fn go_out(
   edit today: [Screening],
   edit runs: [Run],
 ) -> Bool {
+  proved require are_distinct(runs)
+
   claim showings_of(today) == showings_of(old today)
   claim every id: PersonId {
     tickets_held(today, id) == tickets_held(old today, id) + Int(result and party.members.has(id))
   }
 
   claim are_same_bookings(old runs, runs)
+
+  // For each film and person, either nothing changes, or they now have a ticket and are a viewer.
+  claim every at, run in runs {
+    every id: PersonId {
+      is_viewer = run.buzz.verdicts.has(id)
+      has_ticket = had_ticket(today, run.film.id, id)
+      was_viewer = (old runs)[at].buzz.verdicts.has(id)
+      (is_viewer and has_ticket)
+        or (is_viewer == was_viewer and has_ticket == had_ticket(old today, run.film.id, id))
+    }
+  }
 
   ideal_start = rng.between(16 * hour, 22 * hour)
   plans = outings.plans(town, party, runs, today.map(screening => screening.showing), ideal_start)
