@@ -2,7 +2,7 @@
 import ./contracts { RunWeek, Split }
 import ./films { Film }
 import ./money { Usd }
-import ./runs { Run }
+import ./runs { Run, are_distinct }
 import ./schedule { Showing }
 import ./screenings { Screening }
 import ./times { hour }
@@ -38,6 +38,8 @@ fn settle(run: Run, week: [Screening]) -> Statement {
     == result.takings.units * run.film.contract.cut(run.weeks_played + 1)
   claim result.split.house.units == result.takings.units - result.split.distributor.units
 
+  claim result.is_exact(week)
+
   own = week.filter(each => each.showing.film == run.film.id)
   dollars = own.sum(each => each.tickets * ticket_price(each.showing))
   Statement {
@@ -49,9 +51,37 @@ fn settle(run: Run, week: [Screening]) -> Statement {
   }
 }
 
-pub data Accounts { statements: List<Statement>, screenings: List<Screening> }
+// The figures follow from the tickets and the contract. This has its own prices, and works out the
+// cut for itself, so that a slip in the code can't change both.
+spec fn Statement.is_exact(self, week: [Screening]) -> Bool {
+  own = week.filter(each => each.showing.film == @film.id)
+  dollars = own.sum(each => each.tickets * if each.showing.start < 17 * 60 { 6 } else { 9 })
+  terms = @film.contract
+  cut = max(terms.opening_cut - terms.weekly_drop * (@week - 1), terms.final_cut)
+  @tickets == own.sum(each => each.tickets)
+    and @takings.units == dollars * 100
+    and @split.distributor.units == dollars * cut
+    and @split.house.units == dollars * (100 - cut)
+}
+
+pub type Accounts {
+  pub readonly statements: List<Statement>,
+  pub readonly screenings: List<Screening>,
+}
+  claim every statement in @statements { statement.is_exact(@screenings) }
+
+  // No ticket goes unsettled, or is settled twice.
+  claim every each in @screenings {
+    any statement in @statements { each.showing.is_of(statement.film) }
+  }
+  claim @statements.all_distinct(statement => statement.film.id)
 
 pub fn Accounts.new(runs: [Run], take screenings: List<Screening>) -> Accounts {
+  proved require are_distinct(runs)
+  proved require every each in screenings {
+    any run in runs { each.showing.is_of(run.film) }
+  }
+
   // Every film is settled, by its own contract.
   claim result.statements == runs.map(run => settle(run, old screenings))
 
