@@ -1,6 +1,6 @@
 // What a week earned and cost.
 import ./contracts { RunWeek, Split }
-import ./films { Film }
+import ./films { Film, FilmId }
 import ./money { Usd }
 import ./runs { Run, are_distinct }
 import ./schedule { Showing }
@@ -86,6 +86,10 @@ pub fn Accounts.new(runs: [Run], take screenings: List<Screening>) -> Accounts {
   claim result.statements == runs.map(run => settle(run, old screenings))
 
   Accounts { statements: runs.map(run => settle(run, screenings)), screenings }
+}
+
+pub spec fn Accounts.has_film(self, id: FilmId) -> Bool {
+  any statement in @statements { statement.film.id == id }
 }
 
 pub fn Accounts.tickets(self) -> Int { @statements.sum(statement => statement.tickets) }

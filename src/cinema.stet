@@ -6,9 +6,9 @@ import ./films { Film, FilmId }
 import ./money { Usd }
 import ./runs { Run, are_distinct }
 import ./schedule { Schedule, Screen, Selection, Slots }
-import ./screenings { showings_of }
+import ./screenings { had_ticket, showings_of }
 import ./slate { Offer, season_weeks }
-import ./town { Town }
+import ./town { PersonId, Town }
 import ./turnout
 
 // Any film fits at both 6pm and 9pm, on two screens, seven nights a week.
@@ -41,6 +41,23 @@ pub type Cinema {
   // Every showing is of a booked film, and has that film's running time.
   claim every showing in @schedule.showings {
     any run in @runs { showing.is_of(run.film) }
+  }
+
+  // A film's age is the number of weeks that it has been settled for. One that has played is never
+  // offered again, so it can't start over on its opening terms.
+  claim every run in @runs {
+    run.weeks_played == @past_weeks.count(week => week.has_film(run.film.id))
+  }
+  claim every offer in @slate {
+    every week in @past_weeks { not week.has_film(offer.film.id) }
+  }
+
+  // A film's viewers are just the people who have had a ticket for it.
+  claim every run in @runs {
+    every id: PersonId {
+      run.buzz.verdicts.has(id)
+        == any week in @past_weeks { had_ticket(week.screenings, run.film.id, id) }
+    }
   }
 
   // Whatever the player does, a film that has opened stays until its minimum run is over.
