@@ -111,6 +111,13 @@ pub fn Cinema.evenings_owed(self) -> Int { @runs.sum(run => run.evenings_owed())
 fn Cinema.find_run(self, id: FilmId) -> Size? { @runs.find_where(run => run.film.id == id) }
 
 pub fn Cinema.book(edit self, id: FilmId) -> Film {
+  // A film on offer is refused only if its evenings don't fit beside those that are already owed.
+  claim if (old self).offers().first_where(offer => offer.film.id == id) is some(offer) {
+    succeeds == (offer.film.contract.evenings + (old self).evenings_owed() <= 28)
+  } else {
+    fails
+  }
+
   if @find_run(id) is some(at) { fail Refusal.already_booked(@runs[at].film) }
   offers = @offers()
   offer = offers.first_where(each => each.film.id == id) else fail Refusal.not_on_offer(id)
@@ -123,6 +130,16 @@ pub fn Cinema.book(edit self, id: FilmId) -> Film {
 
 // Sends a film back to its distributor.
 pub fn Cinema.drop(edit self, id: FilmId) -> Film {
+  // A booked film can always leave before it opens, or once its minimum is over.
+  claim succeeds == any run in old @runs {
+    run.film.id == id
+      and (run.weeks_played == 0 or run.weeks_played >= run.film.contract.minimum_weeks)
+  }
+
+  claim if succeeds {
+    identical(@runs, (old @runs).filter(run => run.film.id != id))
+  }
+
   at = @find_run(id) else fail Refusal.not_booked(id)
   if @runs[at].is_binding() { fail Refusal.minimum_not_served(@runs[at]) }
   _ = @schedule.cancel(Selection { film: id })

@@ -4,7 +4,12 @@ import ./films { Film }
 
 pub data Run { film: Film, weeks_played: Size = 0, buzz: Buzz = Buzz.new() }
 
-pub fn Run.evenings_owed(self) -> Int { @film.contract.evenings_owed(@weeks_played + 1) }
+pub fn Run.evenings_owed(self) -> Int {
+  claim result
+    == if @weeks_played < @film.contract.minimum_weeks { @film.contract.evenings } else { 0 }
+
+  @film.contract.evenings_owed(@weeks_played + 1)
+}
 
 // A booking can be called off until the film opens. After that, it has to play out its minimum.
 pub fn Run.is_binding(self) -> Bool { 0 < @weeks_played < @film.contract.minimum_weeks }

@@ -124,6 +124,10 @@ pub fn Schedule.cancel(edit self, selection: Selection) -> Int {
 }
 
 pub fn Schedule.evenings(self, film: FilmId) -> Int {
+  // A contract's evenings are the film's showings that start from 6pm to 9:30pm.
+  claim result
+    == @showings.count(each => each.film == film and 18 * 60 <= each.start <= 21 * 60 + 30)
+
   @showings.count(showing => showing.film == film and showing.is_evening())
 }
 
