@@ -11,6 +11,31 @@ test "a compromise names who objected, and why" {
     == `Ada Dahl, 40: "I wanted to see Film, but Kit is too young."`
 }
 
+test "each count and name goes in its own place" {
+  town = town_of([
+    Person { ..easygoing(0), name: "Ada Dahl" },
+    Person { ..easygoing(0), name: "Lou Rao", age: 31 },
+  ])
+  (ada, lou) = (id_in(town, 0), id_in(town, 1))
+  var rng = random.new(1)
+  expect wording(edit rng, town, :comedy, :exit_poll(12, 9, 4))
+    == "The usher asked 12: 9 enjoyed it, and 4 came on a friend's word."
+  expect wording(edit rng, town, :comedy, :recommended(ada, lou))
+    == `Ada Dahl, 40: "Lou Rao wouldn't stop talking about it, so here we are."`
+  expect wording(edit rng, town, :comedy, :warned_off(ada, lou))
+    == `Ada Dahl, 40: "Lou Rao saw it, and told me to save my money."`
+  expect wording(edit rng, town, :comedy, :request(lou, :after_school))
+    == `Several calls like this one, from Lou Rao, 31: "We could come if you had a weekday show at 5."`
+}
+
+test "a wish's words give its days and its time" {
+  wish = each(lobby.Wish.all)
+  expect wish.label.contains(if wish.on_weekend { "weekend" } else { "weekday" })
+  expect wish.label.ends_with(
+    if wish.start == 14 * 60 { "matinee" } else { "at {wish.start / 60 - 12}" }
+  )
+}
+
 test "a film that nobody cares about still gets a line" {
   var rng = random.new(1)
   expect page(edit rng, town_of([easygoing(0), easygoing(0)]), [plain_run(1)], [])

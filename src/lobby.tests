@@ -1,9 +1,17 @@
 import ./census
-import ./fixtures { plain_run }
+import ./fixtures { easygoing, friday_showing, id_in, plain_run }
 import ./schedule { Schedule, Slots }
+import ./town { Window }
 import ./turnout
 
-data Overheard { town: Town, runs: List<Run>, remarks: List<Remark> }
+// The showings and the audience are those of the first film.
+data Overheard {
+  town: Town,
+  runs: List<Run>,
+  showings: List<Showing>,
+  audience: List<Party>,
+  remarks: List<Remark>,
+}
 
 // Listens ten times to the talk about a drama, after a week of it at 7pm beside a horror film.
 fn after_a_week(appeal: Int, days: [Day] = Day.all) -> Overheard {
@@ -21,12 +29,42 @@ fn after_a_week(appeal: Int, days: [Day] = Day.all) -> Overheard {
   schedule.fill(runs[1].film, Slots { screen: :small, days: copy Day.all[..], starts: [19 * hour] })
   week = turnout.play_week(edit rng, town, schedule, edit runs)
   for _ in 0..10 { remarks += overhear(edit rng, town, runs[0], runs, week) }
-  Overheard { town, runs, remarks }
+  own = week.filter(screening => screening.showing.screen is :large)
+  showings = own.map(screening => screening.showing)
+  Overheard {
+    town,
+    runs,
+    showings,
+    audience: own.flat_map(screening => screening.parties),
+    remarks,
+  }
+}
+
+fn is_free(town: Town, party: Party, day: Day, start: Int, runtime: Int) -> Bool {
+  party.members.all(id => {
+    town.people[id].windows[Int(day)] is some(window)
+      and window.from <= start
+      and start + runtime <= window.until
+  })
+}
+
+// Whether they'd all see the drama, and could make the wish but no showing on such a day now.
+fn is_kept_away(heard: Overheard, party: Party, wish: Wish) -> Bool {
+  Overheard { town, runs, showings, .. } = heard
+  days = Day.all.filter(day => (day is :saturday | :sunday) == wish.on_weekend)
+  outings.enthusiasm(town, party, runs[0]) is not none
+    and days.any(day => is_free(town, party, day, wish.start, runs[0].film.runtime))
+    and not showings.any(showing => {
+      days.has(showing.day) and is_free(town, party, showing.day, showing.start, showing.runtime)
+    })
 }
 
 test "only viewers have opinions, and each remark is true of whoever it names" {
-  Overheard { town, runs, remarks } = after_a_week(each(20, 55, 90), [:friday, :monday])
+  heard = after_a_week(each(20, 55, 90), each([Day.friday, :monday], [:saturday, :sunday]))
+  Overheard { town, runs, audience, remarks, .. } = heard
   seen = runs[0].buzz.verdicts
+  expect remarks.any(remark => remark is :compromise(_, _, _))
+  expect remarks.any(remark => remark is :request(_, _))
   for remark in remarks {
     match remark {
       :exit_poll(asked, pleased, sent) => { expect asked == 12 and pleased <= 12 and sent <= 12 }
@@ -37,13 +75,23 @@ test "only viewers have opinions, and each remark is true of whoever it names" {
       }
       :warned_off(listener, source) => {
         expect not seen.has(listener) and seen.get(source) == :disliked
+        expect town.people[source].friends.has(listener)
       }
       :compromise(viewer, wanted, objector) => {
         expect seen.has(viewer) and seen.has(objector) and wanted == runs[1].film
         expect outings.accepts(town, viewer, runs[1])
           and not outings.accepts(town, objector, runs[1])
+        expect audience.any(party => party.members.has(viewer) and party.members.has(objector))
+        expect town.people[viewer].taste(:horror) > town.people[viewer].taste(:drama)
       }
-      :request(caller, _) => { expect outings.accepts(town, caller, runs[0]) }
+      :request(caller, wish) => {
+        expect outings.accepts(town, caller, runs[0])
+        kept_away = town.parties.filter(party => is_kept_away(heard, party, wish))
+        expect kept_away.size >= 25 and kept_away.any(party => party.members.has(caller))
+        for other in Wish.all {
+          expect town.parties.count(party => is_kept_away(heard, party, other)) <= kept_away.size
+        }
+      }
     }
   }
 }
@@ -67,4 +115,106 @@ test "people ask for the days that are missing" {
 
 test "nobody reviews a film that nobody saw" {
   expect after_a_week(90, []).remarks.all(remark => remark is :request(_, _))
+}
+
+// `tip` is what a friend who saw the film last week told them about it.
+data Guest { verdict: Verdict, tip: Verdict? }
+
+fn guests_in(couples: [(Guest, Guest)]) -> List<Guest> {
+  couples.flat_map(couple => [couple.0, couple.1])
+}
+
+// Seats the couples at a film, with one more couple at another film, and returns the usher's poll.
+fn poll_of(seed: Int, couples: [(Guest, Guest)]) -> Remark? {
+  guests = guests_in(couples)
+  var town = Town { people: List.filled(2 * guests.size + 2, easygoing(60)) }
+  var rng = random.new(seed), run = plain_run(1), other = plain_run(2)
+  for at, guest in guests {
+    friend = id_in(town, guests.size + at)
+    town.people[friend].friends = [id_in(town, at)]
+    if guest.tip is some(verdict) { run.buzz.watch(friend, verdict) }
+  }
+
+  for _ in 0..30 { run.buzz.spread(edit rng, town) }
+  for at, guest in guests { run.buzz.watch(id_in(town, at), guest.verdict) }
+
+  var week: List<Screening> = [Screening.new(friday_showing(2, 13 * hour))]
+  week[0].admit(edit rng, town, couple_at(town, 2 * guests.size), edit other)
+  for at in 0..couples.size {
+    week.push(Screening.new(friday_showing(1, 19 * hour)))
+    week[at + 1].admit(edit rng, town, couple_at(town, 2 * at), edit run)
+  }
+
+  overhear(edit rng, town, run, [run, other], week)
+    .first_where(remark => remark is :exit_poll(_, _, _))
+}
+
+fn couple_at(town: Town, first: Int) -> Party {
+  Party.new(:couple, [id_in(town, first), id_in(town, first + 1)])
+}
+
+test "the usher asks up to twelve of this week's viewers, and counts their answers" (
+  seed: u8,
+  couples: List<(Guest, Guest)>,
+) {
+  guests = guests_in(couples)
+  :exit_poll(asked, pleased, sent) = poll_of(seed, couples) else {
+    expect guests.is_empty()
+    return
+  }
+
+  // With twelve guests or fewer, nobody is left out and the counts are exact.
+  left_out = guests.size - asked
+  all_pleased = guests.count(guest => guest.verdict is :loved | :liked)
+  all_sent = guests.count(guest => guest.tip is some(:loved | :liked))
+  expect asked == min(guests.size, 12)
+  expect all_pleased - left_out <= pleased <= min(all_pleased, asked)
+  expect all_sent - left_out <= sent <= min(all_sent, asked)
+}
+
+test "the usher doesn't just ask the first to arrive" {
+  (fan, critic) = (Guest { verdict: :loved, tip: :liked }, Guest { verdict: :disliked, tip: none })
+  couples = List.filled(6, (fan, fan)) + List.filled(6, (critic, critic))
+  for seed in 0..20 {
+    expect poll_of(seed, couples) is some(:exit_poll(12, pleased, sent))
+      and 0 < pleased < 12
+      and sent == pleased
+  }
+}
+
+// Returns the request from a town of couples in which one partner is only free in this window on
+// Tuesdays, after a week with these showings of a 100-minute film.
+fn wish_of(couples: Size, window: Window, showings: [Showing] = []) -> Wish? {
+  var town = Town {}, busy = easygoing(60), rng = random.new(1)
+  busy.windows = [none; 7]
+  busy.windows[Int(Day.tuesday)] = window
+  for at in 0..couples {
+    town.people += [easygoing(60), busy]
+    town.parties.push(couple_at(town, 2 * at))
+  }
+
+  run = plain_run(1)
+  remarks = overhear(edit rng, town, run, [run], showings.map(showing => Screening.new(showing)))
+  if remarks is [:request(_, wish)] { wish } else { none }
+}
+
+test "a caller only asks for a showing that their whole party could sit through" {
+  (start, wish) = each(
+    (14 * hour, Wish.weekday_matinee),
+    (17 * hour, Wish.after_school),
+    (19 * hour, Wish.weekday_evening),
+  )
+  expect wish_of(25, Window { from: start, until: start + 100 }) == wish
+  expect wish_of(25, Window { from: start + 1, until: start + 101 }) is none
+  expect wish_of(25, Window { from: start - 1, until: start + 99 }) is none
+}
+
+test "a request takes 25 parties that can't make any of the film's showings on such a day" {
+  evening = Window { from: 19 * hour, until: 23 * hour }
+  tuesday = Showing { ..friday_showing(1, 21 * hour), day: :tuesday }
+  expect wish_of(24, evening) is none
+  expect wish_of(25, evening, [tuesday]) is none
+  expect wish_of(25, evening, [Showing { ..tuesday, day: :monday }]) == :weekday_evening
+  expect wish_of(25, evening, [Showing { ..tuesday, film: plain_run(2).film.id }])
+    == :weekday_evening
 }
