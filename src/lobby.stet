@@ -32,6 +32,62 @@ const poll_size = 12
 // A wish gets a mention when this many parties share it.
 const parties_for_a_request = 25
 
+spec fn was_told(run: Run, listener: PersonId, source: PersonId, verdict: Verdict) -> Bool {
+  run.buzz.verdicts.get(source) == verdict
+    and run.buzz.heard.get(listener) is some(words)
+    and any word in words { word.source == source and not word.is_secondhand }
+}
+
+spec fn came_together(week: [Screening], film: Film, one: PersonId, other: PersonId) -> Bool {
+  any screening in week {
+    screening.showing.film == film.id
+      and any party in screening.parties { party.members.has(one) and party.members.has(other) }
+  }
+}
+
+spec fn disagree(
+  town: Town,
+  playing: [Run],
+  film: Film,
+  fan: PersonId,
+  objector: PersonId,
+) -> Bool {
+  any run in playing {
+    run.film == film
+      and outings.will_accept(town, fan, run)
+      and not outings.will_accept(town, objector, run)
+  }
+}
+
+spec fn could_make(town: Town, party: Party, film: Film, wish: Wish) -> Bool {
+  any day in Day.all {
+    day.is_weekend() == wish.on_weekend
+      and outings.are_free(town, party, day, wish.start, film.runtime)
+  }
+}
+
+spec fn would_come(town: Town, run: Run, caller: PersonId, wish: Wish) -> Bool {
+  any party in town.parties {
+    party.members.has(caller)
+      and outings.wants(town, party, run)
+      and could_make(town, party, run.film, wish)
+  }
+}
+
+spec fn is_true(remark: Remark, town: Town, run: Run, playing: [Run], week: [Screening]) -> Bool {
+  match remark {
+    :exit_poll(_, _, _) => true  // The usher's counts are only tested.
+    :review(viewer, verdict) => run.buzz.verdicts.get(viewer) == verdict
+    :recommended(viewer, source) =>
+      run.buzz.verdicts.has(viewer) and was_told(run, viewer, source, :loved)
+    :warned_off(listener, source) =>
+      not run.buzz.verdicts.has(listener) and was_told(run, listener, source, :disliked)
+    :compromise(viewer, wanted, objector) => came_together(week, run.film, viewer, objector)
+      and disagree(town, playing, wanted, viewer, objector)
+    :request(caller, wish) => would_come(town, run, caller, wish)
+  }
+}
+
 // Returns what's being said about one of the films that just played.
 pub fn overhear(
   edit rng: Rng,
@@ -40,9 +96,16 @@ pub fn overhear(
   playing: [Run],
   week: [Screening],
 ) -> List<Remark> {
+  claim every remark in result { is_true(remark, town, run, playing, week) }
+
   own = week.filter(screening => screening.showing.film == run.film.id)
   parties = own.flat_map(screening => screening.parties)
   polled = rng.sample(parties.flat_map(party => party.members), poll_size)
+  prove every party in parties {
+    any screening in week {
+      screening.showing.film == run.film.id and screening.parties.has(party)
+    }
+  }
 
   var remarks = List<Remark>()
   if polled.first() is some(viewer) {
@@ -55,6 +118,10 @@ pub fn overhear(
     rng.choice(rng.sample(run.buzz.heard.keys(), poll_size).filter_map(id => warning(run, id))),
     rng.choice(parties.filter_map(party => compromise(town, party, run.film, playing))),
   ]
+  prove every found in anecdotes {
+    if found is some(remark) { is_true(remark, town, run, playing, week) }
+  }
+
   if rng.choice(anecdotes.filter_map(found => found)) is some(anecdote) { remarks.push(anecdote) }
   if request(edit rng, town, run, own.map(screening => screening.showing)) is some(asked) {
     remarks.push(asked)
@@ -88,6 +155,13 @@ fn warning(run: Run, listener: PersonId) -> Remark? {
 
 // Finds a member who would rather have seen another film, which a companion refuses to try.
 fn compromise(town: Town, party: Party, seen: Film, playing: [Run]) -> Remark? {
+  claim if result is some(remark) {
+    remark is :compromise(fan, wanted, objector)
+      and party.members.has(fan)
+      and party.members.has(objector)
+      and disagree(town, playing, wanted, fan, objector)
+  }
+
   for other in playing {
     if party.members.any(id => other.buzz.verdicts.has(id)) { continue }
     fan = party.members.first_where(id => {
@@ -104,6 +178,10 @@ fn compromise(town: Town, party: Party, seen: Film, playing: [Run]) -> Remark? {
 
 // Finds the missing showing that the most parties would come to.
 fn request(edit rng: Rng, town: Town, run: Run, showings: [Showing]) -> Remark? {
+  claim if result is some(remark) {
+    remark is :request(caller, wish) and would_come(town, run, caller, wish)
+  }
+
   waiting = town.parties.filter(party => outings.enthusiasm(town, party, run) is not none)
   wishes = Wish.all.map(
     wish => (wish, waiting.filter(party => would_gain(town, party, run.film, showings, wish)))
@@ -115,6 +193,8 @@ fn request(edit rng: Rng, town: Town, run: Run, showings: [Showing]) -> Remark? 
 
 // Whether the party could make the showing that's wished for, but none that's on those days now.
 fn would_gain(town: Town, party: Party, film: Film, showings: [Showing], wish: Wish) -> Bool {
+  claim if result { could_make(town, party, film, wish) }
+
   is_served = showings.any(showing => {
     showing.day.is_weekend() == wish.on_weekend and outings.can_all_make(town, party, showing)
   })

@@ -1,6 +1,7 @@
 // How a party decides what to see. It takes one member who wants to go, and nobody who refuses.
 import ./runs { Run }
 import ./schedule { Showing }
+import ./times { Day }
 import ./town { Party, Person, PersonId, Town }
 
 // With this much interest, someone will go along with the others.
@@ -77,14 +78,20 @@ pub fn enthusiasm(town: Town, party: Party, run: Run) -> Int? {
   if highest >= keen { (highest + lowest) / 2 } else { none }
 }
 
+pub spec fn are_free(town: Town, party: Party, day: Day, start: Int, runtime: Int) -> Bool {
+  every id in party.members {
+    0 <= Int(id) < town.people.size
+      and town.people[id].windows[Int(day)] is some(window)
+      and window.from <= start
+      and start + runtime <= window.until
+  }
+}
+
 // The showing is of this film, and every member accepts it and is free from its start to its end.
 pub spec fn suits(town: Town, party: Party, run: Run, showing: Showing) -> Bool {
-  showing.film == run.film.id and every id in party.members {
-    will_accept(town, id, run)
-      and town.people[id].windows[Int(showing.day)] is some(window)
-      and window.from <= showing.start
-      and showing.start + showing.runtime <= window.until
-  }
+  showing.film == run.film.id
+    and are_free(town, party, showing.day, showing.start, showing.runtime)
+    and every id in party.members { will_accept(town, id, run) }
 }
 
 // `run` and `showing` are positions in the lists that `plans` was given.
