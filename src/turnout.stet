@@ -2,7 +2,7 @@
 import random { Rng }
 import ./outings
 import ./runs { Run, are_distinct }
-import ./schedule { Schedule }
+import ./schedule { Schedule, Showing }
 import ./screenings { Screening, had_ticket, showings_of, tickets_held }
 import ./times { Day, hour }
 import ./town { Party, PersonId, Town }
@@ -35,6 +35,22 @@ spec fn viewers_match_tickets(before: [Run], now: [Run], screenings: [Screening]
   }
 }
 
+// Only the town's own parties are seated, whole, and where they're all free and old enough.
+spec fn all_belong(town: Town, runs: [Run], screenings: [Screening]) -> Bool {
+  every screening in screenings {
+    every party in screening.parties {
+      town.parties.has(party) and may_attend(town, runs, party, screening.showing)
+    }
+  }
+}
+
+spec fn may_attend(town: Town, runs: [Run], party: Party, showing: Showing) -> Bool {
+  outings.are_free(town, party, showing.day, showing.start, showing.runtime) and any run in runs {
+    run.film.id == showing.film
+      and every id in party.members { town.people[id].age >= run.film.rating.minimum_age }
+  }
+}
+
 // Returns each of the schedule's showings with its audience, and updates each film's word of mouth.
 pub fn play_week(
   edit rng: Rng,
@@ -52,6 +68,7 @@ pub fn play_week(
 
   claim are_same_bookings(old runs, runs)
   claim viewers_match_tickets(old runs, runs, result)
+  claim all_belong(town, old runs, result)
 
   var week = List<Screening>(), been_out = Set<PersonId>(), queue = copy town.parties
   for day_at, day in Day.all {
@@ -61,6 +78,7 @@ pub fn play_week(
     )
     invariant every id: PersonId { tickets_held(week, id) == Int(been_out.has(id)) }
     invariant are_same_bookings(old runs, runs) and viewers_match_tickets(old runs, runs, week)
+    invariant all_belong(town, old runs, week) and every party in queue { town.parties.has(party) }
 
     var today =
       schedule.showings.filter(showing => showing.day == day).map(showing => Screening.new(showing))
@@ -75,6 +93,7 @@ pub fn play_week(
 
       invariant are_same_bookings(old runs, runs)
         and viewers_match_tickets(old runs, runs, week + today)
+      invariant all_belong(town, old runs, today)
 
       if not rng.chance(chance_of_outing(day)) { continue }
       if party.members.any(id => been_out.has(id)) { continue }
@@ -104,6 +123,11 @@ fn go_out(
   }
 
   claim are_same_bookings(old runs, runs)
+  claim every at, screening in today {
+    screening.parties == (old today)[at].parties
+      or (screening.parties == (old today)[at].parties + [party]
+        and may_attend(town, old runs, party, screening.showing))
+  }
 
   // For each film and person, either nothing changes, or they now have a ticket and are a viewer.
   claim every at, run in runs {
