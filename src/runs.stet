@@ -17,8 +17,4 @@ pub fn Run.is_binding(self) -> Bool { 0 < @weeks_played < @film.contract.minimum
 // The campaign fades as the run goes on, and leaves the film to its reputation.
 pub fn Run.publicity(self) -> Int { @film.publicity * 8 / (8 + @weeks_played) }
 
-pub spec fn are_distinct(runs: [Run]) -> Bool {
-  every i in 0..runs.size {
-    every j in 0..i { runs[i].film.id != runs[j].film.id }
-  }
-}
+pub spec fn are_distinct(runs: [Run]) -> Bool { runs.all_distinct(run => run.film.id) }

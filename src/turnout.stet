@@ -19,7 +19,7 @@ table chance_of_outing(day: Day) -> F64 {
 const irresistible = 70
 
 // The films, their contracts and their ages are the same. Only the word of mouth may differ.
-pub spec fn are_same_bookings(before: [Run], now: [Run]) -> Bool {
+spec fn are_same_bookings(before: [Run], now: [Run]) -> Bool {
   now.size == before.size and every at in 0..now.size {
     now[at].film == before[at].film and now[at].weeks_played == before[at].weeks_played
   }
