@@ -1,5 +1,6 @@
 import ./census
-import ./fixtures { easygoing, friday_showing, id_in, plain_run }
+import ./films { Genre }
+import ./fixtures { easygoing, friday_showing, id_in, plain_run, town_of }
 import ./schedule { Schedule, Slots }
 import ./town { Window }
 import ./turnout
@@ -217,4 +218,22 @@ test "a request takes 25 parties that can't make any of the film's showings on s
   expect wish_of(25, evening, [Showing { ..tuesday, day: :monday }]) == :weekday_evening
   expect wish_of(25, evening, [Showing { ..tuesday, film: plain_run(2).film.id }])
     == :weekday_evening
+}
+
+test "a compromise needs a fan, an objector and a film that neither has seen" {
+  var people = [easygoing(40), easygoing(40)]
+  people[0].tastes[Int(Genre.horror)] = 60
+  (seen, wanted) = (plain_run(1, :drama).film, plain_run(2, :horror))
+  agreeable = town_of(people)
+  expect compromise(agreeable, agreeable.parties[0], seen, [wanted]) is none
+
+  people[1].tastes[Int(Genre.horror)] = 29
+  town = town_of(people)
+  (fan, objector) = (id_in(town, 0), id_in(town, 1))
+  expect compromise(town, town.parties[0], seen, [wanted])
+    == :compromise(fan, wanted.film, objector)
+
+  var already_seen = copy wanted
+  already_seen.buzz.watch(each(fan, objector), each(Verdict.loved, :disliked))
+  expect compromise(town, town.parties[0], seen, [already_seen]) is none
 }
