@@ -25,25 +25,44 @@ The schedule carries over, so `next` alone holds both films for another week. A 
 
 ## What's proved
 
-- A group is seated only at a showing that every member is free for from start to end, is old enough
-  for and accepts. How much interest it takes to accept a film is only tested.
-- Everything that anyone hears about a film is the real verdict of someone on its list of viewers,
-  and seating a group adds just its members to that list. The build lets only the module that seats
-  people add a viewer. That the list matches a whole week's tickets is tested.
-- Showings never overlap on a screen, even across midnight, and have 20 minutes between them. That a
-  showing has its film's running time is only tested.
-- No showing sells more tickets than it has seats.
-- A film's weekly takings are the price of its tickets. The distributor gets exactly its percentage
-  for that week of the run, and the house gets the rest. The house's percentage rises each week until
-  the contract's last step. Which price applies, counting the weeks, and adding up and printing the
-  cash are only tested.
-- A film that has opened stays booked until its minimum run is over, and a week is played exactly
-  when every film in its minimum has its evening showings. Contracts never claim more than 28
-  evenings a week. Counting a film's evenings, and that 28 always fit, are only tested.
+These hold in every town and after any commands, unless the game crashes. They're about the game's
+state, so reading commands and printing pages are only tested.
+
+- **Who attends.** A group is seated whole, and only at a showing that every member is free for from
+  start to end, is old enough for and accepts. A newcomer accepts a film when their taste, its ads
+  and what they've heard add up to 30, and someone who has seen it only if they loved it. One
+  newcomer has to reach 50. Every showing that day that meets all this is among the group's choices.
+  Ranking those, and that anyone does go out, are only tested.
+- **Seats.** No showing sells more tickets than it has seats. Nobody has two tickets in a week, so
+  nobody is in two places at once.
+- **Word of mouth.** A film's viewers are exactly the people who have had a ticket for it, and
+  everything that anyone hears about it is the verdict of one of them. How a verdict is reached, and
+  how far and for how long it travels, are only tested.
+- **Showings.** They never overlap on a screen, even across midnight, and have 20 minutes between
+  them. Each is of a booked film and has that film's running time. A week screens each of the
+  schedule's showings once, and nothing else. That `show`, `run`, `swap` and `cancel` make the
+  schedule that you asked for is only tested.
+- **A film's age.** Playing a week ages each film that has showings by exactly one week, and nothing
+  else changes its age. Its contract stays as it was offered, and once it has played it's never
+  offered again. A week that's refused changes nothing, and a past week's accounts never change.
+- **The split.** Each ticket is settled once, with its own film, at $6 before 5pm and $9 from then.
+  The distributor gets exactly its percentage for that week of the run, and the house gets the rest.
+  The house's percentage rises each week until the contract's last step. Snacks, wages, rent and
+  adding up the cash are only tested.
+- **Minimum runs.** A film that has opened stays booked until its minimum run is over, and any other
+  can be dropped. A week is played exactly when every film in its minimum has its showings that
+  start from 6pm to 9:30pm. Contracts never claim more than 28 of those a week, and a film on offer
+  is refused only for that. Which films are on offer, and that 28 always fit, are only tested.
+- **Gossip.** A review is that viewer's verdict. A friend who's quoted saw the film, and that's
+  their verdict as it was heard. The two people in a compromise came to the film together, and only
+  the speaker accepts the other film. A caller belongs to a group that wants the film, and could sit
+  through the showing that they ask for on at least one such day. Handing the lobby the right week,
+  and putting its remarks into words, are only tested.
 
 ## What's only tested
 
-Reading commands, how a group ranks its choices, that nobody goes out twice in a week, and that the
-gossip is true of the people it names. Simulated managers check that good quiet films grow, that bad
-loud ones collapse, and that holding over well beats chasing openings. test/season.py plays whole
-seasons, and works out each week's money again from the printed headcounts and terms.
+Besides those above: the usher's counts, that the fan in a compromise prefers the other film's
+genre, and that a request is the commonest one among groups that no showing serves. Simulated
+managers check that good quiet films grow, that bad loud ones collapse, and that holding over well
+beats chasing openings. test/season.py plays whole seasons, and works out each week's money again
+from the printed headcounts and terms.
