@@ -6,7 +6,7 @@ import ./films { Film, FilmId }
 import ./money { Usd }
 import ./runs { Run, are_distinct }
 import ./schedule { Schedule, Screen, Selection, Slots }
-import ./screenings { had_ticket, showings_of }
+import ./screenings { had_ticket, showings_of, tickets_held }
 import ./slate { Offer, season_weeks }
 import ./town { PersonId, Town }
 import ./turnout
@@ -50,6 +50,11 @@ pub type Cinema {
   }
   claim every offer in @slate {
     every week in @past_weeks { not week.has_film(offer.film.id) }
+  }
+
+  // Nobody has ever had two tickets in one week.
+  claim every week in @past_weeks {
+    every id: PersonId { tickets_held(week.screenings, id) <= 1 }
   }
 
   // A film's viewers are just the people who have had a ticket for it.
@@ -113,7 +118,7 @@ fn Cinema.find_run(self, id: FilmId) -> Size? { @runs.find_where(run => run.film
 pub fn Cinema.book(edit self, id: FilmId) -> Film {
   // A film on offer is refused only if its evenings don't fit beside those that are already owed.
   claim if (old self).offers().first_where(offer => offer.film.id == id) is some(offer) {
-    succeeds == (offer.film.contract.evenings + (old self).evenings_owed() <= 28)
+    succeeds == (offer.film.contract.evenings + (old @runs).sum(run => run.evenings_owed()) <= 28)
   } else {
     fails
   }

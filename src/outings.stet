@@ -22,8 +22,8 @@ fn interest(town: Town, id: PersonId, run: Run) -> Int {
   town.people[id].taste(run.film.genre) + run.publicity() + min(run.buzz.sway(id), most_sway)
 }
 
-// The next three state the rules for claims. They have their own numbers and share no helper with
-// the code, so that a slip in one can't change both.
+// The next three state the rules for claims. They share only the tables of ratings and verdicts
+// with the code, so that a slip in its arithmetic or thresholds can't change both.
 spec fn newcomers_interest(town: Town, id: PersonId, run: Run) -> Int {
   words = run.buzz.heard.get(id) else []
   talk = words.sum(word => word.verdict.sway / if word.is_secondhand { 2 } else { 1 })

@@ -1,4 +1,4 @@
-import ./films { Genre }
+import ./films { Genre, Rating }
 import ./fixtures { easygoing, friday_showing, id_in, plain_run, town_of }
 import ./times { Day, hour }
 import ./town { Window }
@@ -32,10 +32,11 @@ test "it takes one who's keen, and nobody who's unwilling" {
 }
 
 test "one member who's too young keeps the party away" {
+  (rating, age) = each((Rating.teen, 13), (Rating.adult, 18))
   var run = plain_run(1)
-  run.film.rating = :adult
-  expect would_go([easygoing(60), Person { ..easygoing(60), age: 18 }], run)
-  expect not would_go([easygoing(60), Person { ..easygoing(60), age: 17 }], run)
+  run.film.rating = rating
+  expect would_go([easygoing(60), Person { ..easygoing(60), age }], run)
+  expect not would_go([easygoing(60), Person { ..easygoing(60), age: age - 1 }], run)
 }
 
 test "everyone has to be free from the start to the end" {
