@@ -31,8 +31,9 @@ state, so reading commands and printing pages are only tested.
 - **Who attends.** A group is seated whole, and only at a showing that every member is free for from
   start to end, is old enough for and accepts. A newcomer accepts a film when their taste, its ads
   and what they've heard add up to 30, and someone who has seen it only if they loved it. One
-  newcomer has to reach 50. Every showing that day that meets all this is among the group's choices.
-  Ranking those, and that anyone does go out, are only tested.
+  newcomer has to reach 50. A group's search of the listings misses no showing that meets all this.
+  Ranking what it finds, that anyone does go out, and the numbers behind ratings and friends'
+  verdicts are only tested.
 - **Seats.** No showing sells more tickets than it has seats. Nobody has two tickets in a week, so
   nobody is in two places at once.
 - **Word of mouth.** A film's viewers are exactly the people who have had a ticket for it, and
@@ -43,8 +44,8 @@ state, so reading commands and printing pages are only tested.
   schedule's showings once, and nothing else. That `show`, `run`, `swap` and `cancel` make the
   schedule that you asked for is only tested.
 - **A film's age.** Playing a week ages each film that has showings by exactly one week, and nothing
-  else changes its age. Its contract stays as it was offered, and once it has played it's never
-  offered again. A week that's refused changes nothing, and a past week's accounts never change.
+  else changes its age. Its contract stays as it was offered, and once it has played it can't be
+  booked again. A week that's refused changes nothing, and a past week's accounts never change.
 - **The split.** Each ticket is settled once, with its own film, at $6 before 5pm and $9 from then.
   The distributor gets exactly its percentage for that week of the run, and the house gets the rest.
   The house's percentage rises each week until the contract's last step. Snacks, wages, rent and
