@@ -1,8 +1,8 @@
 import ./census
 import ./films { Genre }
 import ./fixtures { easygoing, friday_showing, id_in, plain_run, town_of }
-import ./schedule { Schedule, Slots }
-import ./town { Window }
+import ./schedule { Schedule, Screen, Slots }
+import ./town { Person, Taste, Window }
 import ./turnout
 
 // The showings and the audience are those of the first film.
@@ -236,4 +236,39 @@ test "a compromise needs a fan, an objector and a film that neither has seen" {
   var already_seen = copy wanted
   already_seen.buzz.watch(each(fan, objector), each(Verdict.loved, :disliked))
   expect compromise(town, town.parties[0], seen, [already_seen]) is none
+}
+
+fn with_tastes(drama: Taste, horror: Taste) -> Person {
+  var person = easygoing(0)
+  person.tastes[Int(Genre.drama)] = drama
+  person.tastes[Int(Genre.horror)] = horror
+  person
+}
+
+// Whether the drama's audience talks of a compromise, after its opening week beside a horror film
+// in a town of twenty such couples. Nobody there has friends, so only tastes and ads count.
+fn is_compromise_heard(couple: [Person], drama_ads: Int, horror_ads: Int) -> Bool {
+  var town = Town {}, rng = random.new(1), schedule = Schedule.new()
+  for at in 0..20 {
+    town.people.extend(couple)
+    town.parties.push(couple_at(town, 2 * at))
+  }
+
+  var runs: List<Run> = [plain_run(1, :drama), plain_run(2, :horror)]
+  for at, ads in [drama_ads, horror_ads] {
+    runs[at].film.publicity = ads
+    schedule.dedicate(runs[at].film, Screen.all[at])
+  }
+
+  week = turnout.play_week(edit rng, town, schedule, edit runs)
+  for edit run in runs { run.weeks_played += 1 }
+  expect not runs[0].buzz.verdicts.is_empty()
+  overhear(edit rng, town, runs[0], runs, week).any(remark => remark is :compromise(_, _, _))
+}
+
+test "a companion who was willing that week isn't blamed once the ads have faded" {
+  // The horror film's ads add 16 in this week, and 14 in the next.
+  fan = with_tastes(drama: 55, horror: 60)
+  expect is_compromise_heard([fan, with_tastes(drama: 90, horror: 13)], 0, 16)
+  expect not is_compromise_heard([fan, with_tastes(drama: 90, horror: 14)], 0, 16)
 }
