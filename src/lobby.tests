@@ -1,5 +1,6 @@
 import ./census
-import ./films { Genre }
+import ./cinema { Cinema }
+import ./films { FilmId, Genre }
 import ./fixtures { easygoing, friday_showing, id_in, plain_run, town_of }
 import ./schedule { Schedule, Screen, Slots }
 import ./town { Person, Taste, Window }
@@ -271,4 +272,47 @@ test "a companion who was willing that week isn't blamed once the ads have faded
   fan = with_tastes(drama: 55, horror: 60)
   expect is_compromise_heard([fan, with_tastes(drama: 90, horror: 13)], 0, 16)
   expect not is_compromise_heard([fan, with_tastes(drama: 90, horror: 14)], 0, 16)
+}
+
+// A film before and after a week.
+data FilmWeek { before: Run, after: Run }
+
+// Every level that a newcomer's interest passed through in the week, as the talk reached them.
+fn FilmWeek.interests(self, town: Town, id: PersonId) -> List<Int> {
+  film = @before.film
+  ads = film.publicity * 8 / (8 + @before.weeks_played)
+  words = @after.buzz.heard.get(id) else []
+  var levels = List<Int>()
+  for known in (@before.buzz.heard.get(id)?.size else 0)..=words.size {
+    talk = words[..known].sum(word => word.verdict.sway / if word.is_secondhand { 2 } else { 1 })
+    levels.push(town.people[id].taste(film.genre) + ads + min(talk, 40))
+  }
+
+  levels
+}
+
+test "in a real game, a compromise is true of the week that it's told of" (seed: u8) {
+  var cinema = Cinema.new(seed), rng = random.new(seed)
+  for at, number in [1, 2 + seed % 4] {
+    cinema.dedicate(cinema.book(FilmId(number)).id, Screen.all[at])
+  }
+
+  town = copy cinema.town
+  for week in 0..3 {
+    before = copy cinema.runs
+    _ = cinema.play_week()
+    films = [0, 1].map(at => FilmWeek { before: before[at], after: cinema.runs[at] })
+    for (seen, other) in [(films[0], films[1]), (films[1], films[0])] {
+      for _ in 0..5 {
+        screenings = cinema.past_weeks[week].screenings
+        for remark in overhear(edit rng, town, seen.after, cinema.runs, screenings) {
+          :compromise(fan, wanted, objector) = remark else continue
+          expect wanted == other.before.film and town.people[fan].age >= wanted.rating.minimum_age
+          expect other.interests(town, fan).any(level => level >= 30)
+          expect town.people[objector].age < wanted.rating.minimum_age
+            or other.interests(town, objector).any(level => level < 30)
+        }
+      }
+    }
+  }
 }
