@@ -26,6 +26,7 @@ The game's `rules` page gives the prices, costs and hours.
 - A group is seated whole or not at all. If its first choice is full, it tries its others that day.
 - A viewer talks for three weeks. A strong verdict may be passed on once more, at half strength.
 - A film's appeal is never printed. The critics' stars and the usher's poll are rough guides to it.
-- The lobby speaks of how people feel once the week is over, with the coming week's ads.
+- A compromise in the lobby is how the two felt on the day that they came. A caller speaks of the
+  coming week, with its ads.
 - A caller asks for a kind of day. They may be free on only one such day, and so may ask for "a
   weekday show at 7" when there's already one on a weekday that they can't make.

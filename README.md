@@ -55,10 +55,10 @@ state, so reading commands and printing pages are only tested.
   start from 6pm to 9:30pm. Contracts never claim more than 28 of those a week, and a film on offer
   is refused only for that. Which films are on offer, and that 28 always fit, are only tested.
 - **Gossip.** A review is that viewer's verdict. A friend who's quoted saw the film, and that's
-  their verdict as it was heard. The two people in a compromise came to the film together, and only
-  the speaker accepts the other film. A caller belongs to a group that wants the film, and could sit
-  through the showing that they ask for on at least one such day. Handing the lobby the right week,
-  and putting its remarks into words, are only tested.
+  their verdict as it was heard. The two people in a compromise came to the film together, and as
+  they chose it, the speaker accepted the other film and the companion didn't. A caller belongs to a
+  group that wants the film, and could sit through the showing that they ask for on at least one
+  such day. Handing the lobby the right week, and putting its remarks into words, are only tested.
 
 ## What's only tested
 

@@ -4,6 +4,7 @@ import ./buzz { Verdict }
 import ./films { Genre }
 import ./layout
 import ./lobby { Remark }
+import ./outings { Compromise }
 import ./runs { Run }
 import ./screenings { Screening }
 import ./town { Person, Town }
@@ -12,7 +13,7 @@ pub fn page(edit rng: Rng, town: Town, playing: [Run], week: [Screening]) -> Lis
   var lines: List<Text> = ["IN THE LOBBY"]
   for run in playing {
     lines.push("  {run.film.label()}")
-    remarks = lobby.overhear(edit rng, town, run, playing, week)
+    remarks = lobby.overhear(edit rng, town, run, week)
     if remarks.is_empty() { lines.push("    - Nobody mentions it.") }
     for remark in remarks {
       lines += layout.paragraph(wording(edit rng, town, run.film.genre, remark), lead: "    - ")
@@ -36,11 +37,11 @@ fn wording(edit rng: Rng, town: Town, genre: Genre, remark: Remark) -> Text {
       town.people[listener],
       "{town.people[source].name} saw it, and told me to save my money.",
     )
-    :compromise(viewer, wanted, objector) => {
+    :compromise(Compromise { fan, wanted, objector }) => {
       companion = town.people[objector]
       reason = if companion.age < wanted.rating.minimum_age { "is too young" } else { "won't go" }
       quote(
-        town.people[viewer],
+        town.people[fan],
         "I wanted to see {wanted.title}, but {companion.first_name()} {reason}.",
       )
     }

@@ -3,11 +3,12 @@ import ./fixtures { easygoing, id_in, plain_run, town_of }
 test "a compromise names who objected, and why" {
   child = Person { ..easygoing(0), name: "Kit Dahl", age: 9 }
   town = town_of([Person { ..easygoing(0), name: "Ada Dahl" }, child])
-  var rng = random.new(1), wanted = plain_run(2).film
-  expect wording(edit rng, town, :comedy, :compromise(id_in(town, 0), wanted, id_in(town, 1)))
+  var rng = random.new(1)
+  var made = Compromise { fan: id_in(town, 0), wanted: plain_run(2).film, objector: id_in(town, 1) }
+  expect wording(edit rng, town, :comedy, :compromise(made))
     == `Ada Dahl, 40: "I wanted to see Film, but Kit won't go."`
-  wanted.rating = :teen
-  expect wording(edit rng, town, :comedy, :compromise(id_in(town, 0), wanted, id_in(town, 1)))
+  made.wanted.rating = :teen
+  expect wording(edit rng, town, :comedy, :compromise(made))
     == `Ada Dahl, 40: "I wanted to see Film, but Kit is too young."`
 }
 

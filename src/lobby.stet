@@ -3,7 +3,7 @@
 import random { Rng }
 import ./buzz { Verdict }
 import ./films { Film }
-import ./outings
+import ./outings { Compromise }
 import ./runs { Run }
 import ./schedule { Showing }
 import ./screenings { Screening }
@@ -24,7 +24,7 @@ pub type Remark =
   | review(viewer: PersonId, Verdict)
   | recommended(viewer: PersonId, source: PersonId)
   | warned_off(listener: PersonId, source: PersonId)
-  | compromise(viewer: PersonId, wanted: Film, objector: PersonId)
+  | compromise(Compromise)
   | request(caller: PersonId, Wish)
 
 const poll_size = 12
@@ -38,24 +38,10 @@ spec fn was_told(run: Run, listener: PersonId, source: PersonId, verdict: Verdic
     and any word in words { word.source == source and not word.is_secondhand }
 }
 
-spec fn came_together(week: [Screening], film: Film, one: PersonId, other: PersonId) -> Bool {
+// A party made this compromise on its way in to this film.
+spec fn was_made(week: [Screening], film: Film, made: Compromise) -> Bool {
   any screening in week {
-    screening.showing.film == film.id
-      and any party in screening.parties { party.members.has(one) and party.members.has(other) }
-  }
-}
-
-spec fn disagree(
-  town: Town,
-  playing: [Run],
-  film: Film,
-  fan: PersonId,
-  objector: PersonId,
-) -> Bool {
-  any run in playing {
-    run.film == film
-      and outings.will_accept(town, fan, run)
-      and not outings.will_accept(town, objector, run)
+    screening.showing.film == film.id and screening.compromises.has(made)
   }
 }
 
@@ -74,7 +60,7 @@ spec fn would_come(town: Town, run: Run, caller: PersonId, wish: Wish) -> Bool {
   }
 }
 
-spec fn is_true(remark: Remark, town: Town, run: Run, playing: [Run], week: [Screening]) -> Bool {
+spec fn is_true(remark: Remark, town: Town, run: Run, week: [Screening]) -> Bool {
   match remark {
     :exit_poll(_, _, _) => true  // The usher's counts are only tested.
     :review(viewer, verdict) => run.buzz.verdicts.get(viewer) == verdict
@@ -82,30 +68,18 @@ spec fn is_true(remark: Remark, town: Town, run: Run, playing: [Run], week: [Scr
       run.buzz.verdicts.has(viewer) and was_told(run, viewer, source, :loved)
     :warned_off(listener, source) =>
       not run.buzz.verdicts.has(listener) and was_told(run, listener, source, :disliked)
-    :compromise(viewer, wanted, objector) => came_together(week, run.film, viewer, objector)
-      and disagree(town, playing, wanted, viewer, objector)
+    :compromise(made) => was_made(week, run.film, made)
     :request(caller, wish) => would_come(town, run, caller, wish)
   }
 }
 
 // Returns what's being said about one of the films that just played.
-pub fn overhear(
-  edit rng: Rng,
-  town: Town,
-  run: Run,
-  playing: [Run],
-  week: [Screening],
-) -> List<Remark> {
-  claim every remark in result { is_true(remark, town, run, playing, week) }
+pub fn overhear(edit rng: Rng, town: Town, run: Run, week: [Screening]) -> List<Remark> {
+  claim every remark in result { is_true(remark, town, run, week) }
 
   own = week.filter(screening => screening.showing.film == run.film.id)
   parties = own.flat_map(screening => screening.parties)
   polled = rng.sample(parties.flat_map(party => party.members), poll_size)
-  prove every party in parties {
-    any screening in week {
-      screening.showing.film == run.film.id and screening.parties.has(party)
-    }
-  }
 
   var remarks = List<Remark>()
   if polled.first() is some(viewer) {
@@ -113,13 +87,16 @@ pub fn overhear(
     remarks.push(:review(viewer, verdict_of(run, viewer)))
   }
 
+  compromises = own.flat_map(screening => screening.compromises)
+  prove every made in compromises { was_made(week, run.film, made) }
+
   anecdotes = [
     rng.choice(polled.filter_map(viewer => recommendation(run, viewer))),
     rng.choice(rng.sample(run.buzz.heard.keys(), poll_size).filter_map(id => warning(run, id))),
-    rng.choice(parties.filter_map(party => compromise(town, party, run.film, playing))),
+    rng.choice(compromises).map(made => Remark.compromise(made)),
   ]
   prove every found in anecdotes {
-    if found is some(remark) { is_true(remark, town, run, playing, week) }
+    if found is some(remark) { is_true(remark, town, run, week) }
   }
 
   if rng.choice(anecdotes.filter_map(found => found)) is some(anecdote) { remarks.push(anecdote) }
@@ -151,29 +128,6 @@ fn recommendation(run: Run, viewer: PersonId) -> Remark? {
 fn warning(run: Run, listener: PersonId) -> Remark? {
   if run.buzz.verdicts.has(listener) or run.buzz.sway(listener) >= 0 { return none }
   :warned_off(listener, try told_firsthand(run, listener, :disliked))
-}
-
-// Finds a member who would rather have seen another film, which a companion refuses to try.
-fn compromise(town: Town, party: Party, seen: Film, playing: [Run]) -> Remark? {
-  claim if result is some(remark) {
-    remark is :compromise(fan, wanted, objector)
-      and party.members.has(fan)
-      and party.members.has(objector)
-      and disagree(town, playing, wanted, fan, objector)
-  }
-
-  for other in playing {
-    if party.members.any(id => other.buzz.verdicts.has(id)) { continue }
-    fan = party.members.first_where(id => {
-      person = town.people[id]
-      outings.accepts(town, id, other) and person.taste(other.film.genre) > person.taste(seen.genre)
-    }) else continue
-
-    objector = party.members.first_where(id => not outings.accepts(town, id, other)) else continue
-    return :compromise(fan, other.film, objector)
-  }
-
-  none
 }
 
 // Finds the missing showing that the most parties would come to.

@@ -30,7 +30,7 @@ fn after_a_week(appeal: Int, days: [Day] = Day.all) -> Overheard {
   schedule.fill(runs[0].film, Slots { screen: :large, days: copy days, starts: [19 * hour] })
   schedule.fill(runs[1].film, Slots { screen: :small, days: copy Day.all[..], starts: [19 * hour] })
   week = turnout.play_week(edit rng, town, schedule, edit runs)
-  for _ in 0..10 { remarks += overhear(edit rng, town, runs[0], runs, week) }
+  for _ in 0..10 { remarks += overhear(edit rng, town, runs[0], week) }
   own = week.filter(screening => screening.showing.screen is :large)
   showings = own.map(screening => screening.showing)
   Overheard {
@@ -65,7 +65,7 @@ test "only viewers have opinions, and each remark is true of whoever it names" {
   heard = after_a_week(each(20, 55, 90), each([Day.friday, :monday], [:saturday, :sunday]))
   Overheard { town, runs, audience, remarks, .. } = heard
   seen = runs[0].buzz.verdicts
-  expect remarks.any(remark => remark is :compromise(_, _, _))
+  expect remarks.any(remark => remark is :compromise(_))
   expect remarks.any(remark => remark is :request(_, _))
   for remark in remarks {
     match remark {
@@ -79,7 +79,7 @@ test "only viewers have opinions, and each remark is true of whoever it names" {
         expect not seen.has(listener) and seen.get(source) == :disliked
         expect town.people[source].friends.has(listener)
       }
-      :compromise(viewer, wanted, objector) => {
+      :compromise(Compromise { fan: viewer, wanted, objector }) => {
         expect seen.has(viewer) and seen.has(objector) and wanted == runs[1].film
         expect outings.accepts(town, viewer, runs[1])
           and not outings.accepts(town, objector, runs[1])
@@ -147,8 +147,7 @@ fn poll_of(seed: Int, couples: [(Guest, Guest)]) -> Remark? {
     week[at + 1].admit(edit rng, town, couple_at(town, 2 * at), edit run)
   }
 
-  overhear(edit rng, town, run, [run, other], week)
-    .first_where(remark => remark is :exit_poll(_, _, _))
+  overhear(edit rng, town, run, week).first_where(remark => remark is :exit_poll(_, _, _))
 }
 
 fn couple_at(town: Town, first: Int) -> Party {
@@ -196,7 +195,7 @@ fn wish_of(couples: Size, window: Window, showings: [Showing] = []) -> Wish? {
   }
 
   run = plain_run(1)
-  remarks = overhear(edit rng, town, run, [run], showings.map(showing => Screening.new(showing)))
+  remarks = overhear(edit rng, town, run, showings.map(showing => Screening.new(showing)))
   if remarks is [:request(_, wish)] { wish } else { none }
 }
 
@@ -219,24 +218,6 @@ test "a request takes 25 parties that can't make any of the film's showings on s
   expect wish_of(25, evening, [Showing { ..tuesday, day: :monday }]) == :weekday_evening
   expect wish_of(25, evening, [Showing { ..tuesday, film: plain_run(2).film.id }])
     == :weekday_evening
-}
-
-test "a compromise needs a fan, an objector and a film that neither has seen" {
-  var people = [easygoing(40), easygoing(40)]
-  people[0].tastes[Int(Genre.horror)] = 60
-  (seen, wanted) = (plain_run(1, :drama).film, plain_run(2, :horror))
-  agreeable = town_of(people)
-  expect compromise(agreeable, agreeable.parties[0], seen, [wanted]) is none
-
-  people[1].tastes[Int(Genre.horror)] = 29
-  town = town_of(people)
-  (fan, objector) = (id_in(town, 0), id_in(town, 1))
-  expect compromise(town, town.parties[0], seen, [wanted])
-    == :compromise(fan, wanted.film, objector)
-
-  var already_seen = copy wanted
-  already_seen.buzz.watch(each(fan, objector), each(Verdict.loved, :disliked))
-  expect compromise(town, town.parties[0], seen, [already_seen]) is none
 }
 
 fn with_tastes(drama: Taste, horror: Taste) -> Person {
@@ -264,7 +245,7 @@ fn is_compromise_heard(couple: [Person], drama_ads: Int, horror_ads: Int) -> Boo
   week = turnout.play_week(edit rng, town, schedule, edit runs)
   for edit run in runs { run.weeks_played += 1 }
   expect not runs[0].buzz.verdicts.is_empty()
-  overhear(edit rng, town, runs[0], runs, week).any(remark => remark is :compromise(_, _, _))
+  overhear(edit rng, town, runs[0], week).any(remark => remark is :compromise(_))
 }
 
 test "a companion who was willing that week isn't blamed once the ads have faded" {
@@ -305,8 +286,8 @@ test "in a real game, a compromise is true of the week that it's told of" (seed:
     for (seen, other) in [(films[0], films[1]), (films[1], films[0])] {
       for _ in 0..5 {
         screenings = cinema.past_weeks[week].screenings
-        for remark in overhear(edit rng, town, seen.after, cinema.runs, screenings) {
-          :compromise(fan, wanted, objector) = remark else continue
+        for remark in overhear(edit rng, town, seen.after, screenings) {
+          :compromise(Compromise { fan, wanted, objector }) = remark else continue
           expect wanted == other.before.film and town.people[fan].age >= wanted.rating.minimum_age
           expect other.interests(town, fan).any(level => level >= 30)
           expect town.people[objector].age < wanted.rating.minimum_age

@@ -1,4 +1,5 @@
 // How a party decides what to see. It takes one member who wants to go, and nobody who refuses.
+import ./films { Film }
 import ./runs { Run }
 import ./schedule { Showing }
 import ./times { Day }
@@ -143,4 +144,39 @@ pub fn plans(
 
   found.sort_by(plan => (-plan.enthusiasm, (showings[plan.showing].start - ideal_start).abs()))
   found
+}
+
+// One member of a party would rather have seen another film, which a companion refused to try.
+pub data Compromise { fan: PersonId, wanted: Film, objector: PersonId }
+
+pub spec fn Compromise.is_within(self, party: Party) -> Bool {
+  party.members.has(@fan) and party.members.has(@objector)
+}
+
+// The two disagree about the other film, as the ads and the talk stand in `playing`.
+pub spec fn Compromise.is_real(self, town: Town, playing: [Run]) -> Bool {
+  any other in playing {
+    other.film == @wanted
+      and will_accept(town, @fan, other)
+      and not will_accept(town, @objector, other)
+  }
+}
+
+// Returns what a party gives up by choosing this film. Ads fade and talk spreads, so this can't be
+// worked out after the day.
+pub fn compromise(town: Town, party: Party, chosen: Run, playing: [Run]) -> Compromise? {
+  claim if result is some(made) { made.is_within(party) and made.is_real(town, playing) }
+
+  for other in playing {
+    if party.members.any(id => other.buzz.verdicts.has(id)) { continue }
+    fan = party.members.first_where(id => {
+      person = town.people[id]
+      accepts(town, id, other) and person.taste(other.film.genre) > person.taste(chosen.film.genre)
+    }) else continue
+
+    objector = party.members.first_where(id => not accepts(town, id, other)) else continue
+    return Compromise { fan, wanted: other.film, objector }
+  }
+
+  none
 }

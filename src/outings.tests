@@ -2,6 +2,7 @@ import ./films { Genre, Rating }
 import ./fixtures { easygoing, friday_showing, id_in, plain_run, town_of }
 import ./times { Day, hour }
 import ./town { Window }
+import ./buzz { Verdict }
 
 // The positions of the showings that the town's one party would go to, best first.
 fn choices(town: Town, runs: [Run], showings: [Showing]) -> List<Int> {
@@ -77,4 +78,22 @@ test "only someone who loved a film comes again, and only to bring someone new" 
   expect not would_go(people, liked) and would_go(people, loved)
   loved.buzz.watch(id_in(town, 1), :loved)
   expect not would_go(people, loved)
+}
+
+test "a compromise needs a fan, an objector and a film that neither has seen" {
+  var people = [easygoing(40), easygoing(40)]
+  people[0].tastes[Int(Genre.horror)] = 60
+  (seen, wanted) = (plain_run(1, :drama), plain_run(2, :horror))
+  agreeable = town_of(people)
+  expect compromise(agreeable, agreeable.parties[0], seen, [wanted]) is none
+
+  people[1].tastes[Int(Genre.horror)] = 29
+  town = town_of(people)
+  (fan, objector) = (id_in(town, 0), id_in(town, 1))
+  expect compromise(town, town.parties[0], seen, [wanted])
+    == Compromise { fan, wanted: wanted.film, objector }
+
+  var already_seen = copy wanted
+  already_seen.buzz.watch(each(fan, objector), each(Verdict.loved, :disliked))
+  expect compromise(town, town.parties[0], seen, [already_seen]) is none
 }

@@ -2,7 +2,7 @@
 import random { Rng }
 import ./buzz { Verdict }
 import ./films { Film, FilmId }
-import ./outings
+import ./outings { Compromise }
 import ./runs { Run }
 import ./schedule { Showing }
 import ./town { Party, Person, PersonId, Town }
@@ -13,9 +13,15 @@ pub type Screening {
   pub readonly tickets: Size = 0,
   // The people who wanted this showing most, and went home because it was full.
   pub readonly turned_away: Size = 0,
+  pub readonly compromises: List<Compromise> = [],
 }
   claim @tickets == @parties.sum(party => party.members.size)
   claim @tickets <= @showing.screen.seats
+
+  // The two people in a compromise came together.
+  claim every made in @compromises {
+    any party in @parties { made.is_within(party) }
+  }
 
 pub spec fn showings_of(screenings: [Screening]) -> [Showing] {
   screenings.map(each => each.showing)
@@ -42,11 +48,19 @@ pub fn Screening.has_room(self, party: Party) -> Bool {
 
 pub fn Screening.turn_away(edit self, party: Party) { @turned_away += party.members.size }
 
-pub fn Screening.admit(edit self, edit rng: Rng, town: Town, party: Party, edit run: Run) {
+pub fn Screening.admit(
+  edit self,
+  edit rng: Rng,
+  town: Town,
+  party: Party,
+  edit run: Run,
+  compromise: Compromise? = none,
+) {
   // A group attends only a showing that all its members can make and will accept.
   proved require outings.suits(town, party, run, @showing)
   proved require outings.wants(town, party, run)
   proved require @has_room(party)
+  proved require if compromise is some(made) { made.is_within(party) }
 
   // The whole party is seated, and they're the only ones to gain an opinion of the film.
   claim @parties == old @parties + [party]
@@ -60,6 +74,7 @@ pub fn Screening.admit(edit self, edit rng: Rng, town: Town, party: Party, edit 
 
   @parties.push(party)
   @tickets += party.members.size
+  if compromise is some(made) { @compromises.push(made) }
   for id in party.members {
     run.buzz.watch(id, judge(edit rng, town.people[id], run.film))
   }

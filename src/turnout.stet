@@ -129,6 +129,13 @@ fn go_out(
         and may_attend(town, old runs, party, screening.showing))
   }
 
+  // A compromise is only noted if it's true at the moment that the party chooses.
+  claim every at, screening in today {
+    every made in screening.compromises {
+      (old today)[at].compromises.has(made) or made.is_real(town, old runs)
+    }
+  }
+
   // For each film and person, either nothing changes, or they now have a ticket and are a viewer.
   claim every at, run in runs {
     every id: PersonId {
@@ -150,6 +157,7 @@ fn go_out(
     return false
   }
 
-  today[plan.showing].admit(edit rng, town, party, edit runs[plan.run])
+  compromise = outings.compromise(town, party, runs[plan.run], runs)
+  today[plan.showing].admit(edit rng, town, party, edit runs[plan.run], compromise)
   true
 }
