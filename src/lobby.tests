@@ -297,3 +297,10 @@ test "in a real game, a compromise is true of the week that it's told of" (seed:
     }
   }
 }
+
+test "nobody pines for another film if they were keener on the one that they saw" {
+  // The fan likes horror better than drama, but the drama's ads can outweigh that.
+  couple = [with_tastes(drama: 50, horror: 60), with_tastes(drama: 90, horror: 0)]
+  expect is_compromise_heard(couple, 9, 0)
+  expect not is_compromise_heard(couple, each(10, 40), 0)
+}
