@@ -153,19 +153,26 @@ pub spec fn Compromise.is_within(self, party: Party) -> Bool {
   party.members.has(@fan) and party.members.has(@objector)
 }
 
-// The two disagree about the other film, as the ads and the talk stand in `playing`.
-pub spec fn Compromise.is_real(self, town: Town, playing: [Run]) -> Bool {
+// As the ads and the talk stand in `playing`, the two disagree about the other film, and the fan is
+// keener on it than on the chosen one. Someone who's coming back to a film is only just willing.
+pub spec fn Compromise.is_real(self, town: Town, chosen: Run, playing: [Run]) -> Bool {
   any other in playing {
     other.film == @wanted
       and will_accept(town, @fan, other)
       and not will_accept(town, @objector, other)
+      and newcomers_interest(town, @fan, other)
+        > if chosen.buzz.verdicts.has(@fan) { 30 } else { newcomers_interest(town, @fan, chosen) }
   }
 }
 
 // Returns what a party gives up by choosing this film. Ads fade and talk spreads, so this can't be
 // worked out after the day.
 pub fn compromise(town: Town, party: Party, chosen: Run, playing: [Run]) -> Compromise? {
-  claim if result is some(made) { made.is_within(party) and made.is_real(town, playing) }
+  proved require wants(town, party, chosen)
+
+  claim if result is some(made) {
+    made.is_within(party) and made.is_real(town, chosen, playing)
+  }
 
   for other in playing {
     if party.members.any(id => other.buzz.verdicts.has(id)) { continue }

@@ -132,7 +132,9 @@ fn go_out(
   // A compromise is only noted if it's true at the moment that the party chooses.
   claim every at, screening in today {
     every made in screening.compromises {
-      (old today)[at].compromises.has(made) or made.is_real(town, old runs)
+      (old today)[at].compromises.has(made) or any chosen in old runs {
+        chosen.film.id == screening.showing.film and made.is_real(town, chosen, old runs)
+      }
     }
   }
 
