@@ -56,14 +56,15 @@ state, so reading commands and printing pages are only tested.
   is refused only for that. Which films are on offer, and that 28 always fit, are only tested.
 - **Gossip.** A review is that viewer's verdict. A friend who's quoted saw the film, and that's
   their verdict as it was heard. The two people in a compromise came to the film together, and as
-  they chose it, the speaker accepted the other film and the companion didn't. A caller belongs to a
-  group that wants the film, and could sit through the showing that they ask for on at least one
-  such day. Handing the lobby the right week, and putting its remarks into words, are only tested.
+  they chose it, the speaker was keener on the other film and the companion wouldn't accept it. A
+  caller belongs to a group that wants the film, and could sit through the showing that they ask for
+  on at least one such day. Handing the lobby the right week, and putting its remarks into words,
+  are only tested.
 
 ## What's only tested
 
-Besides those above: the usher's counts, that the fan in a compromise prefers the other film's
-genre, and that a request is the commonest one among groups that no showing serves. Simulated
+Besides those above: the usher's counts, that anything is said in the lobby at all, and
+that a request is the commonest one among groups that no showing serves. Simulated
 managers check that good quiet films grow, that bad loud ones collapse, and that holding over well
 beats chasing openings. test/season.py plays whole seasons, and works out each week's money again
 from the printed headcounts and terms.

@@ -12,6 +12,7 @@ data Overheard {
   runs: List<Run>,
   showings: List<Showing>,
   audience: List<Party>,
+  compromises: List<Compromise>,
   remarks: List<Remark>,
 }
 
@@ -38,6 +39,7 @@ fn after_a_week(appeal: Int, days: [Day] = Day.all) -> Overheard {
     runs,
     showings,
     audience: own.flat_map(screening => screening.parties),
+    compromises: own.flat_map(screening => screening.compromises),
     remarks,
   }
 }
@@ -63,9 +65,9 @@ fn is_kept_away(heard: Overheard, party: Party, wish: Wish) -> Bool {
 
 test "only viewers have opinions, and each remark is true of whoever it names" {
   heard = after_a_week(each(20, 55, 90), each([Day.friday, :monday], [:saturday, :sunday]))
-  Overheard { town, runs, audience, remarks, .. } = heard
+  Overheard { town, runs, audience, compromises, remarks, .. } = heard
   seen = runs[0].buzz.verdicts
-  expect remarks.any(remark => remark is :compromise(_))
+  expect remarks.any(remark => remark is :compromise(_)) == (compromises.size > 0)
   expect remarks.any(remark => remark is :request(_, _))
   for remark in remarks {
     match remark {

@@ -177,8 +177,7 @@ pub fn compromise(town: Town, party: Party, chosen: Run, playing: [Run]) -> Comp
   for other in playing {
     if party.members.any(id => other.buzz.verdicts.has(id)) { continue }
     fan = party.members.first_where(id => {
-      person = town.people[id]
-      accepts(town, id, other) and person.taste(other.film.genre) > person.taste(chosen.film.genre)
+      accepts(town, id, other) and interest(town, id, other) > interest(town, id, chosen)
     }) else continue
 
     objector = party.members.first_where(id => not accepts(town, id, other)) else continue
