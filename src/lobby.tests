@@ -2,6 +2,7 @@ import ./census
 import ./cinema { Cinema }
 import ./films { FilmId, Genre }
 import ./fixtures { easygoing, friday_showing, id_in, plain_run, town_of }
+import ./gossip
 import ./schedule { Schedule, Screen, Slots }
 import ./town { Person, Taste, Window }
 import ./turnout
@@ -185,10 +186,9 @@ test "the usher doesn't just ask the first to arrive" {
   }
 }
 
-// Returns the request from a town of couples in which one partner is only free in this window on
-// Tuesdays, after a week with these showings of a 100-minute film.
-fn wish_of(couples: Size, window: Window, showings: [Showing] = []) -> Wish? {
-  var town = Town {}, busy = easygoing(60), rng = random.new(1)
+// In each couple, one partner is only free in this window on Tuesdays.
+fn town_of_busy_couples(couples: Size, window: Window) -> Town {
+  var town = Town {}, busy = easygoing(60)
   busy.windows = [none; 7]
   busy.windows[Int(Day.tuesday)] = window
   for at in 0..couples {
@@ -196,6 +196,13 @@ fn wish_of(couples: Size, window: Window, showings: [Showing] = []) -> Wish? {
     town.parties.push(couple_at(town, 2 * at))
   }
 
+  town
+}
+
+// Returns those couples' request, after a week with these showings of a 100-minute film.
+fn wish_of(couples: Size, window: Window, showings: [Showing] = []) -> Wish? {
+  town = town_of_busy_couples(couples, window)
+  var rng = random.new(1)
   run = plain_run(1)
   remarks = overhear(edit rng, town, run, showings.map(showing => Screening.new(showing)))
   if remarks is [:request(_, wish)] { wish } else { none }
@@ -305,4 +312,13 @@ test "nobody pines for another film if they were keener on the one that they saw
   couple = [with_tastes(drama: 50, horror: 60), with_tastes(drama: 90, horror: 0)]
   expect is_compromise_heard(couple, 9, 0)
   expect not is_compromise_heard(couple, each(10, 40), 0)
+}
+
+test "a caller names the day that they need, since another weekday may be no use to them" {
+  // These couples are only free on Tuesdays, and the film is on at 7 on Monday.
+  town = town_of_busy_couples(25, Window { from: 19 * hour, until: 23 * hour })
+  monday = Screening.new(Showing { ..friday_showing(1, 19 * hour), day: :monday })
+  var rng = random.new(1)
+  talk = gossip.page(edit rng, town, [plain_run(1)], [monday]).join(" ").words().list().join(" ")
+  expect talk.ends_with(`"We could come if you had a Tuesday show at 7."`)
 }
