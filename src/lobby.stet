@@ -45,10 +45,12 @@ spec fn was_made(week: [Screening], film: Film, made: Compromise) -> Bool {
   }
 }
 
+// The party could sit through any showing that does what they ask.
 spec fn could_make(town: Town, party: Party, film: Film, wish: Wish) -> Bool {
-  any day in Day.all {
-    day.is_weekend() == wish.on_weekend
-      and outings.are_free(town, party, day, wish.start, film.runtime)
+  every day in Day.all {
+    if day.is_weekend() == wish.on_weekend {
+      outings.are_free(town, party, day, wish.start, film.runtime)
+    }
   }
 }
 
