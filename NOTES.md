@@ -28,5 +28,5 @@ The game's `rules` page gives the prices, costs and hours.
 - A film's appeal is never printed. The critics' stars and the usher's poll are rough guides to it.
 - A compromise in the lobby is how the two felt on the day that they came. A caller speaks of the
   coming week, with its ads.
-- A caller asks for a kind of day. They may be free on only one such day, and so may ask for "a
-  weekday show at 7" when there's already one on a weekday that they can't make.
+- People call when 25 groups that want a film can't make any of its weekday showings, or any of its
+  weekend ones, and could all come at 2, at 5 or at 7. They ask for the day that suits most of them.

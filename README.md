@@ -57,9 +57,9 @@ state, so reading commands and printing pages are only tested.
 - **Gossip.** A review is that viewer's verdict. A friend who's quoted saw the film, and that's
   their verdict as it was heard. The two people in a compromise came to the film together, and as
   they chose it, the speaker was keener on the other film and the companion wouldn't accept it. A
-  caller belongs to a group that wants the film, and could sit through the showing that they ask for
-  on at least one such day. Handing the lobby the right week, and putting its remarks into words,
-  are only tested.
+  caller belongs to a group that wants the film, and could sit through the showing that they ask
+  for, and the film didn't have that showing. Handing the lobby the right week, and putting its
+  remarks into words, are only tested.
 
 ## What's only tested
 

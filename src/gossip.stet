@@ -45,8 +45,8 @@ fn wording(edit rng: Rng, town: Town, genre: Genre, remark: Remark) -> Text {
         "I wanted to see {wanted.title}, but {companion.first_name()} {reason}.",
       )
     }
-    :request(caller, wish) => "Several calls like this one, from "
-      + quote(town.people[caller], "We could come if you had {wish.label}.")
+    :request(caller, wish, day) => "Several calls like this one, from "
+      + quote(town.people[caller], "We could come if you had a {day.title} {wish.label}.")
   }
 }
 

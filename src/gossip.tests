@@ -1,4 +1,5 @@
 import ./fixtures { easygoing, id_in, plain_run, town_of }
+import ./times { Day }
 
 test "a compromise names who objected, and why" {
   child = Person { ..easygoing(0), name: "Kit Dahl", age: 9 }
@@ -25,13 +26,13 @@ test "each count and name goes in its own place" {
     == `Ada Dahl, 40: "Lou Rao wouldn't stop talking about it, so here we are."`
   expect wording(edit rng, town, :comedy, :warned_off(ada, lou))
     == `Ada Dahl, 40: "Lou Rao saw it, and told me to save my money."`
-  expect wording(edit rng, town, :comedy, :request(lou, :after_school))
-    == `Several calls like this one, from Lou Rao, 31: "We could come if you had a weekday show at 5."`
+  expect wording(edit rng, town, :comedy, :request(lou, :after_school, :monday))
+    == `Several calls like this one, from Lou Rao, 31: "We could come if you had a Monday show at 5."`
 }
 
-test "a wish's words give its days and its time" {
+test "a request's words give its day and its time" {
+  for day in Day.all { expect day.title.lower_ascii() == day.name }
   wish = each(lobby.Wish.all)
-  expect wish.label.contains(if wish.on_weekend { "weekend" } else { "weekday" })
   expect wish.label.ends_with(
     if wish.start == 14 * 60 { "matinee" } else { "at {wish.start / 60 - 12}" }
   )

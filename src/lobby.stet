@@ -11,13 +11,15 @@ import ./times { Day, Showtime, hour }
 import ./town { Party, PersonId, Town }
 
 // The kinds of showing that people ask for.
-pub table Wish    | label: Str            | start: Showtime | on_weekend: Bool {
-  weekday_matinee | "a weekday matinee"   | 14 * hour       | false
-  weekend_matinee | "a weekend matinee"   | 14 * hour       | true
-  after_school    | "a weekday show at 5" | 17 * hour       | false
-  weekday_evening | "a weekday show at 7" | 19 * hour       | false
-  weekend_evening | "a weekend show at 7" | 19 * hour       | true
+pub table Wish    | label: Str  | start: Showtime | on_weekend: Bool {
+  weekday_matinee | "matinee"   | 14 * hour       | false
+  weekend_matinee | "matinee"   | 14 * hour       | true
+  after_school    | "show at 5" | 17 * hour       | false
+  weekday_evening | "show at 7" | 19 * hour       | false
+  weekend_evening | "show at 7" | 19 * hour       | true
 }
+
+fn Wish.days(self) -> List<Day> { Day.all.filter(day => day.is_weekend() == @on_weekend) }
 
 pub type Remark =
   | exit_poll(asked: Int, pleased: Int, sent_by_friends: Int)
@@ -25,7 +27,7 @@ pub type Remark =
   | recommended(viewer: PersonId, source: PersonId)
   | warned_off(listener: PersonId, source: PersonId)
   | compromise(Compromise)
-  | request(caller: PersonId, Wish)
+  | request(caller: PersonId, Wish, Day)
 
 const poll_size = 12
 
@@ -45,21 +47,17 @@ spec fn was_made(week: [Screening], film: Film, made: Compromise) -> Bool {
   }
 }
 
-// The party could sit through any showing that does what they ask.
-spec fn could_make(town: Town, party: Party, film: Film, wish: Wish) -> Bool {
-  every day in Day.all {
-    if day.is_weekend() == wish.on_weekend {
-      outings.are_free(town, party, day, wish.start, film.runtime)
-    }
-  }
-}
-
-spec fn would_come(town: Town, run: Run, caller: PersonId, wish: Wish) -> Bool {
+// The caller's party wants the film, and could sit through the showing that they ask for.
+spec fn would_come(town: Town, run: Run, caller: PersonId, wish: Wish, day: Day) -> Bool {
   any party in town.parties {
     party.members.has(caller)
       and outings.wants(town, party, run)
-      and could_make(town, party, run.film, wish)
+      and outings.are_free(town, party, day, wish.start, run.film.runtime)
   }
+}
+
+spec fn is_granted_by(showing: Showing, film: Film, wish: Wish, day: Day) -> Bool {
+  showing.is_of(film) and showing.day == day and showing.start == wish.start
 }
 
 spec fn is_true(remark: Remark, town: Town, run: Run, week: [Screening]) -> Bool {
@@ -71,7 +69,8 @@ spec fn is_true(remark: Remark, town: Town, run: Run, week: [Screening]) -> Bool
     :warned_off(listener, source) =>
       not run.buzz.verdicts.has(listener) and was_told(run, listener, source, :disliked)
     :compromise(made) => was_made(week, run.film, made)
-    :request(caller, wish) => would_come(town, run, caller, wish)
+    :request(caller, wish, day) => would_come(town, run, caller, wish, day)
+      and every screening in week { not is_granted_by(screening.showing, run.film, wish, day) }
   }
 }
 
@@ -132,10 +131,12 @@ fn warning(run: Run, listener: PersonId) -> Remark? {
   :warned_off(listener, try told_firsthand(run, listener, :disliked))
 }
 
-// Finds the missing showing that the most parties would come to.
+// Finds the kind of showing that the most parties are missing, and the day that suits most of them.
 fn request(edit rng: Rng, town: Town, run: Run, showings: [Showing]) -> Remark? {
   claim if result is some(remark) {
-    remark is :request(caller, wish) and would_come(town, run, caller, wish)
+    remark is :request(caller, wish, day)
+      and would_come(town, run, caller, wish, day)
+      and every showing in showings { not is_granted_by(showing, run.film, wish, day) }
   }
 
   waiting = town.parties.filter(party => outings.enthusiasm(town, party, run) is not none)
@@ -144,26 +145,36 @@ fn request(edit rng: Rng, town: Town, run: Run, showings: [Showing]) -> Remark? 
   )
   (wish, parties) = try wishes.max_by(each => each.1.size)
   if parties.size < parties_for_a_request { return none }
-  :request(parties[rng.below(parties.size)].members[0], wish)
+
+  days = wish.days()
+  day = days.max_by(each => parties.count(party => can_come(town, party, run.film, wish, each)))
+    else panic("every wish has some days")
+  callers = parties.filter(party => can_come(town, party, run.film, wish, day))
+  caller = callers[rng.below(callers.size)]
+  prove waiting.has(caller) and would_gain(town, caller, run.film, showings, wish)
+  prove town.parties.has(caller) and outings.wants(town, caller, run)
+  prove outings.are_free(town, caller, day, wish.start, run.film.runtime)
+  :request(caller.members[0], wish, day)
 }
 
 // Whether the party could make the showing that's wished for, but none that's on those days now.
 fn would_gain(town: Town, party: Party, film: Film, showings: [Showing], wish: Wish) -> Bool {
-  claim if result { could_make(town, party, film, wish) }
-
-  is_served = showings.any(showing => {
-    showing.day.is_weekend() == wish.on_weekend and outings.can_all_make(town, party, showing)
-  })
-
-  not is_served and Day.all.any(day => {
-    wished = Showing {
-      film: film.id,
-      runtime: film.runtime,
-      screen: :small,
-      day,
-      start: wish.start,
+  claim if result {
+    every showing in showings {
+      not (wish.days().has(showing.day)
+        and outings.are_free(town, party, showing.day, showing.start, showing.runtime))
     }
+  }
 
-    day.is_weekend() == wish.on_weekend and outings.can_all_make(town, party, wished)
-  })
+  days = wish.days()
+  is_served =
+    showings.any(showing => days.has(showing.day) and outings.can_all_make(town, party, showing))
+  not is_served and days.any(day => can_come(town, party, film, wish, day))
+}
+
+fn can_come(town: Town, party: Party, film: Film, wish: Wish, day: Day) -> Bool {
+  claim result == outings.are_free(town, party, day, wish.start, film.runtime)
+
+  wished = Showing { film: film.id, runtime: film.runtime, screen: :small, day, start: wish.start }
+  outings.can_all_make(town, party, wished)
 }

@@ -69,7 +69,7 @@ test "only viewers have opinions, and each remark is true of whoever it names" {
   Overheard { town, runs, audience, compromises, remarks, .. } = heard
   seen = runs[0].buzz.verdicts
   expect remarks.any(remark => remark is :compromise(_)) == (compromises.size > 0)
-  expect remarks.any(remark => remark is :request(_, _))
+  expect remarks.any(remark => remark is :request(_, _, _))
   for remark in remarks {
     match remark {
       :exit_poll(asked, pleased, sent) => { expect asked == 12 and pleased <= 12 and sent <= 12 }
@@ -89,10 +89,16 @@ test "only viewers have opinions, and each remark is true of whoever it names" {
         expect audience.any(party => party.members.has(viewer) and party.members.has(objector))
         expect town.people[viewer].taste(:horror) > town.people[viewer].taste(:drama)
       }
-      :request(caller, wish) => {
+      :request(caller, wish, day) => {
         expect outings.accepts(town, caller, runs[0])
         kept_away = town.parties.filter(party => is_kept_away(heard, party, wish))
         expect kept_away.size >= 25 and kept_away.any(party => party.members.has(caller))
+        expect (day is :saturday | :sunday) == wish.on_weekend
+        for other_day in wish.days() {
+          expect kept_away.count(party => is_free(town, party, other_day, wish.start, 100))
+            <= kept_away.count(party => is_free(town, party, day, wish.start, 100))
+        }
+
         for other in Wish.all {
           expect town.parties.count(party => is_kept_away(heard, party, other)) <= kept_away.size
         }
@@ -114,12 +120,12 @@ test "the talk tells a good film from a bad one" {
 test "people ask for the days that are missing" {
   weekdays_only = after_a_week(70, [:monday, :tuesday]).remarks
   weekend_only = after_a_week(70, [:saturday, :sunday]).remarks
-  expect weekdays_only.count(remark => remark is :request(_, wish) and wish.on_weekend) == 10
-  expect weekend_only.count(remark => remark is :request(_, wish) and not wish.on_weekend) == 10
+  expect weekdays_only.count(remark => remark is :request(_, wish, _) and wish.on_weekend) == 10
+  expect weekend_only.count(remark => remark is :request(_, wish, _) and not wish.on_weekend) == 10
 }
 
 test "nobody reviews a film that nobody saw" {
-  expect after_a_week(90, []).remarks.all(remark => remark is :request(_, _))
+  expect after_a_week(90, []).remarks.all(remark => remark is :request(_, _, _))
 }
 
 // `tip` is what a friend who saw the film last week told them about it.
@@ -205,7 +211,7 @@ fn wish_of(couples: Size, window: Window, showings: [Showing] = []) -> Wish? {
   var rng = random.new(1)
   run = plain_run(1)
   remarks = overhear(edit rng, town, run, showings.map(showing => Screening.new(showing)))
-  if remarks is [:request(_, wish)] { wish } else { none }
+  if remarks is [:request(_, wish, _)] { wish } else { none }
 }
 
 test "a caller only asks for a showing that their whole party could sit through" {

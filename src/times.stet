@@ -1,14 +1,14 @@
 // Days and times of day, as they're read and written.
 
 // A cinema's week runs from Friday to Thursday.
-pub table Day | label: Str {
-  friday      | "Fri"
-  saturday    | "Sat"
-  sunday      | "Sun"
-  monday      | "Mon"
-  tuesday     | "Tue"
-  wednesday   | "Wed"
-  thursday    | "Thu"
+pub table Day | label: Str | title: Str {
+  friday      | "Fri"      | "Friday"
+  saturday    | "Sat"      | "Saturday"
+  sunday      | "Sun"      | "Sunday"
+  monday      | "Mon"      | "Monday"
+  tuesday     | "Tue"      | "Tuesday"
+  wednesday   | "Wed"      | "Wednesday"
+  thursday    | "Thu"      | "Thursday"
 }
 
 pub fn Day.is_weekend(self) -> Bool { self is :saturday | :sunday }
