@@ -16,7 +16,12 @@ table Distributor | title: Str        | publicity: Int | opening_cut: Int | even
 
 pub data Offer { film: Film, first_week: Int }
 
-pub fn Offer.last_week(self) -> Int { @first_week + weeks_on_offer - 1 }
+pub fn Offer.last_week(self) -> Int {
+  // The player is given this as a deadline, so it has to be a week that they'll get to play.
+  claim if @first_week <= season_weeks { @first_week <= result <= season_weeks }
+
+  @first_week + weeks_on_offer - 1
+}
 
 pub fn Offer.is_open(self, week: Int) -> Bool { @first_week <= week <= @last_week() }
 
