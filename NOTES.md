@@ -16,7 +16,8 @@
 ## Other rules
 The game's `rules` page gives the prices, costs and hours.
 - A week runs from Friday to Thursday. `weekend` means Saturday and Sunday, and a bare `7` is 7pm.
-- An offer is open for three weeks, and a film's age counts from its first week here.
+- An offer is open for three weeks, or until the season ends. A film's age counts from its first
+  week here.
 - A booking can be called off at no cost until the film opens.
 - A film that's past its minimum and has no showings goes back when the week is played.
 - A minimum run that would outlast the season costs nothing extra.

@@ -20,7 +20,7 @@ pub fn Offer.last_week(self) -> Int {
   // The player is given this as a deadline, so it has to be a week that they'll get to play.
   claim if @first_week <= season_weeks { @first_week <= result <= season_weeks }
 
-  @first_week + weeks_on_offer - 1
+  min(@first_week + weeks_on_offer - 1, season_weeks)
 }
 
 pub fn Offer.is_open(self, week: Int) -> Bool { @first_week <= week <= @last_week() }
