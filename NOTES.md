@@ -1,7 +1,8 @@
 # Notes
 
 ## Open questions
-- SPEC.md gives no ending. Here a season lasts 20 weeks, or until the cash runs out, and isn't saved.
+- SPEC.md gives no ending. Here a season lasts 20 weeks, or until the cash runs out, and isn't
+  saved.
 - SPEC.md doesn't say what keeps a minimum run from being served with token showings. Here a
   contract also names a number of evening showings for each week of the minimum.
 

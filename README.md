@@ -51,9 +51,10 @@ state, so reading commands and printing pages are only tested.
   The house's percentage rises each week until the contract's last step. Snacks, wages, rent and
   adding up the cash are only tested.
 - **Minimum runs.** A film that has opened stays booked until its minimum run is over, and any other
-  can be dropped. A week is played exactly when every film in its minimum has its showings that
-  start from 6pm to 9:30pm. Contracts never claim more than 28 of those a week, and a film on offer
-  is refused only for that. Which films are on offer, and that 28 always fit, are only tested.
+  can be dropped, which removes just its own showings. A week is played exactly when every film in
+  its minimum has its showings that start from 6pm to 9:30pm. Contracts never claim more than 28 of
+  those a week, and a film on offer is refused only for that. No offer can be taken up after its
+  three weeks. That it's on offer until then, and that 28 always fit, are only tested.
 - **Gossip.** A review is that viewer's verdict. A friend who's quoted saw the film, and that's
   their verdict as it was heard. The two people in a compromise came to the film together, and as
   they chose it, the speaker was keener on the other film and the companion wouldn't accept it. A

@@ -116,6 +116,13 @@ pub fn Cinema.evenings_owed(self) -> Int { @runs.sum(run => run.evenings_owed())
 fn Cinema.find_run(self, id: FilmId) -> Size? { @runs.find_where(run => run.film.id == id) }
 
 pub fn Cinema.book(edit self, id: FilmId) -> Film {
+  // An offer can be taken up for three weeks.
+  claim if succeeds {
+    any offer in @slate {
+      offer.film == result and 0 <= @past_weeks.size + 1 - offer.first_week < 3
+    }
+  }
+
   // A film on offer is refused only if its evenings don't fit beside those that are already owed.
   claim if (old self).offers().first_where(offer => offer.film.id == id) is some(offer) {
     succeeds == (offer.film.contract.evenings + (old @runs).sum(run => run.evenings_owed()) <= 28)
@@ -143,6 +150,11 @@ pub fn Cinema.drop(edit self, id: FilmId) -> Film {
 
   claim if succeeds {
     identical(@runs, (old @runs).filter(run => run.film.id != id))
+  }
+
+  // Its showings go with it, and the other films keep theirs.
+  claim if succeeds {
+    @schedule.showings == (old @schedule.showings).filter(each => each.film != id)
   }
 
   at = @find_run(id) else fail Refusal.not_booked(id)

@@ -74,6 +74,7 @@ pub data Slots { screen: Screen, days: List<Day>, starts: List<Showtime> }
 pub fn Schedule.fill(edit self, film: Film, slots: Slots) {
   claim if fails { @showings == old @showings }
   claim every showing in @showings { (old @showings).has(showing) or showing.is_of(film) }
+  claim every showing in old @showings { @showings.has(showing) }
 
   var filled = copy self
   for day in slots.days {
@@ -132,5 +133,8 @@ pub fn Schedule.evenings(self, film: FilmId) -> Int {
 }
 
 pub fn Schedule.has_film(self, film: FilmId) -> Bool {
+  // Any showing at all keeps a film here, and counts as a week of its run.
+  claim result == any showing in @showings { showing.film == film }
+
   @showings.any(showing => showing.film == film)
 }

@@ -50,6 +50,56 @@ test "a screen of its own meets any film's contract, and leaves the other screen
   expect schedule.showings.filter(showing => showing.film == FilmId(1)) == [other]
 }
 
+test "a screen of its own means 6:30pm and a later show daily, and 2pm at weekends" {
+  var schedule = Schedule.new()
+  schedule.dedicate(plain_run(1).film, :large)
+  for day in Day.all {
+    starts = schedule.showings.filter(showing => showing.day == day).map(showing => showing.start)
+    evening: List<Showtime> = [18 * hour + 30, 20 * hour + 30]
+    expect starts == if day is :saturday | :sunday { evening + [14 * hour] } else { evening }
+  }
+}
+
+type TwoHourSlot = Int where 0 <= it <= 3
+
+// The slots are two hours apart, so a 100-minute film only clashes with itself in the same one.
+fn starts_of(slots: [TwoHourSlot]) -> List<Showtime> {
+  Set.of(slots).keys().map(slot => Showtime(14 * hour + slot * 2 * hour))
+}
+
+type Step =
+  | show(Screen, List<Day>, List<TwoHourSlot>)
+  | cancel(Screen?, List<Day>, List<TwoHourSlot>)
+
+test "showing and canceling agree with a plain set of places" (steps: List<Step>) {
+  var schedule = Schedule.new(), taken = Set<(Screen, Day, Showtime)>()
+  for step in steps {
+    match step {
+      :show(screen, named_days, slots) => {
+        (days, starts) = (Set.of(named_days).keys(), starts_of(slots))
+        wanted = Set.of(days.flat_map(day => starts.map(start => (screen, day, start))))
+        if taken.has_any(wanted) {
+          expect schedule.fill(plain_run(1).film, Slots { screen, days, starts }) fails Clash { .. }
+        } else {
+          schedule.fill(plain_run(1).film, Slots { screen, days, starts })
+          taken.add_all(wanted)
+        }
+      }
+      :cancel(screen, days, slots) => {
+        starts = starts_of(slots)
+        _ = schedule.cancel(Selection { screen, days, starts })
+        taken.retain(((its_screen, day, start)) => {
+          (screen is some(named) and named != its_screen)
+            or (days.size > 0 and not days.has(day))
+            or (starts.size > 0 and not starts.has(start))
+        })
+      }
+    }
+
+    expect Set.of(schedule.showings.map(each => (each.screen, each.day, each.start))) == taken
+  }
+}
+
 test "swapping the screens keeps the times" {
   (early, late) = (friday_at(18 * hour), friday_at(19 * hour))
   var schedule = schedule_of([early, Showing { ..late, screen: :small }])
