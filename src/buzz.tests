@@ -38,3 +38,22 @@ test "a second viewing doesn't change a verdict, and the talk dies down" {
   for _ in 0..2 * days_of_talk { buzz.spread(edit rng, town) }
   expect buzz.talkers.is_empty()
 }
+
+test "a viewer talks for three weeks" {
+  town = street()
+  var buzz = Buzz.new(), rng = random.new(1)
+  buzz.watch(id_in(town, 0), :liked)
+  for _ in 0..20 { buzz.spread(edit rng, town) }
+  expect buzz.talkers.size == 1
+  buzz.spread(edit rng, town)
+  expect buzz.talkers.is_empty()
+}
+
+// Otherwise the usher would count them as sent by a friend who only spoke up afterward.
+test "someone who has seen a film is told nothing more about it" {
+  town = street()
+  var buzz = Buzz.new(), rng = random.new(1)
+  for at in [0, 1] { buzz.watch(id_in(town, at), :loved) }
+  for _ in 0..30 { buzz.spread(edit rng, town) }
+  expect buzz.sway(id_in(town, 1)) == 0 and buzz.sway(id_in(town, 2)) == 16
+}

@@ -1,5 +1,6 @@
 import ./census
-import ./fixtures { plain_run }
+import ./films { Genre }
+import ./fixtures { easygoing, friday_showing, id_in, plain_run, town_of }
 import ./schedule { Screen, Slots }
 import ./times { Showtime }
 
@@ -62,4 +63,21 @@ test "a hit fills the small screen, and only a full house turns people away" {
   week = played(4, [advertised(1, 0), advertised(2, 70)]).week
   crowded = week.filter(screening => screening.turned_away > 0)
   expect crowded.size > 3 and crowded.all(screening => 36 <= screening.tickets <= 40)
+}
+
+test "a party gets its best choice that has room, or is turned away from its favorite" {
+  // They like comedy best, then horror, then drama. Forty people fill a showing.
+  var fan = easygoing(80), rng = random.new(1)
+  fan.tastes[Int(Genre.comedy)] = 100
+  fan.tastes[Int(Genre.horror)] = 90
+  town = town_of(List.filled(160, fan))
+  var runs: List<Run> = [plain_run(1, :drama), plain_run(2, :comedy), plain_run(3, :horror)]
+  var today = [1, 2, 3].map(number => Screening.new(friday_showing(number, 19 * hour)))
+  for at, sold in [[0, 40, 0], [0, 40, 40], [40, 40, 40], [40, 40, 40]] {
+    party = Party.new(:friends, List.filled_by(40, seat => id_in(town, 40 * at + seat)))
+    expect go_out(edit rng, town, party, edit today, edit runs) == (at < 3)
+    for screening_at, screening in today { expect screening.tickets == sold[screening_at] }
+  }
+
+  expect today.map(screening => screening.turned_away) == [0, 40, 0]
 }
