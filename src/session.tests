@@ -76,3 +76,22 @@ test "every example in the help is a command" {
     for example in examples.split(',') { expect commands.parse(example) is not :nothing }
   }
 }
+
+test "the pages give a contract's terms, and where it stands as the film ages" {
+  expect reply_to(["offers"]).contains(
+    "Book by week 3.\n      Minimum 2 weeks of 4 evening showings. You keep 40/52/64/65%."
+  )
+
+  one_week = ["book 4", "show 4 large 7", "next"]
+  expect reply_to(one_week).ends_with("you'd keep 52%. It has to stay.")
+  expect reply_to(one_week + ["films"]).contains(
+    "Week 2 of at least 2, with 4 evening showings owed.\n      From this week you keep 52/64/65%."
+  )
+
+  expect reply_to(one_week + ["next"]).ends_with("you'd keep 64%. Hold it over?")
+  expect reply_to(one_week + ["next", "films"]).contains("Week 3, held over.")
+}
+
+test "the lobby talks about the week that was just played" {
+  expect reply_to(["next", "book 1", "run 1 large", "next"]).contains("The usher asked 12")
+}

@@ -1,0 +1,43 @@
+import random
+import ./films { FilmId }
+import ./fixtures { easygoing, friday_showing, plain_run, town_of }
+
+// Film 4 in town 1, after three weeks on the large screen.
+fn after_three_weeks() -> Cinema {
+  var cinema = Cinema.new(1)
+  cinema.dedicate(cinema.book(FilmId(4)).id, :large)
+  for _ in 0..3 { _ = cinema.play_week() }
+  cinema
+}
+
+test "the ledger adds up each side's share, and lists the tickets in order" {
+  cinema = after_three_weeks()
+  weeks = cinema.past_weeks
+  kept = weeks.sum(week => week.house_share())
+  paid = weeks.sum(week => week.statements[0].takings) - kept
+  expect ledger(cinema)[1..] == [
+    "  #4 The Salt Piano: kept {dollars(kept)}, paid {dollars(paid)}",
+    "      tickets: {weeks[0].tickets()}, {weeks[1].tickets()}, {weeks[2].tickets()}",
+  ]
+}
+
+test "the change is a percentage of the week before's tickets" {
+  statement = after_three_weeks().past_weeks[0].statements[0]
+  (sold, expected) = each(
+    ([10, 200, 300], "+50%"),
+    ([10, 200, 50], "-75%"),
+    ([10, 200, 200], "0%"),
+    ([10, 0, 200], "-"),
+  )
+  expect change(sold.map(tickets => Statement { ..statement, tickets })) == expected
+  expect change([statement]) == "new"
+}
+
+test "a star marks a showing that turned people away" {
+  town = town_of([easygoing(60), easygoing(60)])
+  var screening = Screening.new(friday_showing(1, 19 * 60)), run = plain_run(1), rng = random.new(1)
+  screening.admit(edit rng, town, town.parties[0], edit run)
+  expect headcount(screening) == "2"
+  screening.turn_away(town.parties[0])
+  expect headcount(screening) == "*2"
+}
