@@ -40,8 +40,9 @@ pub fn rules() -> List<Text> {
     + topic(
       "The town",
       "People come in couples, families and groups. One has to be keen, and all have to be "
-        + "willing, old enough and free. Retirees have all day but leave by 9, children need a "
-        + "parent and an early night, workers get out at 6, and the young stay up late.",
+        + "willing, old enough and free. Retirees have all day but leave around 9 or 10, "
+        + "children need a parent and an early night, workers get out around 6, and the young stay "
+        + "up late. Everyone is busy on one day of the week.",
     )
     + topic(
       "Gossip",
