@@ -64,8 +64,8 @@ state, so reading commands and printing pages are only tested.
 
 ## What's only tested
 
-Besides those above: the usher's counts, that anything is said in the lobby at all, and
-that a request is the commonest one among groups that no showing serves. Simulated
-managers check that good quiet films grow, that bad loud ones collapse, and that holding over well
-beats chasing openings. test/season.py plays whole seasons, and works out each week's money again
-from the printed headcounts and terms.
+Besides those above: the usher's counts, that anything is said in the lobby at all, and that a
+request is the commonest one among groups that no showing serves. Simulated managers check that good
+quiet films grow, that bad loud ones collapse, and that holding over well beats chasing openings.
+test/season.py plays whole seasons, and works out each week's money again from the printed
+headcounts and terms.
