@@ -39,4 +39,4 @@ The game's `rules` page gives the prices, costs and hours.
 - A compromise in the lobby is how the two felt on the day that they came. A caller speaks of the
   coming week, with its ads.
 - People call when 25 groups that want a film can't make any of its weekday showings, or any of its
-  weekend ones, and could all come at 2, at 5 or at 7. They ask for the day that suits most of them.
+  weekend ones, but could come at another time. They ask for the day that suits most of them.
