@@ -1,28 +1,24 @@
 # Notes
 
 ## Open questions
-- SPEC.md gives no ending. Here a season lasts 20 weeks, or until the cash runs out, and isn't
-  saved.
-- SPEC.md doesn't say what keeps a minimum run from being served with token showings. Here a
-  contract also names a number of evening showings for each week of the minimum.
-- Should a minimum run be allowed to outlast the season? Here it can, and the unplayed weeks cost
-  nothing. The alternative is to refuse such a booking, which would leave no new films for week 20.
-- Someone who hears a verdict secondhand, and later from the viewer, still counts it at half
-  strength. Should the viewer's own word replace it?
-- Names are drawn freely, so a couple can share one, as in Ben saying "but Ben won't go". Should
-  they differ? That would change every seed's town.
+None.
 
 ## Rules that must always hold
-1. A group attends only a showing that all its members can make and will accept.
-2. Word of mouth starts only with people who saw the film.
-3. Showings never overlap on a screen.
+1. A group attends only a showing that all its members can make and will accept, even as guests.
+2. Word of mouth starts only with people who saw the film, as a guest or with a ticket.
+3. Showings never overlap on a screen, and nothing that's screened overlaps a preview.
 4. Each week's takings split exactly as contracted, and my share never falls as a film ages.
-5. A film plays out its minimum run while the game lasts, and I can never sign more than my screens
-   can honor.
-6. No showing sells more tickets than it has seats, and nobody is in two places at once.
+5. A film plays out its minimum run while the game lasts, with its evenings in each week, and I can
+   never sign more than my screens can honor.
+6. No showing admits more people than it has seats, and nobody is in two places at once.
+7. A preview never commits me to a film, ages it or changes its contract, and no film is previewed
+   twice.
 
 ## Other rules
 The game's `rules` page gives the prices, costs and hours.
+- A season lasts 20 weeks, or until the cash runs out.
+- A minimum run may outlast the season, and the unplayed weeks cost nothing.
+- People may share a name, even in a couple.
 - A week runs from Friday to Thursday. `weekend` means Saturday and Sunday, and a bare `7` is 7pm.
 - An offer is open for three weeks, or until the season ends. A film's age counts from its first
   week here.
@@ -35,8 +31,27 @@ The game's `rules` page gives the prices, costs and hours.
 - A person goes out at most once a week, and only sees a film again if they loved it.
 - A group is seated whole or not at all. If its first choice is full, it tries its others that day.
 - A viewer talks for three weeks. A strong verdict may be passed on once more, at half strength.
+  It stays at half strength even if the viewer later says it in person.
 - A film's appeal is never printed. The critics' stars and the usher's poll are rough guides to it.
 - A compromise in the lobby is how the two felt on the day that they came. A caller speaks of the
   coming week, with its ads.
 - People call when 25 groups that want a film can't make any of its weekday showings, or any of its
   weekend ones, but could come at another time. They ask for the day that suits most of them.
+
+### Previews
+- A film can be previewed if it's unbooked, on offer this week and next, and hasn't had a preview
+  played. Families can't be invited to a 13+ or 18+ film, nor teens to an 18+ one.
+- There's one preview a week. A second replaces it, and `preview off` or booking the film calls it
+  off. A refused `preview` or `book` leaves it arranged. Its time and day can come in either order.
+- Showings that overlap it are set aside for that week. They're still on the regular schedule, so
+  `cancel` finds them and `show` can clash with them. Callers go by what was screened, so they may
+  ask for one that was set aside.
+- `next` is refused if that leaves a film short of its evenings, or with nothing to screen.
+- A group's youngest member decides its crowd, so parents without their children are workers.
+- Guests are seated before anyone else makes plans for that day, whatever the preview's time. The
+  film's opening ads count toward their being willing.
+- A group that doesn't fit is passed over for smaller ones, and may still go out that week.
+- Guests are viewers, and their talk spreads whether or not the film is booked. The lobby only talks
+  of a film once it has opened.
+- The fee counts against the profit, but isn't in "to distributors" or in a film's "paid", which are
+  shares of the takings. The preview's wages and snacks are in the week's totals.
