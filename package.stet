@@ -5,3 +5,4 @@ limits src/main.stet
   nobody may use network, programs
   only src/main may use files
   only src/screenings may use src/buzz.Buzz.watch
+  only src/screenings, src/previews may use src/screenings.Screening.seat

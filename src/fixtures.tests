@@ -1,6 +1,7 @@
 // People and films for tests to use.
 import ./contracts { Contract }
 import ./films { Film, FilmId, Genre }
+import ./previews { Invitation, Invitees, Preview }
 import ./runs { Run }
 import ./schedule { Showing }
 import ./town { Party, Person, PersonId, Taste, Town, Window }
@@ -55,4 +56,8 @@ pub fn plain_run(number: Int, genre: Genre = :drama) -> Run {
 
 pub fn friday_showing(number: Int, start: Showtime) -> Showing {
   Showing { film: FilmId(number), runtime: 100, screen: :small, day: :friday, start }
+}
+
+pub fn friday_preview(film: Film, crowd: Invitees) -> Preview {
+  Preview { film, invitation: Invitation { screen: :small, day: :friday, start: 19 * hour, crowd } }
 }

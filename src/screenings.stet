@@ -1,4 +1,4 @@
-// A showing with its audience. `admit` is the only way to get a seat, or to see a film.
+// A showing with its audience. `seat` is the only way to get a seat, or to see a film.
 import random { Rng }
 import ./buzz { Verdict }
 import ./films { Film, FilmId }
@@ -48,6 +48,7 @@ pub fn Screening.has_room(self, party: Party) -> Bool {
 
 pub fn Screening.turn_away(edit self, party: Party) { @turned_away += party.members.size }
 
+// Sells a party its tickets, which takes someone who's keen.
 pub fn Screening.admit(
   edit self,
   edit rng: Rng,
@@ -72,9 +73,26 @@ pub fn Screening.admit(
     run.buzz.verdicts.has(id) == (party.members.has(id) or (old run.buzz.verdicts).has(id))
   }
 
+  @seat(edit rng, town, party, edit run)
+  if compromise is some(made) { @compromises.push(made) }
+}
+
+// Shows a party the film, whether they've paid or are guests.
+pub fn Screening.seat(edit self, edit rng: Rng, town: Town, party: Party, edit run: Run) {
+  proved require outings.suits(town, party, run, @showing)
+  proved require @has_room(party)
+
+  claim @parties == old @parties + [party]
+  claim every id: PersonId {
+    @audience().count_of(id) == (old self).audience().count_of(id) + Int(party.members.has(id))
+  }
+
+  claim every id: PersonId {
+    run.buzz.verdicts.has(id) == (party.members.has(id) or (old run.buzz.verdicts).has(id))
+  }
+
   @parties.push(party)
   @tickets += party.members.size
-  if compromise is some(made) { @compromises.push(made) }
   for id in party.members {
     run.buzz.watch(id, judge(edit rng, town.people[id], run.film))
   }

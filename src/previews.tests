@@ -1,0 +1,81 @@
+import ./films { Rating }
+import ./fixtures { easygoing, friday_preview, id_in, plain_run, town_of }
+import ./times { hour }
+import ./town { Person, Window }
+
+fn held(town: Town, preview: Preview, seed: Int = 1) -> Tryout {
+  var rng = random.new(seed), run = Run { film: preview.film }, been_out = Set<PersonId>()
+  hold(edit rng, town, preview, edit run, edit been_out)
+}
+
+// Whether someone comes with a worker who's only just willing.
+fn comes(person: Person, crowd: Invitees = :workers, film: Film = plain_run(1).film) -> Bool {
+  held(town_of([easygoing(30), person]), friday_preview(film, crowd)).guests() == 2
+}
+
+// A town of willing workers, in parties of these sizes.
+fn town_in_parties(sizes: [Size]) -> Town {
+  var town = Town {}
+  for size in sizes {
+    first = town.people.size
+    town.people.grow_by(size, easygoing(30))
+    town.parties.push(Party.new(:friends, List.filled_by(size, at => id_in(town, first + at))))
+  }
+
+  town
+}
+
+test "a party's youngest member decides its crowd, and only that crowd comes" {
+  (age, crowd) = each(
+    (6, Invitees.families),
+    (12, Invitees.families),
+    (13, Invitees.teens),
+    (17, Invitees.teens),
+    (18, Invitees.young),
+    (29, Invitees.young),
+    (30, Invitees.workers),
+    (59, Invitees.workers),
+    (60, Invitees.retirees),
+  )
+  town = town_of([80, age, 70].map(years => Person { ..easygoing(30), age: years }))
+  for invited in Invitees.all {
+    guests = held(town, friday_preview(plain_run(1).film, invited)).guests()
+    expect guests == if invited == crowd { 3 } else { 0 }
+  }
+}
+
+test "guests all have to be willing, which the ads help with, but nobody has to be keen" {
+  expect comes(easygoing(30)) and not comes(easygoing(29))
+  expect comes(easygoing(29), film: Film { ..plain_run(1).film, publicity: 1 })
+}
+
+test "guests all have to be old enough" {
+  rating = each(Rating.all)
+  expect comes(Person { ..easygoing(90), age: 17 }, :teens, Film { ..plain_run(1).film, rating })
+    == (rating is not :adult)
+}
+
+test "guests all have to be free from the start to the end" {
+  late = each(-1, 0, 1)
+  var person = easygoing(90)
+  person.windows[Int(Day.friday)] = Window { from: 19 * hour + late, until: 19 * hour + 100 + late }
+  expect comes(person) == (late == 0)
+}
+
+test "a party stays home if one of them has been out, even to this preview" {
+  var town = town_in_parties([2, 2, 2]), rng = random.new(each(0..5)), run = plain_run(1)
+  town.parties.push(Party.new(:couple, [id_in(town, 2), id_in(town, 4)]))
+  var been_out = Set.of([id_in(town, 0)])
+  tryout = hold(edit rng, town, friday_preview(run.film, :workers), edit run, edit been_out)
+  guests = tryout.screening.parties.flat_map(party => party.members)
+  expect guests.map(id => Int(id)).sorted() is [2, 4] | [2, 3, 4, 5]
+  expect been_out == Set.of(guests + [id_in(town, 0)])
+  expect run.buzz.verdicts.keys() == guests and run.buzz.verdicts.values() == tryout.cards
+}
+
+test "parties are seated whole, in random order, until no more fit" {
+  town = town_in_parties([30, 25, 4])
+  preview = friday_preview(plain_run(1).film, :workers)
+  expect Set.of(List.filled_by(30, seed => Int(held(town, preview, seed).guests())))
+    == Set.of([34, 29])
+}
