@@ -3,11 +3,10 @@ import random
 import ./census
 import ./cinema { Cinema, opening_cash }
 import ./films { Film }
-import ./fixtures { plain_run }
+import ./fixtures { plain_run, regular_week }
 import ./lobby
 import ./runs { Run }
 import ./schedule { Schedule, Screen }
-import ./turnout
 
 // The tickets that a romance sells in each of six weeks, alone on the large screen.
 fn weekly_tickets(seed: Int, publicity: Int, appeal: Int) -> List<Int> {
@@ -18,7 +17,7 @@ fn weekly_tickets(seed: Int, publicity: Int, appeal: Int) -> List<Int> {
   town = census.invent(edit rng)
   schedule.dedicate(runs[0].film, :large)
   for _ in 0..6 {
-    sold.push(turnout.play_week(edit rng, town, schedule, edit runs).sum(each => each.tickets))
+    sold.push(regular_week(edit rng, town, schedule, edit runs).sum(each => each.tickets))
     runs[0].weeks_played += 1
   }
 

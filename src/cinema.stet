@@ -133,7 +133,7 @@ pub fn Cinema.book(edit self, id: FilmId) -> Film {
   if @find_run(id) is some(at) { fail Refusal.already_booked(@runs[at].film) }
   offers = @offers()
   offer = offers.first_where(each => each.film.id == id) else fail Refusal.not_on_offer(id)
-  run = Run { film: offer.film }
+  run = offer.opening()
   evenings_free = evenings_per_week - @evenings_owed()
   if run.evenings_owed() > evenings_free { fail Refusal.overbooked(offer.film, evenings_free) }
   @runs.push(run)
@@ -225,7 +225,7 @@ pub fn Cinema.play_week(edit self) -> List<Film> {
 
   returned = @runs.filter(run => not @schedule.has_film(run.film.id)).map(run => run.film)
   var playing = @runs.filter(run => @schedule.has_film(run.film.id))
-  screenings = turnout.play_week(edit @rng, @town, @schedule, edit playing)
+  (screenings, _) = turnout.play_week(edit @rng, @town, @schedule, none, edit playing, edit @slate)
   @past_weeks.push(Accounts.new(playing, screenings))
 
   // A film only gets one run.

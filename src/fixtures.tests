@@ -1,11 +1,15 @@
 // People and films for tests to use.
+import random { Rng }
 import ./contracts { Contract }
 import ./films { Film, FilmId, Genre }
 import ./previews { Invitation, Invitees, Preview }
 import ./runs { Run }
-import ./schedule { Showing }
+import ./schedule { Schedule, Showing }
+import ./screenings { Screening }
+import ./slate { Offer }
 import ./town { Party, Person, PersonId, Taste, Town, Window }
 import ./times { Showtime, hour }
+import ./turnout
 
 // Someone who's free from noon to midnight every day, and has the same taste for every genre.
 pub fn easygoing(taste: Taste) -> Person {
@@ -60,4 +64,15 @@ pub fn friday_showing(number: Int, start: Showtime) -> Showing {
 
 pub fn friday_preview(film: Film, crowd: Invitees) -> Preview {
   Preview { film, invitation: Invitation { screen: :small, day: :friday, start: 19 * hour, crowd } }
+}
+
+// Plays a week that has no preview.
+pub fn regular_week(
+  edit rng: Rng,
+  town: Town,
+  schedule: Schedule,
+  edit runs: [Run],
+) -> List<Screening> {
+  var offers = List<Offer>()
+  turnout.play_week(edit rng, town, schedule, none, edit runs, edit offers).0
 }

@@ -1,11 +1,10 @@
 import ./census
 import ./cinema { Cinema }
 import ./films { FilmId, Genre }
-import ./fixtures { easygoing, friday_showing, id_in, plain_run, town_of }
+import ./fixtures { easygoing, friday_showing, id_in, plain_run, regular_week, town_of }
 import ./gossip
 import ./schedule { Schedule, Screen, Slots }
 import ./town { Person, Taste, Window }
-import ./turnout
 
 // The showings and the audience are those of the first film.
 data Overheard {
@@ -31,7 +30,7 @@ fn after_a_week(appeal: Int, days: [Day] = Day.all) -> Overheard {
   town = census.invent(edit rng)
   schedule.fill(runs[0].film, Slots { screen: :large, days: copy days, starts: [19 * hour] })
   schedule.fill(runs[1].film, Slots { screen: :small, days: copy Day.all[..], starts: [19 * hour] })
-  week = turnout.play_week(edit rng, town, schedule, edit runs)
+  week = regular_week(edit rng, town, schedule, edit runs)
   for _ in 0..10 { remarks += overhear(edit rng, town, runs[0], week) }
   own = week.filter(screening => screening.showing.screen is :large)
   showings = own.map(screening => screening.showing)
@@ -257,7 +256,7 @@ fn is_compromise_heard(couple: [Person], drama_ads: Int, horror_ads: Int) -> Boo
     schedule.dedicate(runs[at].film, Screen.all[at])
   }
 
-  week = turnout.play_week(edit rng, town, schedule, edit runs)
+  week = regular_week(edit rng, town, schedule, edit runs)
   for edit run in runs { run.weeks_played += 1 }
   expect not runs[0].buzz.verdicts.is_empty()
   overhear(edit rng, town, runs[0], week).any(remark => remark is :compromise(_))

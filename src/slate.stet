@@ -1,7 +1,9 @@
 // Invents the season's films, and says when each is on offer.
 import random { Rng }
+import ./buzz { Buzz }
 import ./contracts { Contract }
 import ./films { Film, FilmId, Genre, Rating }
+import ./runs { Run }
 import ./titles
 
 pub const season_weeks = 20
@@ -14,7 +16,11 @@ table Distributor | title: Str        | publicity: Int | opening_cut: Int | even
   independent     | "Lantern Films"   | 10             | 60               | 4
 }
 
-pub data Offer { film: Film, first_week: Int }
+// A film on offer only has word of mouth if it has been previewed.
+pub data Offer { film: Film, first_week: Int, buzz: Buzz = Buzz.new() }
+
+// The film as it would open this week. The offer keeps the talk too, in case it's dropped unopened.
+pub fn Offer.opening(self) -> Run { Run { film: @film, buzz: @buzz } }
 
 pub fn Offer.last_week(self) -> Int {
   // The player is given this as a deadline, so it has to be a week that they'll get to play.
@@ -27,6 +33,10 @@ pub fn Offer.is_open(self, week: Int) -> Bool { @first_week <= week <= @last_wee
 
 // Returns every offer of the season, with its films numbered from 1.
 pub fn invent(edit rng: Rng) -> List<Offer> {
+  claim every at, offer in result {
+    Int(offer.film.id) == at + 1 and offer.buzz.verdicts.is_empty()
+  }
+
   var offers = List<Offer>()
   for week in 1..=season_weeks {
     for distributor in releasing(week) {

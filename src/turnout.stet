@@ -1,9 +1,11 @@
 // Plays out a week in the town, a day at a time.
 import random { Rng }
 import ./outings
+import ./previews { Preview, Tryout, guest_seats, was_guest }
 import ./runs { Run, are_distinct }
 import ./schedule { Schedule, Showing }
 import ./screenings { Screening, had_ticket, showings_of, tickets_held }
+import ./slate { Offer }
 import ./times { Day, hour }
 import ./town { Party, PersonId, Town }
 
@@ -35,6 +37,18 @@ spec fn viewers_match_tickets(before: [Run], now: [Run], screenings: [Screening]
   }
 }
 
+// The offers keep their terms and deadlines, and their only new viewers are the preview's guests.
+spec fn offers_match_guests(before: [Offer], now: [Offer], tryout: Tryout?) -> Bool {
+  now.size == before.size and every at in 0..now.size {
+    now[at].film == before[at].film
+      and now[at].first_week == before[at].first_week
+      and every id: PersonId {
+        now[at].buzz.verdicts.has(id)
+          == (before[at].buzz.verdicts.has(id) or was_guest(tryout, before[at].film.id, id))
+      }
+  }
+}
+
 // Only the town's own parties are seated, whole, and where they're all free and old enough.
 spec fn all_belong(town: Town, runs: [Run], screenings: [Screening]) -> Bool {
   every screening in screenings {
@@ -51,34 +65,53 @@ spec fn may_attend(town: Town, runs: [Run], party: Party, showing: Showing) -> B
   }
 }
 
-// Returns each of the schedule's showings with its audience, and updates each film's word of mouth.
+// Returns each of the schedule's showings with its audience, and the preview with its guests. It
+// updates the word of mouth of each film that's playing or on offer.
 pub fn play_week(
   edit rng: Rng,
   town: Town,
   schedule: Schedule,
+  preview: Preview?,
   edit runs: [Run],
-) -> List<Screening> {
-  proved require are_distinct(runs)
+  edit offers: [Offer],
+) -> (List<Screening>, Tryout?) {
+  proved require are_distinct(runs) and offers.all_distinct(offer => offer.film.id)
 
   // Each of the schedule's showings is screened once, and nothing else is.
-  claim is_permutation(showings_of(result), schedule.showings)
+  claim is_permutation(showings_of(result.0), schedule.showings)
 
-  // Nobody has two tickets in a week, so nobody is in two places at once.
-  claim every id: PersonId { tickets_held(result, id) <= 1 }
+  // So is the preview.
+  claim result.1?.preview == preview
+
+  // Nobody has two seats in a week, so nobody is in two places at once.
+  claim every id: PersonId { tickets_held(result.0, id) + guest_seats(result.1, id) <= 1 }
 
   claim are_same_bookings(old runs, runs)
-  claim viewers_match_tickets(old runs, runs, result)
-  claim all_belong(town, old runs, result)
+  claim viewers_match_tickets(old runs, runs, result.0)
+  claim offers_match_guests(old offers, offers, result.1)
+  claim all_belong(town, old runs, result.0)
 
   var week = List<Screening>(), been_out = Set<PersonId>(), queue = copy town.parties
+  var tryout: Tryout? = none
   for day_at, day in Day.all {
     invariant is_permutation(
       showings_of(week),
       schedule.showings.filter(each => Int(each.day) < day_at),
     )
-    invariant every id: PersonId { tickets_held(week, id) == Int(been_out.has(id)) }
+    invariant every id: PersonId {
+      tickets_held(week, id) + guest_seats(tryout, id) == Int(been_out.has(id))
+    }
+
     invariant are_same_bookings(old runs, runs) and viewers_match_tickets(old runs, runs, week)
     invariant all_belong(town, old runs, week) and every party in queue { town.parties.has(party) }
+    invariant offers_match_guests(old offers, offers, tryout)
+    invariant tryout?.preview
+      == if preview is some(due) and Int(due.invitation.day) < day_at { preview } else { none }
+
+    // The guests were invited ahead, so they're seated before anyone makes plans for the day.
+    if preview is some(due) and due.invitation.day == day {
+      tryout = hold_preview(edit rng, town, due, edit offers, edit been_out)
+    }
 
     var today =
       schedule.showings.filter(showing => showing.day == day).map(showing => Screening.new(showing))
@@ -88,7 +121,8 @@ pub fn play_week(
     for party in queue {
       invariant showings_of(today) == schedule.showings.filter(showing => showing.day == day)
       invariant every id: PersonId {
-        tickets_held(week, id) + tickets_held(today, id) == Int(been_out.has(id))
+        tickets_held(week, id) + tickets_held(today, id) + guest_seats(tryout, id)
+          == Int(been_out.has(id))
       }
 
       invariant are_same_bookings(old runs, runs)
@@ -101,10 +135,26 @@ pub fn play_week(
     }
 
     for edit run in runs { run.buzz.spread(edit rng, town) }
+    for edit offer in offers { offer.buzz.spread(edit rng, town) }
     week += today
   }
 
-  week
+  (week, tryout)
+}
+
+fn hold_preview(
+  edit rng: Rng,
+  town: Town,
+  preview: Preview,
+  edit offers: [Offer],
+  edit been_out: Set<PersonId>,
+) -> Tryout {
+  edit offer = offers.first_where(each => each.film == preview.film)
+    else panic("only a film on offer is previewed")
+  var run = offer.opening()
+  tryout = previews.hold(edit rng, town, preview, edit run, edit been_out)
+  offer.buzz = run.buzz
+  tryout
 }
 
 // Returns whether the party saw a film. If its first choice is full, it tries the others in turn.

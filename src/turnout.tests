@@ -1,6 +1,7 @@
 import ./census
 import ./films { Genre }
-import ./fixtures { easygoing, friday_showing, id_in, plain_run, town_of }
+import ./fixtures { easygoing, friday_showing, id_in, plain_run, regular_week, town_of }
+import ./previews { Invitation }
 import ./schedule { Screen, Slots }
 import ./times { Showtime }
 
@@ -22,7 +23,7 @@ fn played(seed: Int, take runs: List<Run>) -> Played {
     schedule.fill(runs[at].film, Slots { screen, days: copy Day.all[..], starts })
   }
 
-  week = play_week(edit rng, town, schedule, edit runs)
+  week = regular_week(edit rng, town, schedule, edit runs)
   Played { town, runs, week }
 }
 
@@ -80,4 +81,36 @@ test "a party gets its best choice that has room, or is turned away from its fav
   }
 
   expect today.map(screening => screening.turned_away) == [0, 40, 0]
+}
+
+data Previewed { offers: List<Offer>, week: List<Screening>, guests: List<PersonId> }
+
+// Plays film 1 daily, with films 2 and 3 on offer, and previews film 3 for the young.
+fn previewed_on(day: Day) -> Previewed {
+  var rng = random.new(1), schedule = Schedule.new(), runs: List<Run> = [advertised(1, 60)]
+  var offers = [2, 3].map(number => Offer { film: advertised(number, 20).film, first_week: 1 })
+  town = census.invent(edit rng)
+  schedule.dedicate(runs[0].film, :small)
+  invitation = Invitation { screen: :large, day, start: 20 * hour, crowd: :young }
+  preview = Preview { film: offers[1].film, invitation }
+  (week, some(tryout)) = play_week(edit rng, town, schedule, preview, edit runs, edit offers)
+    else panic("the preview wasn't held")
+  Previewed { offers, week, guests: audience([tryout.screening]) }
+}
+
+test "a guest has no ticket in the same week, before the preview or after it" {
+  Previewed { week, guests, .. } = previewed_on(each(Day.all))
+  everyone = audience(week) + guests
+  expect guests.size >= 119 and everyone.size > 500 and Set.of(everyone).size == everyone.size
+}
+
+test "guests talk from the day of the preview, and only of that film" {
+  (early, late) = (previewed_on(:friday), previewed_on(:thursday))
+  for result in [early, late] {
+    expect result.offers[1].buzz.verdicts.keys() == result.guests
+    expect result.offers[0].buzz.verdicts.is_empty() and result.offers[0].buzz.heard.is_empty()
+  }
+
+  expect 0 < late.offers[1].buzz.heard.size < late.guests.size
+  expect early.offers[1].buzz.heard.size > early.guests.size
 }
