@@ -2,6 +2,7 @@
 import ./contracts { RunWeek, Split }
 import ./films { Film, FilmId }
 import ./money { Usd }
+import ./previews { Tryout }
 import ./runs { Run, are_distinct }
 import ./schedule { Showing }
 import ./screenings { Screening }
@@ -15,6 +16,9 @@ pub const matinees_end = 17 * hour
 pub const snacks_per_ticket: Usd = 1
 pub const wages_per_showing: Usd = 20
 pub const weekly_rent: Usd = 1_400
+
+pub const preview_base_fee: Usd = 150
+pub const preview_fee_per_guest: Usd = 3
 
 fn ticket_price(showing: Showing) -> Size {
   if showing.start < matinees_end { matinee_price } else { full_price }
@@ -64,9 +68,18 @@ spec fn Statement.is_exact(self, week: [Screening]) -> Bool {
     and @split.house.units == dollars * (100 - cut)
 }
 
+// What the distributor charges for a preview.
+pub fn preview_fee(tryout: Tryout) -> Usd {
+  claim result.units == 100 * (150 + 3 * tryout.screening.parties.sum(party => party.members.size))
+
+  preview_base_fee + preview_fee_per_guest * tryout.guests()
+}
+
 pub type Accounts {
   pub readonly statements: List<Statement>,
   pub readonly screenings: List<Screening>,
+  // The preview isn't among the screenings, so its guests are in no film's statement.
+  pub readonly tryout: Tryout?,
 }
   claim every statement in @statements { statement.is_exact(@screenings) }
 
@@ -76,7 +89,11 @@ pub type Accounts {
   }
   claim @statements.all_distinct(statement => statement.film.id)
 
-pub fn Accounts.new(runs: [Run], take screenings: List<Screening>) -> Accounts {
+pub fn Accounts.new(
+  runs: [Run],
+  take screenings: List<Screening>,
+  take tryout: Tryout? = none,
+) -> Accounts {
   proved require are_distinct(runs)
   proved require every each in screenings {
     any run in runs { each.showing.is_of(run.film) }
@@ -85,11 +102,15 @@ pub fn Accounts.new(runs: [Run], take screenings: List<Screening>) -> Accounts {
   // Every film is settled, by its own contract.
   claim result.statements == runs.map(run => settle(run, old screenings))
 
-  Accounts { statements: runs.map(run => settle(run, screenings)), screenings }
+  Accounts { statements: runs.map(run => settle(run, screenings)), screenings, tryout }
 }
 
 pub spec fn Accounts.has_film(self, id: FilmId) -> Bool {
   any statement in @statements { statement.film.id == id }
+}
+
+pub spec fn Accounts.has_preview(self, id: FilmId) -> Bool {
+  @tryout is some(held) and held.preview.film.id == id
 }
 
 pub fn Accounts.tickets(self) -> Int { @statements.sum(statement => statement.tickets) }
@@ -97,8 +118,15 @@ pub fn Accounts.tickets(self) -> Int { @statements.sum(statement => statement.ti
 pub fn Accounts.house_share(self) -> Usd { @statements.sum(statement => statement.split.house) }
 
 // Distributors get none of this.
-pub fn Accounts.snacks(self) -> Usd { snacks_per_ticket * @tickets() }
+pub fn Accounts.snacks(self) -> Usd {
+  snacks_per_ticket * (@tickets() + (@tryout?.guests() else 0))
+}
 
-pub fn Accounts.wages(self) -> Usd { wages_per_showing * @screenings.size }
+pub fn Accounts.wages(self) -> Usd {
+  wages_per_showing * (@screenings.size + Int(@tryout is not none))
+}
 
-pub fn Accounts.profit(self) -> Usd { @house_share() + @snacks() - @wages() - weekly_rent }
+pub fn Accounts.profit(self) -> Usd {
+  fee: Usd = if @tryout is some(held) { preview_fee(held) } else { 0 }
+  @house_share() + @snacks() - @wages() - weekly_rent - fee
+}

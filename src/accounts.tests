@@ -1,6 +1,7 @@
 import random
-import ./fixtures { easygoing, friday_showing, plain_run, town_of }
+import ./fixtures { easygoing, friday_preview, friday_showing, plain_run, town_of }
 import ./times { Showtime }
+import ./town { PersonId }
 
 fn screening_for(number: Int, start: Showtime, viewers: Size) -> Screening {
   town = town_of(List.filled(viewers, easygoing(60)))
@@ -29,3 +30,19 @@ test "each film is settled on its own takings, by its own week" {
 }
 
 test "a dark week still costs the rent" { expect Accounts.new([], []).profit() == -weekly_rent }
+
+test "a preview costs its fee and wages, even if nobody comes, and its guests only buy snacks" {
+  // A party of 41 doesn't fit.
+  (invited, fee, snacks) = each((7, 171, 7), (40, 270, 40), (41, 150, 0))
+  town = town_of(List.filled(invited, easygoing(60)))
+  var rng = random.new(1), run = plain_run(2), been_out = Set<PersonId>()
+  tryout =
+    previews.hold(edit rng, town, friday_preview(run.film, :workers), edit run, edit been_out)
+  screenings: List<Screening> = [screening_for(1, 19 * hour, 10)]
+  (plain, week) =
+    (Accounts.new([plain_run(1)], screenings), Accounts.new([plain_run(1)], screenings, tryout))
+  expect week.statements == plain.statements and week.tickets() == 10
+  expect preview_fee(tryout).units == 100 * fee
+  expect week.wages() == 40 and week.snacks().units == 100 * (10 + snacks)
+  expect (week.profit() - plain.profit()).units == 100 * (snacks - fee - 20)
+}
