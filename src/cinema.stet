@@ -4,6 +4,7 @@ import ./accounts { Accounts, Statement }
 import ./census
 import ./films { Film, FilmId }
 import ./money { Usd }
+import ./previews { Invitation, Invitees, Preview, Tryout }
 import ./runs { Run, are_distinct }
 import ./schedule { Schedule, Screen, Selection, Slots }
 import ./screenings { had_ticket, showings_of, tickets_held }
@@ -23,11 +24,17 @@ pub type Refusal =
   | overbooked(Film, evenings_free: Int)
   | minimum_not_served(Run)
   | too_few_evenings(Run, scheduled: Int)
+  | booked_before_preview(Film)
+  | already_previewed(Film)
+  | offer_ends_this_week(Film)
+  | too_young(Film, Invitees)
 
 pub type Cinema {
   pub readonly town: Town,
   pub readonly runs: List<Run> = [],
   pub readonly schedule: Schedule = Schedule.new(),
+  // This week's preview, which isn't part of the schedule.
+  pub readonly preview: Preview? = none,
   pub readonly past_weeks: List<Accounts> = [],
   slate: List<Offer>,
   rng: Rng,
@@ -35,8 +42,9 @@ pub type Cinema {
   // The contracts never demand more evenings than the screens have.
   claim @runs.sum(run => run.evenings_owed()) <= evenings_per_week
 
-  // No film is booked twice.
+  // No film is booked twice, or offered twice.
   claim are_distinct(@runs)
+  claim @slate.all_distinct(offer => offer.film.id)
 
   // Every showing is of a booked film, and has that film's running time.
   claim every showing in @schedule.showings {
@@ -65,6 +73,20 @@ pub type Cinema {
     }
   }
 
+  // A preview is of a film that isn't booked, and can still be booked next week.
+  claim if @preview is some(due) {
+    (every run in @runs { run.film.id != due.film.id }) and any offer in @slate {
+      offer.film == due.film and outlasts(offer, @past_weeks.size + 1)
+    }
+  }
+
+  // No film is previewed twice.
+  claim every id: FilmId {
+    @past_weeks.count(week => week.has_preview(id))
+        + Int(@preview is some(due) and due.film.id == id)
+      <= 1
+  }
+
   // Whatever the player does, a film that has opened stays until its minimum run is over.
   claim every method {
     every run in old @runs {
@@ -88,6 +110,9 @@ pub type Cinema {
   // Nothing changes the townspeople.
   claim every method { identical(@town, old @town) }
 
+// The offer is open in this week and the next.
+spec fn outlasts(offer: Offer, week: Int) -> Bool { 0 <= week - offer.first_week < 2 and week < 20 }
+
 pub fn Cinema.new(seed: Int) -> Cinema {
   var rng = random.new(seed)
   offers = slate.invent(edit rng)
@@ -103,6 +128,13 @@ pub fn Cinema.cash(self) -> Usd { opening_cash + @past_weeks.sum(week => week.pr
 // A film's weeks so far, in order.
 pub fn Cinema.statements(self, id: FilmId) -> List<Statement> {
   @past_weeks.flat_map(week => week.statements.filter(statement => statement.film.id == id))
+}
+
+// The film's preview, if it has played.
+pub fn Cinema.tryout(self, id: FilmId) -> Tryout? {
+  claim (result is not none) == any week in @past_weeks { week.has_preview(id) }
+
+  @past_weeks.first_where(week => week.tryout?.preview.film.id == id)?.tryout
 }
 
 pub fn Cinema.is_over(self) -> Bool { @week() > season_weeks or @cash() < 0 }
@@ -130,6 +162,9 @@ pub fn Cinema.book(edit self, id: FilmId) -> Film {
     fails
   }
 
+  // Booking a film calls off its own preview, and no other.
+  claim @preview == if succeeds and (old @preview)?.film.id == id { none } else { old @preview }
+
   if @find_run(id) is some(at) { fail Refusal.already_booked(@runs[at].film) }
   offers = @offers()
   offer = offers.first_where(each => each.film.id == id) else fail Refusal.not_on_offer(id)
@@ -137,6 +172,7 @@ pub fn Cinema.book(edit self, id: FilmId) -> Film {
   evenings_free = evenings_per_week - @evenings_owed()
   if run.evenings_owed() > evenings_free { fail Refusal.overbooked(offer.film, evenings_free) }
   @runs.push(run)
+  if @preview?.film.id == id { @preview = none }
   offer.film
 }
 
@@ -177,6 +213,52 @@ pub fn Cinema.swap_screens(edit self) { @schedule.swap_screens() }
 
 // Returns how many showings it removed.
 pub fn Cinema.cancel(edit self, selection: Selection) -> Int { @schedule.cancel(selection) }
+
+// Returns the preview that this one replaces.
+pub fn Cinema.arrange_preview(edit self, id: FilmId, invitation: Invitation) -> Preview? {
+  // It's refused unless the film is unbooked, has had no preview, is on offer this week and next,
+  // and has a rating that admits the whole crowd.
+  claim succeeds
+    == ((every run in old @runs { run.film.id != id })
+      and (every week in old @past_weeks { not week.has_preview(id) })
+      and any offer in old @slate {
+        offer.film.id == id
+          and outlasts(offer, (old @past_weeks).size + 1)
+          and match offer.film.rating {
+            :everyone => true
+            :teen => invitation.crowd is not :families
+            :adult => invitation.crowd is :young | :workers | :retirees
+          }
+      })
+
+  claim if fails { identical(self, old self) }
+  claim identical(self, Cinema { ..old self, preview: @preview })
+  claim if succeeds {
+    result == old @preview
+      and @preview is some(due)
+      and due.film.id == id
+      and due.invitation == invitation
+  }
+
+  if @find_run(id) is some(at) { fail Refusal.booked_before_preview(@runs[at].film) }
+  offers = @offers()
+  offer = offers.first_where(each => each.film.id == id) else fail Refusal.not_on_offer(id)
+  film = offer.film
+  if @tryout(id) is not none { fail Refusal.already_previewed(film) }
+  if not offer.is_open(@week() + 1) { fail Refusal.offer_ends_this_week(film) }
+  if invitation.crowd.youngest < film.rating.minimum_age {
+    fail Refusal.too_young(film, invitation.crowd)
+  }
+
+  replace(edit @preview, Preview { film, invitation })
+}
+
+// Returns the preview, if there was one.
+pub fn Cinema.call_off_preview(edit self) -> Preview? {
+  claim result == old @preview and identical(self, Cinema { ..old self, preview: none })
+
+  @preview.take()
+}
 
 // Opens the doors for a week. Returns the films that went back because they had no showings.
 pub fn Cinema.play_week(edit self) -> List<Film> {

@@ -99,3 +99,58 @@ test "the longest films can fill all 28 evenings" {
   _ = cinema.play_week()
   expect cinema.past_weeks[0].screenings.size == 28
 }
+
+fn sunday_at(start: Showtime, screen: Screen = :small, crowd: Invitees = :young) -> Invitation {
+  Invitation { screen, day: :sunday, start, crowd }
+}
+
+fn Cinema.invite(edit self, number: Int, invitation: Invitation = sunday_at(19 * hour)) {
+  _ = @arrange_preview(FilmId(number), invitation)
+}
+
+test "a second preview replaces the first, and one can be called off" {
+  var cinema = cinema_with([])
+  expect cinema.arrange_preview(FilmId(4), sunday_at(19 * hour)) is none
+  expect cinema.arrange_preview(FilmId(5), sunday_at(14 * hour))?.film.id == FilmId(4)
+  expect cinema.call_off_preview()?.invitation == sunday_at(14 * hour)
+  expect cinema.call_off_preview() is none
+}
+
+test "only booking the film itself calls its preview off" {
+  var cinema = cinema_with([1, 2])
+  cinema.invite(4)
+  _ = cinema.book(FilmId(3))
+  expect cinema.book(FilmId(4)) fails :overbooked(_, _)
+  _ = cinema.drop(FilmId(3))
+  expect cinema.preview?.film.id == FilmId(4)
+  _ = cinema.book(FilmId(4))
+  expect cinema.preview is none
+  expect cinema.invite(4) fails :booked_before_preview(_)
+}
+
+test "a crowd is refused if any of it may be too young for the film" {
+  // In town 7, these are rated for all ages, 13+ and 18+.
+  (number, crowds_refused) = each((1, 0), (5, 1), (4, 2))
+  var cinema = Cinema.new(7)
+  for at, crowd in Invitees.all {
+    if at < crowds_refused {
+      expect cinema.invite(number, sunday_at(19 * hour, crowd: crowd)) fails :too_young(_, _)
+    } else {
+      cinema.invite(number, sunday_at(19 * hour, crowd: crowd))
+    }
+  }
+}
+
+test "a film can be previewed in the first two weeks of its offer" {
+  var cinema = cinema_with([])
+  expect cinema.invite(6) fails :not_on_offer(_)
+  for _ in 0..2 {
+    _ = cinema.play_week()
+    cinema.invite(6)
+    _ = cinema.call_off_preview()
+  }
+
+  _ = cinema.play_week()
+  expect cinema.invite(6) fails :offer_ends_this_week(_)
+  expect cinema.invite(5) fails :not_on_offer(_)
+}

@@ -101,6 +101,12 @@ pub fn refusal(reason: Refusal) -> List<Text> {
       "You can't open yet. The contract for {run.film.label()} demands {run.evenings_owed()} "
         + "showings that start from {clock(first_evening_start)} to {clock(last_evening_start)}, "
         + "and you have {scheduled}."
+    :booked_before_preview(film) => "You've already booked {film.label()}, so you can't preview it."
+    :already_previewed(film) => "{film.label()} has already had its one preview."
+    :offer_ends_this_week(film) =>
+      "The offer for {film.label()} ends this week, so it's too late for a preview."
+    :too_young(film, crowd) =>
+      "{film.label()} is rated {film.rating.label}, so the {crowd.name} crowd is too young for it."
   })
 }
 
