@@ -4,9 +4,9 @@ import ./accounts { Accounts, Statement }
 import ./census
 import ./films { Film, FilmId }
 import ./money { Usd }
-import ./previews { Invitation, Invitees, Preview, Tryout }
+import ./previews { Invitation, Invitees, Preview, Tryout, guest_seats, was_guest }
 import ./runs { Run, are_distinct }
-import ./schedule { Schedule, Screen, Selection, Slots }
+import ./schedule { Schedule, Screen, Selection, Slots, are_apart }
 import ./screenings { had_ticket, showings_of, tickets_held }
 import ./slate { Offer, season_weeks }
 import ./town { PersonId, Town }
@@ -23,7 +23,8 @@ pub type Refusal =
   | already_booked(Film)
   | overbooked(Film, evenings_free: Int)
   | minimum_not_served(Run)
-  | too_few_evenings(Run, scheduled: Int)
+  | too_few_evenings(Run, scheduled: Int, set_aside: Int)
+  | all_set_aside(Film)
   | booked_before_preview(Film)
   | already_previewed(Film)
   | offer_ends_this_week(Film)
@@ -60,16 +61,32 @@ pub type Cinema {
     every week in @past_weeks { not week.has_film(offer.film.id) }
   }
 
-  // Nobody has ever had two tickets in one week.
+  // Nobody has ever had two seats in one week, counting the preview's.
   claim every week in @past_weeks {
-    every id: PersonId { tickets_held(week.screenings, id) <= 1 }
+    every id: PersonId {
+      tickets_held(week.screenings, id) + guest_seats(week.tryout, id) <= 1
+    }
   }
 
-  // A film's viewers are just the people who have had a ticket for it.
+  // Nothing has ever been screened over a preview.
+  claim every week in @past_weeks {
+    if week.tryout is some(held) {
+      every each in week.screenings { are_apart(each.showing, held.screening.showing) }
+    }
+  }
+
+  // A film's viewers are just the people who have had a ticket for it, and its preview's guests.
   claim every run in @runs {
     every id: PersonId {
-      run.buzz.verdicts.has(id)
-        == any week in @past_weeks { had_ticket(week.screenings, run.film.id, id) }
+      run.buzz.verdicts.has(id) == any week in @past_weeks {
+        had_ticket(week.screenings, run.film.id, id) or was_guest(week.tryout, run.film.id, id)
+      }
+    }
+  }
+  claim every offer in @slate {
+    every id: PersonId {
+      offer.buzz.verdicts.has(id)
+        == any week in @past_weeks { was_guest(week.tryout, offer.film.id, id) }
     }
   }
 
@@ -97,13 +114,16 @@ pub type Cinema {
   }
 
   // Only playing a week ages a film, changes its word of mouth or adds to the accounts. No command
-  // changes a contract: a run is either just as it was, or a new booking on the terms offered.
+  // changes a contract: a run is either just as it was, or a new booking on the terms offered,
+  // with any talk from its preview.
   claim every method except [play_week] {
     identical(@past_weeks, old @past_weeks)
       and identical(@slate, old @slate)
       and every run in @runs {
         (any was in old @runs { identical(run, was) })
-          or (run.weeks_played == 0 and any offer in old @slate { offer.film == run.film })
+          or (run.weeks_played == 0 and any offer in old @slate {
+            offer.film == run.film and identical(offer.buzz, run.buzz)
+          })
       }
   }
 
@@ -260,13 +280,26 @@ pub fn Cinema.call_off_preview(edit self) -> Preview? {
   @preview.take()
 }
 
+// The regular showings that will be screened, which leaves out any that the preview sets aside.
+pub fn Cinema.this_weeks_schedule(self) -> Schedule {
+  claim result.showings == match @preview {
+    some(due) => @schedule.showings.filter(each => are_apart(each, due.showing()))
+    none => @schedule.showings
+  }
+
+  if @preview is some(due) { @schedule.with_room_for(due.showing()) } else { @schedule }
+}
+
 // Opens the doors for a week. Returns the films that went back because they had no showings.
 pub fn Cinema.play_week(edit self) -> List<Film> {
-  // A week is played exactly when every film in its minimum run has the evenings that it's owed.
+  // A week is played exactly when every film in its minimum run has the evenings that it's owed,
+  // and the preview leaves each film that's scheduled something to screen.
+  spec left = (old self).this_weeks_schedule()
   claim succeeds == every run in old @runs {
-    if run.weeks_played < run.film.contract.minimum_weeks {
-      (old @schedule).evenings(run.film.id) >= run.film.contract.evenings
-    }
+    left.has_film(run.film.id) == (old @schedule).has_film(run.film.id)
+      and if run.weeks_played < run.film.contract.minimum_weeks {
+        left.evenings(run.film.id) >= run.film.contract.evenings
+      }
   }
 
   claim if fails { identical(self, old self) }
@@ -294,24 +327,43 @@ pub fn Cinema.play_week(edit self) -> List<Film> {
       }
   }
 
-  // What's screened is just what was scheduled.
+  // What's screened is just what was scheduled and not set aside, and the preview, which is used
+  // up.
   claim if succeeds {
     @past_weeks.last() is some(week)
-      and is_permutation(showings_of(week.screenings), @schedule.showings)
+      and is_permutation(showings_of(week.screenings), left.showings)
+      and week.tryout?.preview == old @preview
+      and @preview is none
   }
 
+  // Every film that isn't booked keeps its offer's terms and deadline, even if it was previewed.
+  claim every was in old @slate {
+    (any run in old @runs { run.film.id == was.film.id }) or any offer in @slate {
+      offer.film == was.film and offer.first_week == was.first_week
+    }
+  }
+
+  screened = @this_weeks_schedule()
   for run in @runs {
-    scheduled = @schedule.evenings(run.film.id)
-    if scheduled < run.evenings_owed() { fail Refusal.too_few_evenings(run, scheduled) }
+    id = run.film.id
+    evenings = screened.evenings(id)
+    if evenings < run.evenings_owed() {
+      fail Refusal.too_few_evenings(run, evenings, @schedule.evenings(id) - evenings)
+    }
+
+    if @schedule.has_film(id) and not screened.has_film(id) { fail Refusal.all_set_aside(run.film) }
   }
 
   returned = @runs.filter(run => not @schedule.has_film(run.film.id)).map(run => run.film)
   var playing = @runs.filter(run => @schedule.has_film(run.film.id))
-  (screenings, _) = turnout.play_week(edit @rng, @town, @schedule, none, edit playing, edit @slate)
-  @past_weeks.push(Accounts.new(playing, screenings))
 
   // A film only gets one run.
   @slate.retain(offer => not playing.any(run => run.film.id == offer.film.id))
+
+  preview = @preview.take()
+  (screenings, tryout) =
+    turnout.play_week(edit @rng, @town, screened, preview, edit playing, edit @slate)
+  @past_weeks.push(Accounts.new(playing, screenings, tryout))
   @runs = playing.map(run => Run { ..run, weeks_played: run.weeks_played + 1 })
   returned
 }

@@ -39,10 +39,10 @@ test "the doors stay shut until each contract has its evenings" {
   var cinema = cinema_with([2])
   cinema.show_daily(2, :large, 14 * hour)
   cinema.show_daily(2, :small, 22 * hour)
-  expect cinema.play_week() fails :too_few_evenings(_, 0)
+  expect cinema.play_week() fails :too_few_evenings(_, 0, 0)
   cinema.show_daily(2, :large, 19 * hour)
   _ = cinema.cancel(Selection { days: [:monday] })
-  expect cinema.play_week() fails :too_few_evenings(_, 6)
+  expect cinema.play_week() fails :too_few_evenings(_, 6, 0)
   expect cinema.week() == 1 and cinema.cash() == opening_cash
 }
 
@@ -69,7 +69,7 @@ test "each film ages from its own opening, and only when a week is played" {
   cinema.show_daily(2, :large, 19 * hour)
   _ = cinema.play_week()
   _ = cinema.book(FilmId(4))
-  expect cinema.play_week() fails :too_few_evenings(_, 0)
+  expect cinema.play_week() fails :too_few_evenings(_, 0, 0)
   cinema.show_daily(4, :small, 19 * hour)
   cinema.swap_screens()
   expect cinema.runs.map(run => run.weeks_played) == [1, 0]
@@ -153,4 +153,59 @@ test "a film can be previewed in the first two weeks of its offer" {
   _ = cinema.play_week()
   expect cinema.invite(6) fails :offer_ends_this_week(_)
   expect cinema.invite(5) fails :not_on_offer(_)
+}
+
+test "a preview plays once, and leaves the film on offer as it was" {
+  var cinema = cinema_with([])
+  before = cinema.offers()[3]
+  cinema.invite(4)
+  _ = cinema.play_week()
+  after = cinema.offers()[3]
+  expect after.film == before.film and after.last_week() == 3 and cinema.runs.is_empty()
+  expect cinema.invite(4) fails :already_previewed(_)
+  _ = cinema.play_week()
+  expect cinema.past_weeks.map(week => week.tryout is not none) == [true, false]
+}
+
+test "showings are set aside for one week, whichever was arranged first" {
+  var cinema = cinema_with([5])
+  is_preview_first = each(true, false)
+  if is_preview_first { cinema.invite(4) }
+  cinema.show_daily(5, :small, 20 * hour)
+  if not is_preview_first { cinema.invite(4) }
+  for _ in 0..2 { _ = cinema.play_week() }
+  expect cinema.past_weeks.map(week => Int(week.screenings.size)) == [6, 7]
+}
+
+test "the doors stay shut if the preview takes a contract's evening, or a film's last showing" {
+  var cinema = cinema_with([2])
+  cinema.show_daily(2, :small, 19 * hour)
+  cinema.invite(4)
+  expect cinema.play_week() fails :too_few_evenings(_, 6, 1)
+  _ = cinema.call_off_preview()
+  for _ in 0..2 { _ = cinema.play_week() }
+
+  _ = cinema.cancel(Selection { days: Day.all.filter(day => day is not :sunday) })
+  cinema.invite(6)
+  expect cinema.play_week() fails :all_set_aside(_)
+  _ = cinema.cancel(Selection {})
+  expect cinema.play_week().map(film => film.id) == [FilmId(2)]
+  expect cinema.tryout(FilmId(6)) is not none
+}
+
+test "the talk spreads while the film is unbooked, and outlives a booking that's dropped" {
+  var cinema = cinema_with([])
+  cinema.invite(4)
+  _ = cinema.play_week()
+  heard_at_first = cinema.offers()[3].buzz.heard.size
+  _ = cinema.play_week()
+  talk = cinema.offers()[3].buzz
+  expect talk.heard.size > heard_at_first > 0
+
+  _ = cinema.book(FilmId(4))
+  _ = cinema.drop(FilmId(4))
+  _ = cinema.book(FilmId(4))
+  run = cinema.runs[0]
+  expect run.buzz.heard == talk.heard and run.buzz.verdicts == talk.verdicts
+  expect run.weeks_played == 0 and run.publicity() == run.film.publicity
 }

@@ -97,10 +97,14 @@ pub fn refusal(reason: Refusal) -> List<Text> {
         + "and your other contracts leave room for {free}."
     :minimum_not_served(run) => "{run.film.label()} has played {run.weeks_played} of the "
       + "{run.film.contract.minimum_weeks} weeks that you signed for, so it has to stay."
-    :too_few_evenings(run, scheduled) =>
-      "You can't open yet. The contract for {run.film.label()} demands {run.evenings_owed()} "
-        + "showings that start from {clock(first_evening_start)} to {clock(last_evening_start)}, "
-        + "and you have {scheduled}."
+    :too_few_evenings(
+      run, scheduled, set_aside,
+    ) => "You can't open yet. The contract for {run.film.label()} demands {run.evenings_owed()} "
+      + "showings that start from {clock(first_evening_start)} to {clock(last_evening_start)}, "
+      + "and you have {scheduled}."
+      + if set_aside > 0 { " The preview sets aside {set_aside} more." } else { "" }
+    :all_set_aside(film) =>
+      "You can't open yet. The preview sets aside every showing of {film.label()}."
     :booked_before_preview(film) => "You've already booked {film.label()}, so you can't preview it."
     :already_previewed(film) => "{film.label()} has already had its one preview."
     :offer_ends_this_week(film) =>

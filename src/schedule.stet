@@ -39,7 +39,7 @@ fn clashes(a: Showing, b: Showing) -> Bool {
 // This counts from the start of the week, so it would notice a film that ran into the next day.
 spec fn minute_of_week(showing: Showing) -> Int { Int(showing.day) * 24 * 60 + showing.start }
 
-spec fn are_apart(a: Showing, b: Showing) -> Bool {
+pub spec fn are_apart(a: Showing, b: Showing) -> Bool {
   a.screen != b.screen
     or minute_of_week(a) + a.runtime + 20 <= minute_of_week(b)
     or minute_of_week(b) + b.runtime + 20 <= minute_of_week(a)
@@ -100,6 +100,13 @@ pub fn Schedule.dedicate(edit self, film: Film, screen: Screen) {
 // Moves every showing to the other screen.
 pub fn Schedule.swap_screens(edit self) {
   @showings = @showings.map(showing => Showing { ..showing, screen: showing.screen.other() })
+}
+
+// The schedule without the showings that would overlap this one.
+pub fn Schedule.with_room_for(self, wanted: Showing) -> Schedule {
+  claim result.showings == @showings.filter(each => are_apart(each, wanted))
+
+  Schedule { showings: @showings.filter(each => not clashes(each, wanted)) }
 }
 
 // Picks out some showings. A part that's none or empty matches all of them.

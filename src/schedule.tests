@@ -106,3 +106,12 @@ test "swapping the screens keeps the times" {
   schedule.swap_screens()
   expect schedule.showings == [Showing { ..early, screen: :small }, late]
 }
+
+test "making room removes just the showings that overlap, cleaning included" {
+  (early, late) = (friday_at(16 * hour), friday_at(20 * hour))
+  elsewhere: List<Showing> = [Showing { ..early, screen: :small }, Showing { ..late, day: :monday }]
+  schedule = schedule_of(elsewhere + [early, late])
+  expect schedule.with_room_for(friday_at(18 * hour)).showings == schedule.showings
+  expect schedule.with_room_for(friday_at(18 * hour - 1)).showings == elsewhere + [late]
+  expect schedule.with_room_for(friday_at(18 * hour + 1)).showings == elsewhere + [early]
+}
