@@ -1,5 +1,6 @@
 // Turns a line that the player typed into a command.
 import ./films { FilmId }
+import ./previews { Invitation, Invitees }
 import ./schedule { Screen, Selection, Slots }
 import ./times { Day, Showtime }
 
@@ -17,6 +18,8 @@ pub type Command =
   | run(FilmId, Screen)
   | swap
   | cancel(Selection)
+  | preview(FilmId, Invitation)
+  | preview_off
   | next
   | report
   | ledger
@@ -44,6 +47,12 @@ pub fn parse(line: Str) -> Command {
     ["run", film, screen] => :run(parse_film(film), parse_screen(screen))
     ["swap"] => :swap
     ["cancel", _, ..] => :cancel(parse_selection(words[1..]))
+    ["preview", "off"] => :preview_off
+    ["preview", film, screen, _, _, crowd] =>
+      :preview(parse_film(film), parse_invitation(screen, words[3..5], crowd))
+    ["preview", ..] => fail Mistake {
+      advice: "Give a film, screen, time, day and crowd, as in: preview 5 small 7pm sun young",
+    }
     ["show", ..] => fail usage("show 3 large 6:30 9:30, or show 3 small 2pm sat sun")
     ["cancel", ..] => fail usage("cancel 3, or cancel small, or cancel large 9:30 mon-thu")
     ["run", ..] => fail usage("run 3 large")
@@ -73,6 +82,15 @@ fn parse_slots(screen_name: Str, words: [Str]) -> Slots {
   }
 
   Slots { screen, days: if days.is_empty() { copy Day.all[..] } else { days }, starts }
+}
+
+fn parse_invitation(screen_name: Str, words: [Str], crowd_name: Str) -> Invitation {
+  screen = parse_screen(screen_name)
+  ([day], [start]) = parse_days_and_times(words)
+    else fail Mistake { advice: "A preview has one time and one day, as in 7pm sun." }
+  crowd = Invitees.from_name(crowd_name)
+    else fail Mistake { advice: "The crowds are families, teens, young, workers and retirees." }
+  Invitation { screen, day, start, crowd }
 }
 
 // Reads "FILM SCREEN TIMES DAYS", of which any may be left out. A number at the front is a film.

@@ -23,6 +23,18 @@ test "cancel takes a film, a screen, times and days, and any may be left out" {
     == :cancel(Selection { film: FilmId(2), screen: :large, days: [:monday], starts: [19 * hour] })
 }
 
+test "preview takes a film, a screen, a time and a day in either order, and a crowd" {
+  expect parse(each("preview 5 small 7pm sun young", "Preview #5 small sunday 7 YOUNG"))
+    == :preview(FilmId(5), Invitation {
+      screen: :small,
+      day: :sunday,
+      start: 19 * hour,
+      crowd: :young,
+    })
+
+  expect parse("preview off") == :preview_off
+}
+
 test "a line that's only nearly a command is a mistake" {
   line = each(
     "help me",
@@ -34,6 +46,15 @@ test "a line that's only nearly a command is a mistake" {
     "show 3 large sat",
     "show 3 large 9am",
     "cancel large soon",
+    "preview",
+    "preview off 5",
+    "preview 5 small 7 sun",
+    "preview 5 small 7 young",
+    "preview 5 small 7 9 young",
+    "preview 5 small 7 9 sun young",
+    "preview 5 small 7 weekend young",
+    "preview 5 small sat sun young",
+    "preview 5 small 7 sun children",
     "book 99999999999999999999",
   )
   expect parse(line) fails Mistake { .. }

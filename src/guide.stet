@@ -65,6 +65,10 @@ pub fn help() -> List<Text> {
       show 3 small 2 sat sun  or on some days: fri, mon-thu, weekend, weekdays
       cancel small 9:30 mon   remove showings, by any of: film, screen, times, days
       swap                    trade the two screens' showings
+      preview 5 small 7pm sun young
+                              invite a crowd to a film that you haven't booked:
+                              families, teens, young, workers or retirees
+      preview off             call off this week's preview
       times                   this week's showtimes, which carry over to the next
       next                    open the doors and play the week
       report, ledger          last week's figures and gossip, or all films so far

@@ -4,6 +4,7 @@ import ./contracts { Contract, RunWeek }
 import ./films { Film }
 import ./layout { paragraph }
 import ./money { dollars }
+import ./previews { Invitation, Preview }
 import ./runs { Run }
 import ./schedule { Clash, Showing, first_evening_start, last_evening_start }
 import ./slate { Offer, season_weeks }
@@ -56,17 +57,49 @@ pub fn bookings(cinema: Cinema) -> List<Text> {
 
 pub fn showtimes(cinema: Cinema) -> List<Text> {
   var lines: List<Text> = ["SHOWTIMES FOR WEEK {cinema.week()}"]
-  lines += layout.week_grid(cinema.schedule.showings.map(showing => (showing, "x")))
+  screened = cinema.this_weeks_schedule()
+  set_aside = cinema.schedule.showings.filter(showing => not screened.showings.has(showing))
+  var cells: List<(Showing, Text)> = screened.showings.map(showing => (showing, "x"))
+  for showing in set_aside { cells.push((showing, "-")) }
+  if cinema.preview is some(preview) { cells.push((preview.showing(), "P")) }
+
+  lines += layout.week_grid(cells)
+  if cinema.preview is some(preview) { lines += preview_key(preview, set_aside) }
   for run in cinema.runs { lines.push("  {run.film.label()}: {coverage(cinema, run)}") }
   lines
 }
 
+// Explains the grid's marks for the preview, and for the showings that it sets aside.
+fn preview_key(preview: Preview, set_aside: [Showing]) -> List<Text> {
+  lines = paragraph("Sneak preview of {arrangement(preview)}.", lead: "  P ")
+  if set_aside.is_empty() { return lines }
+  listed = set_aside
+    .sorted_by(showing => showing.start)
+    .map(showing => "#{Int(showing.film)} on {showing.day.label} at {clock(showing.start)}")
+  lines + paragraph("Showings set aside this week: {listed.join(", ")}.", lead: "  - ")
+}
+
+fn arrangement(preview: Preview) -> Text {
+  Invitation { screen, day, start, crowd } = preview.invitation
+  "{preview.film.label()} for the {crowd.name} crowd, "
+    + "on {day.label} at {clock(start)} on the {screen.name} screen"
+}
+
+pub fn replaced(preview: Preview) -> List<Text> {
+  paragraph("This replaces the preview of {arrangement(preview)}.")
+}
+
+pub fn called_off(film: Film) -> Text { "The preview of {film.label()} is called off." }
+
 fn coverage(cinema: Cinema, run: Run) -> Text {
-  count = cinema.schedule.showings.count(showing => showing.film == run.film.id)
+  screened = cinema.this_weeks_schedule()
+  count = screened.showings.count(showing => showing.film == run.film.id)
   showings = count.with_noun("showing", "showings")
-  missing = run.evenings_owed() - cinema.schedule.evenings(run.film.id)
+  missing = run.evenings_owed() - screened.evenings(run.film.id)
   if missing > 0 { return "{showings}, and OWES {missing} more in the evening" }
-  if count == 0 { "no showings, so it goes back when you open" } else { showings }
+  if count > 0 { return showings }
+  if cinema.schedule.has_film(run.film.id) { return "all set aside, so you can't open" }
+  "no showings, so it goes back when you open"
 }
 
 pub fn clash(problem: Clash) -> List<Text> {

@@ -38,7 +38,11 @@ fn Session.obey(edit self, command: Command) -> List<Text> {
     :rules => guide.rules()
     :offers => pages.offers("ON OFFER", @cinema.offers())
     :films => pages.bookings(@cinema)
-    :book(id) => pages.booked(@cinema.book(id))
+    :book(id) => {
+      called_off = @cinema.preview?.film.id == id
+      film = @cinema.book(id)
+      if called_off { pages.booked(film) + [pages.called_off(film)] } else { pages.booked(film) }
+    }
     :drop(id) => [pages.returned(@cinema.drop(id))]
     :times => pages.showtimes(@cinema)
     :show(id, slots) => {
@@ -56,6 +60,14 @@ fn Session.obey(edit self, command: Command) -> List<Text> {
     :cancel(selection) => {
       if @cinema.cancel(selection) == 0 { return ["No showing matches that."] }
       pages.showtimes(@cinema)
+    }
+    :preview(id, invitation) => {
+      replaced = @cinema.arrange_preview(id, invitation) else return pages.showtimes(@cinema)
+      pages.replaced(replaced) + pages.showtimes(@cinema)
+    }
+    :preview_off => {
+      preview = @cinema.call_off_preview() else return ["There's no preview to call off."]
+      [pages.called_off(preview.film)]
     }
     :next => @play_week()
     :report => @last_report

@@ -1,6 +1,6 @@
-// Plays these lines in town 1, and returns the reply to the last.
-fn reply_to(lines: [Str]) -> Text {
-  var session = Session.new(1), reply = List<Text>()
+// Plays these lines in a new game, and returns the reply to the last.
+fn reply_to(lines: [Str], town: Int = 1) -> Text {
+  var session = Session.new(town), reply = List<Text>()
   for line in lines { reply = session.respond(line) }
   reply.join("\n")
 }
@@ -72,6 +72,7 @@ test "the welcome's first steps work in any town" (seed: Int) {
 
 test "every example in the help is a command" {
   for line in guide.help()[1..] {
+    if line.starts_with("    ") { continue }  // It's the rest of a description.
     examples = line.trim().cut_text("  ").0
     for example in examples.split(',') { expect commands.parse(example) is not :nothing }
   }
@@ -94,4 +95,75 @@ test "the pages give a contract's terms, and where it stands as the film ages" {
 
 test "the lobby talks about the week that was just played" {
   expect reply_to(["next", "book 1", "run 1 large", "next"]).contains("The usher asked 12")
+}
+
+// The same in town 7, with the reply's lines run together and its columns closed up.
+fn in_town_7(lines: [Str]) -> Text { reply_to(lines, 7).words().list().join(" ") }
+
+test "the showtimes give the preview, its crowd and what it sets aside" {
+  lines = ["book 1", "run 1 large", "preview 5 large 7 sun young"]
+  expect reply_to(lines, 7) == """
+    SHOWTIMES FOR WEEK 1
+      large screen, 120 seats    Fri   Sat   Sun   Mon   Tue   Wed   Thu
+         2:00pm-3:20pm  #1         .     x     x     .     .     .     .
+         6:30pm-7:50pm  #1         x     x     -     x     x     x     x
+         7:00pm-8:35pm  #5         .     .     P     .     .     .     .
+         8:15pm-9:35pm  #1         x     x     -     x     x     x     x
+      small screen, 40 seats: dark
+      P Sneak preview of #5 Two Tickets to Lisbon for the young crowd, on Sun at
+        7:00pm on the large screen.
+      - Showings set aside this week: #1 on Sun at 6:30pm, #1 on Sun at 8:15pm.
+      #1 Little Teapot: 14 showings, and OWES 2 more in the evening
+    """
+  expect in_town_7(lines + ["next"]).ends_with("and you have 12. The preview sets aside 2 more.")
+}
+
+test "a matinee that's set aside costs no wages, and comes back by itself" {
+  lines = ["book 1", "run 1 large", "preview 5 large 7 sun young", "preview 5 large 3:40 sun young"]
+  expect in_town_7(lines).starts_with("This replaces the preview of #5 Two Tickets to Lisbon")
+  expect not in_town_7(lines).contains("set aside")
+
+  earlier = lines[..] + ["preview 5 large 3:39 sun young"]
+  expect in_town_7(earlier).contains("set aside this week: #1 on Sun at 2:00pm.")
+  expect in_town_7(earlier + ["next"]).contains("-$320.00 -$1,400.00")
+  expect in_town_7(earlier + ["next", "times"]) == in_town_7(lines[..2] + ["next", "times"])
+}
+
+test "a preview that's refused says why, and leaves the one that's arranged" {
+  (line, reason) = each(
+    ("preview 4 small 7 fri teens", "is rated 18+, so the teens crowd is too young"),
+    ("preview 5 small 2 sat families", "is rated 13+, so the families crowd is too young"),
+    ("preview 6 small 7 sun young", "#6 isn't on offer"),
+    ("preview 5 small 7 weekend young", "one time and one day"),
+    ("preview 5 small 7 sun", "and crowd"),
+  )
+  arrange = "preview 5 small 7 sun young"
+  expect in_town_7([arrange, line]).contains(reason)
+  expect in_town_7([arrange, line, "times"]) == in_town_7([arrange])
+}
+
+test "a preview that's called off costs nothing, and changes nothing" {
+  (arrange, notice) =
+    ("preview 5 small 7 sun young", "The preview of #5 Two Tickets to Lisbon is called off.")
+  expect in_town_7(["preview off"]) == "There's no preview to call off."
+  expect in_town_7([arrange, "preview off"]) == notice
+  expect in_town_7([arrange, "preview off", "next"]).contains("with $3,600.00 in the bank")
+
+  expect in_town_7([arrange, "book 4"]) == in_town_7(["book 4"])
+  expect in_town_7([arrange, "book 5"]).ends_with(notice)
+  expect in_town_7([arrange, "book 5", arrange]).starts_with("You've already booked #5")
+  expect in_town_7([arrange, "book 5", "run 5 small", "next"])
+    == in_town_7(["book 5", "run 5 small", "next"])
+}
+
+test "it's too late to preview a film in the last week of its offer" {
+  lines = ["book 1", "run 1 large", "next", "next"]
+  expect in_town_7(lines + ["preview 5 small 7 sun young"]).contains("ends this week")
+  expect in_town_7(lines + ["preview 6 small 7 sun young"]).contains("Sneak preview of #6")
+}
+
+test "the regular schedule changes as before, and the preview stays where it is" {
+  line = each("show 1 small 7", "run 1 small", "swap", "cancel sun", "cancel 5", "drop 1", "drop 5")
+  (start, arrange) = (["book 1", "run 1 large"], "preview 5 small 7 sun young")
+  expect in_town_7(start + [arrange, line, "times"]) == in_town_7(start + [line, arrange])
 }
