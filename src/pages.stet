@@ -5,14 +5,18 @@ import ./films { Film }
 import ./layout { paragraph }
 import ./money { dollars }
 import ./previews { Invitation, Preview }
+import ./reports
 import ./runs { Run }
 import ./schedule { Clash, Showing, first_evening_start, last_evening_start }
 import ./slate { Offer, season_weeks }
 import ./times { clock }
 
 pub fn new_week(cinema: Cinema) -> List<Text> {
-  var lines =
-    offers("NEW ON OFFER", cinema.offers().filter(offer => offer.first_week == cinema.week()))
+  var lines = offers(
+    cinema,
+    "NEW ON OFFER",
+    cinema.offers().filter(offer => offer.first_week == cinema.week()),
+  )
   lines += ["", "WEEK {cinema.week()} OF {season_weeks}, with {dollars(cinema.cash())} in the bank"]
   for run in cinema.runs {
     share = 100 - run.film.contract.cut(run.weeks_played + 1)
@@ -23,7 +27,7 @@ pub fn new_week(cinema: Cinema) -> List<Text> {
   lines
 }
 
-pub fn offers(heading: Str, listed: [Offer]) -> List<Text> {
+pub fn offers(cinema: Cinema, heading: Str, listed: [Offer]) -> List<Text> {
   var lines: List<Text> = [heading]
   for offer in listed {
     film = offer.film
@@ -33,6 +37,7 @@ pub fn offers(heading: Str, listed: [Offer]) -> List<Text> {
       "From {film.distributor}, with {campaign(film)}. Book by week {offer.last_week()}."
     )
     lines += details("Minimum {minimum(film.contract)}. You keep {shares(film.contract, 1)}.")
+    if cinema.tryout(film.id) is some(held) { lines += reports.cards(held) }
   }
 
   if listed.is_empty() { lines.push("  Nothing more until next week.") }
@@ -49,6 +54,7 @@ pub fn bookings(cinema: Cinema) -> List<Text> {
     lines.push(headline(run.film))
     lines += details(standing(run))
     lines += details("From this week you keep {shares(run.film.contract, run.weeks_played + 1)}.")
+    if cinema.tryout(run.film.id) is some(held) { lines += reports.cards(held) }
   }
 
   lines.push("Contracts claim {cinema.evenings_owed()} of your {evenings_per_week} evening slots.")

@@ -1,17 +1,44 @@
 // The pages that look back: a week's figures, and the end of the season.
-import ./accounts { Accounts, Statement, weekly_rent }
+import ./accounts { Accounts, Statement, preview_fee, weekly_rent }
+import ./buzz { Verdict }
 import ./cinema { Cinema }
 import ./layout
 import ./money { dollars }
+import ./previews { Tryout }
 import ./screenings { Screening }
 
 // `week` is the one that was just played.
 pub fn figures(cinema: Cinema, week: Accounts) -> List<Text> {
   var lines: List<Text> = ["WEEK {cinema.past_weeks.size} AT THE BOX OFFICE"]
-  lines += layout.week_grid(week.screenings.map(each => (each.showing, headcount(each))))
+  var cells = week.screenings.map(each => (each.showing, headcount(each)))
+  if week.tryout is some(held) { cells.push((held.screening.showing, "P")) }
+  lines += layout.week_grid(cells)
   if week.screenings.any(each => each.turned_away > 0) { lines.push("  * people were turned away") }
+  if week.tryout is some(held) {
+    lines.push("  P Sneak preview of {held.preview.film.label()}")
+    lines += cards(held)
+  }
+
   if not week.statements.is_empty() { lines += [""] + film_table(cinema, week) }
-  lines + [""] + profit_table(week)
+  lines += [""] + profit_table(week)
+
+  // The table has no room for another column.
+  if week.tryout is some(held) {
+    lines.push("  The profit is after a preview fee of {dollars(preview_fee(held))}.")
+  }
+
+  lines
+}
+
+// Who came to a preview and what they thought, to go under the film's name.
+pub fn cards(tryout: Tryout) -> List<Text> {
+  counts =
+    Verdict.all.map(verdict => "{tryout.cards.count(card => card == verdict)} {verdict.name}")
+  ["      Previewed for {guests(tryout)}.", "      Cards: {counts.join(", ")}."]
+}
+
+fn guests(tryout: Tryout) -> Text {
+  "{tryout.guests().with_noun("guest", "guests")} from the {tryout.preview.invitation.crowd.name} crowd"
 }
 
 fn headcount(screening: Screening) -> Text {
@@ -67,6 +94,12 @@ pub fn ledger(cinema: Cinema) -> List<Text> {
     paid = dollars(run.sum(each => each.split.distributor))
     lines.push("  {statement.film.label()}: kept {kept}, paid {paid}")
     lines += layout.paragraph(run.map(each => "{each.tickets}").join(", "), lead: "      tickets: ")
+  }
+
+  for at, week in cinema.past_weeks {
+    held = week.tryout else continue
+    lines.push("  Preview of {held.preview.film.label()} in week {at + 1}")
+    lines.push("      {guests(held)}, fee {dollars(preview_fee(held))}")
   }
 
   if lines.size == 1 { lines.push("  Nothing has played.") }

@@ -1,6 +1,7 @@
 import random
 import ./films { FilmId }
 import ./fixtures { easygoing, friday_showing, plain_run, town_of }
+import ./previews { Invitation }
 
 // Film 4 in town 1, after three weeks on the large screen.
 fn after_three_weeks() -> Cinema {
@@ -40,4 +41,28 @@ test "a star marks a showing that turned people away" {
   expect headcount(screening) == "2"
   screening.turn_away(town.parties[0])
   expect headcount(screening) == "*2"
+}
+
+test "the cards count the guests' own verdicts, and later viewers don't change them" {
+  var cinema = Cinema.new(7)
+  id = FilmId(each(1..=5))
+  _ = cinema.arrange_preview(id, Invitation {
+    screen: :large,
+    day: :sunday,
+    start: 19 * 60,
+    crowd: :young,
+  })
+
+  _ = cinema.play_week()
+  cinema.dedicate(cinema.book(id).id, :large)
+  verdicts = cinema.runs[0].buzz.verdicts.values()
+  _ = cinema.play_week()
+  expect cinema.tryout(id) is some(held)
+    and cards(held) == [
+      "      Previewed for {verdicts.size} guests from the young crowd.",
+      "      Cards: {verdicts.count(each => each is :loved)} loved, "
+        + "{verdicts.count(each => each is :liked)} liked, "
+        + "{verdicts.count(each => each is :shrugged)} shrugged, "
+        + "{verdicts.count(each => each is :disliked)} disliked.",
+    ]
 }

@@ -36,7 +36,7 @@ fn Session.obey(edit self, command: Command) -> List<Text> {
     :nothing => []
     :help => guide.help()
     :rules => guide.rules()
-    :offers => pages.offers("ON OFFER", @cinema.offers())
+    :offers => pages.offers(@cinema, "ON OFFER", @cinema.offers())
     :films => pages.bookings(@cinema)
     :book(id) => {
       called_off = @cinema.preview?.film.id == id

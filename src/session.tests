@@ -167,3 +167,74 @@ test "the regular schedule changes as before, and the preview stays where it is"
   (start, arrange) = (["book 1", "run 1 large"], "preview 5 small 7 sun young")
   expect in_town_7(start + [arrange, line, "times"]) == in_town_7(start + [line, arrange])
 }
+
+const preview_week: List<Str> = ["book 1", "run 1 large", "preview 5 small 7pm sun young", "next"]
+
+test "the report gives a preview's guests, cards and fee, apart from the takings" {
+  expect reply_to(preview_week, 7).cut_text("\n\nIN THE LOBBY").0 == """
+    WEEK 1 AT THE BOX OFFICE
+      large screen, 120 seats    Fri   Sat   Sun   Mon   Tue   Wed   Thu
+         2:00pm-3:20pm  #1         .    38    25     .     .     .     .
+         6:30pm-7:50pm  #1      *120   120    56    42    22    36    25
+         8:15pm-9:35pm  #1        83    89    47    15    27    21    18
+      small screen, 40 seats     Fri   Sat   Sun   Mon   Tue   Wed   Thu
+         7:00pm-8:35pm  #5         .     .     P     .     .     .     .
+      * people were turned away
+      P Sneak preview of #5 Two Tickets to Lisbon
+          Previewed for 39 guests from the young crowd.
+          Cards: 37 loved, 2 liked, 0 shrugged, 0 disliked.
+
+      film              week  tickets  change  takings  cut   you keep
+      #1 Little Teapot     1      784     new   $6,867  85%  $1,030.05
+
+      to distributors  your share   snacks     wages        rent    profit
+      $5,836.95         $1,030.05  $823.00  -$340.00  -$1,400.00  -$153.95
+      The profit is after a preview fee of $267.00.
+    """
+  expect not in_town_7(preview_week + [each("times", "next")]).lower_ascii().contains("preview")
+}
+
+test "offers and films repeat the cards under their film, and the ledger lists the preview" {
+  cards = "Previewed for 39 guests from the young crowd. "
+    + "Cards: 37 loved, 2 liked, 0 shrugged, 0 disliked."
+  offers = in_town_7(preview_week + ["offers"])
+  expect offers.count("Cards") == 1
+  expect offers.contains(
+    "Book by week 3. Minimum 3 weeks of 4 evening showings. You keep 40/52/64/65%. {cards} #6"
+  )
+  expect in_town_7(preview_week + ["book 5", "films"]).contains("you keep 40/52/64/65%. {cards}")
+  expect in_town_7(preview_week + ["ledger"]).ends_with(
+    "Preview of #5 Two Tickets to Lisbon in week 1 39 guests from the young crowd, fee $267.00"
+  )
+}
+
+test "a previewed film opens on its first week's terms, even if it's dropped and booked again" {
+  expect in_town_7(preview_week + ["preview 5 small 7 sat teens"])
+    .ends_with("already had its one preview.")
+  opening = in_town_7(preview_week + ["book 5", "drop 5", "book 5", "show 5 small 7", "next"])
+  expect opening == in_town_7(preview_week + ["book 5", "show 5 small 7", "next"])
+  expect opening.cut_text("#5 Two Tickets to Lisbon").1?.words().list()
+    is some(["1", _, "new", _, "60%", ..])
+}
+
+test "a preview that nobody comes to still costs its fee and wages" {
+  lines = ["preview 5 small 11pm mon retirees", "next"]
+  report = in_town_7(lines)
+  expect report.contains(
+    "0 guests from the retirees crowd. Cards: 0 loved, 0 liked, 0 shrugged, 0 disliked."
+  )
+  expect report.contains("-$1,570.00") and report.ends_with("with $3,430.00 in the bank")
+  expect in_town_7(lines + ["ledger"]).ends_with("0 guests from the retirees crowd, fee $150.00")
+  expect in_town_7(lines + ["preview 5 small 7 sun young"]).contains("already had")
+}
+
+test "a film whose only showing is set aside stays booked, and plays after a swap" {
+  lines: List<Str> = ["book 1", "run 1 large", "next", "next", "next", "cancel 1"]
+    + ["preview 8 large 7 sun young", "show 1 large 7 sun"]
+  expect in_town_7(lines).ends_with("#1 Little Teapot: all set aside, so you can't open")
+  expect in_town_7(lines + ["next"])
+    == "You can't open yet. The preview sets aside every showing of #1 Little Teapot."
+  expect in_town_7(lines + ["next", "films"]).contains("#1 Little Teapot")
+  (downstairs, upstairs) = in_town_7(lines + ["next", "swap", "next"]).cut_text("small screen")
+  expect downstairs.contains("#8 . . P") and upstairs?.contains("7:00pm-8:20pm #1") == true
+}
