@@ -23,6 +23,22 @@ opens a big cartoon downstairs and a quiet romance upstairs:
 
 The schedule carries over, so `next` alone holds both films for another week. A game isn't saved.
 
+### Sneak previews
+
+To try a film before you sign for it, hold one free showing for an invited crowd:
+
+    preview 5 small 7pm sun young
+    next
+
+The crowds are `families`, `teens`, `young`, `workers` and `retirees`, by a group's youngest member.
+Groups come if they're all willing and free, and haven't been out that week. You get their comment
+cards, and they tell their friends whether or not you book the film. It costs $150 plus $3 a guest,
+with the usual wages and snacks.
+
+There's one preview a week, and one for each film, which has to be unbooked and still on offer next
+week. Another `preview` replaces it, and `preview off` or booking the film calls it off. Showings
+that it overlaps are set aside for that week, and don't count toward a contract's evenings.
+
 ## What's proved
 
 These hold in every town and after any commands, unless the game crashes. They're about the game's

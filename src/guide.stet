@@ -49,6 +49,21 @@ pub fn rules() -> List<Text> {
       "Ads fill the first week, and then fade. After that it's what viewers tell their friends. A "
         + "quiet film that nearly everyone enjoys may take a month to catch on.",
     )
+    + topic(
+      "Previews",
+      "Once a week you can show an unbooked film for free, if it's still on offer next week and "
+        + "hasn't had a preview. You pay the distributor {dollars(accounts.preview_base_fee)} plus "
+        + "{dollars(accounts.preview_fee_per_guest)} a guest, and wages and snacks are as usual. "
+        + "It commits you to nothing, and isn't a week of the run. Showings that it overlaps are "
+        + "set aside that week, and don't count toward a contract.",
+    )
+    + topic(
+      "Guests",
+      "You invite one crowd that's old enough for the film. A group's youngest member decides its "
+        + "crowd: families (under 13), teens (13 to 17), young (18 to 29), workers (30 to 59) or "
+        + "retirees. Nobody has to be keen, but all have to be willing and free, and it's their "
+        + "one outing of the week. They fill in comment cards, and talk like any other viewers.",
+    )
 }
 
 fn topic(name: Str, text: Str) -> List<Text> { paragraph(text, lead: name.pad_end(11)) }

@@ -1,3 +1,5 @@
+import ./previews
+
 // Plays these lines in a new game, and returns the reply to the last.
 fn reply_to(lines: [Str], town: Int = 1) -> Text {
   var session = Session.new(town), reply = List<Text>()
@@ -237,4 +239,9 @@ test "a film whose only showing is set aside stays booked, and plays after a swa
   expect in_town_7(lines + ["next", "films"]).contains("#1 Little Teapot")
   (downstairs, upstairs) = in_town_7(lines + ["next", "swap", "next"]).cut_text("small screen")
   expect downstairs.contains("#8 . . P") and upstairs?.contains("7:00pm-8:20pm #1") == true
+}
+
+test "the help and the rules explain previews, and name every crowd" {
+  page = in_town_7([each("help", "rules")])
+  expect page.contains("preview") and previews.Invitees.all.all(crowd => page.contains(crowd.name))
 }
