@@ -5,6 +5,7 @@ import ./cinema { Cinema, opening_cash }
 import ./films { Film }
 import ./fixtures { plain_run, regular_week }
 import ./lobby
+import ./previews { Invitation }
 import ./runs { Run }
 import ./schedule { Schedule, Screen }
 
@@ -35,6 +36,32 @@ test "a loud film opens big whatever its appeal, and a bad one then collapses" {
   (good, bad) = (weekly_tickets(seed, 40, 90), weekly_tickets(seed, 40, 30))
   expect good[0] > 700 and bad[0] > 700
   expect bad[2] < bad[0] / 5 and good[2] > 3 * bad[2]
+}
+
+// The tickets that a film sells when it opens in week 2.
+fn opening_tickets(take cinema: Cinema, film: Film) -> Int {
+  _ = cinema.play_week()
+  if cinema.tryout(film.id) is some(held) { expect held.guests() >= 39 }
+  cinema.dedicate(cinema.book(film.id).id, :large)
+  _ = cinema.play_week()
+  cinema.past_weeks[1].tickets()
+}
+
+test "on average, a good quiet film opens better after a full preview" {
+  var films = 0, cold = 0, previewed = 0
+  for seed in 1..=40 {
+    var cinema = Cinema.new(seed)
+    offers = cinema.offers()
+    film = offers.first_where(each => each.film.publicity < 20 and each.film.appeal >= 70)?.film
+      else continue
+    films += 1
+    cold += opening_tickets(cinema, film)
+    invitation = Invitation { screen: :small, day: :sunday, start: 19 * 60, crowd: :young }
+    _ = cinema.arrange_preview(film.id, invitation)
+    previewed += opening_tickets(cinema, film)
+  }
+
+  expect films >= 15 and previewed * 10 > cold * 11
 }
 
 test "minding the figures and the gossip beats chasing openings, and doing nothing goes broke" {

@@ -1,6 +1,7 @@
 // Types generated commands at the game, and checks the rules after each.
 import ./cinema { Cinema }
 import ./films { FilmId }
+import ./previews { Invitation }
 import ./schedule { Screen, Selection, Slots }
 import ./session { Session }
 import ./times { Day, Showtime, hour }
@@ -14,6 +15,8 @@ type Move =
   | show(Pick, Screen, Day, Showtime)
   | cancel(Screen, Day)
   | swap
+  | preview(Pick, Invitation)
+  | call_off_preview
   | try_to_open
   | honor_contracts_and_open
 
@@ -24,21 +27,25 @@ fn pick(ids: [FilmId], choice: Pick) -> FilmId {
 // A move may be refused, which is part of the game.
 fn attempt(edit cinema: Cinema, move: Move) {
   booked = cinema.runs.map(run => run.film.id)
+  offered = cinema.offers().map(offer => offer.film.id)
   match move {
-    :book(choice) => {
-      _ = cinema.book(pick(cinema.offers().map(offer => offer.film.id), choice))
-    }
+    :book(choice) => { _ = cinema.book(pick(offered, choice)) }
     :drop(choice) => { _ = cinema.drop(pick(booked, choice)) }
     :dedicate(choice, screen) => cinema.dedicate(pick(booked, choice), screen)
     :show(choice, screen, day, start) =>
       cinema.show(pick(booked, choice), Slots { screen, days: [day], starts: [start] })
     :cancel(screen, day) => { _ = cinema.cancel(Selection { screen, days: [day] }) }
     :swap => cinema.swap_screens()
+    :preview(choice, invitation) => {
+      _ = cinema.arrange_preview(pick(offered, choice), invitation)
+    }
+    :call_off_preview => { _ = cinema.call_off_preview() }
     :try_to_open | :honor_contracts_and_open => { _ = cinema.play_week() }
   }
 }
 
-// Deals out the 6pm and 9pm slots to the films that are owed them.
+// Deals out the 6pm and 9pm slots to the films that are owed them, and calls off a preview that's
+// in their way.
 fn honor_contracts(edit cinema: Cinema) {
   _ = cinema.cancel(Selection {})
   var slot = 0
@@ -53,6 +60,33 @@ fn honor_contracts(edit cinema: Cinema) {
 
       slot += 1
     }
+  }
+
+  if cinema.this_weeks_schedule().showings.size < slot { _ = cinema.call_off_preview() }
+}
+
+// Checks a past week's preview, if it had one.
+fn expect_sound_preview(cinema: Cinema, at: Int) {
+  week = cinema.past_weeks[at]
+  held = week.tryout else return
+  (film, invitation) = (held.preview.film, held.preview.invitation)
+  end = invitation.start + film.runtime
+  expect cinema.past_weeks.count(other => other.tryout?.preview.film.id == film.id) == 1
+  expect cinema.past_weeks[..at + 1].all(other => other.statements.all(each => each.film != film))
+  for screening in week.screenings {
+    other = screening.showing
+    if other.screen != invitation.screen or other.day != invitation.day { continue }
+    expect other.start >= end + 20 or other.start + other.runtime + 20 <= invitation.start
+  }
+
+  paying = week.screenings.flat_map(each => each.parties).flat_map(party => party.members)
+  for id in held.screening.parties.flat_map(party => party.members) {
+    guest = cinema.town.people[id]
+    expect not paying.has(id) and guest.age >= film.rating.minimum_age
+    expect guest.taste(film.genre) + film.publicity >= 30
+    expect guest.window(invitation.day) is some(free)
+      and free.from <= invitation.start
+      and end <= free.until
   }
 }
 
@@ -79,6 +113,7 @@ test "whatever the player does, the contracts can be honored, and are" (
 
   for at, week in cinema.past_weeks {
     expect week.tickets() == week.screenings.sum(screening => screening.tickets)
+    expect_sound_preview(cinema, at)
     for statement in week.statements {
       film = statement.film
       expect cinema.statements(film.id).count(each => each.week == statement.week) == 1
@@ -96,8 +131,45 @@ test "whatever the player does, the contracts can be honored, and are" (
   }
 }
 
+test "a season can have a preview in every week but the last" {
+  var cinema = Cinema.new(each(1, 2, 7))
+  while cinema.week() < 20 {
+    for run in copy cinema.runs {
+      if not run.is_binding() { _ = cinema.drop(run.film.id) }
+    }
+
+    if cinema.runs.is_empty() {
+      cinema.dedicate(cinema.book(cinema.offers()[0].film.id).id, :large)
+    }
+
+    newest = cinema.offers().last() else panic("every week has a new offer")
+    invitation = Invitation {
+      screen: :small,
+      day: Day.all[cinema.week() % 7],
+      start: 19 * hour,
+      crowd: :workers,
+    }
+
+    _ = cinema.arrange_preview(newest.film.id, invitation)
+    _ = cinema.play_week()
+  }
+
+  for at, week in cinema.past_weeks {
+    expect week.tryout is not none
+    expect_sound_preview(cinema, at)
+  }
+
+  expect cinema.offers().any(offer => offer.first_week == 20)
+  for offer in cinema.offers() {
+    invitation = Invitation { screen: :small, day: :sunday, start: 19 * hour, crowd: :young }
+    expect cinema.arrange_preview(offer.film.id, invitation) fails :offer_ends_this_week(_)
+      | :already_previewed(_)
+  }
+}
+
 const vocabulary = """
   book drop run show cancel swap times next report ledger films offers rules help
+  preview off young families
   1 2 4 #5 0 99999999999999999999 large small 7 9:30pm 23:00 noon sat mon-thu - : é
   """
 

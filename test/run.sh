@@ -29,3 +29,15 @@ fi
 } | "$PROGRAM" --seed 7 > out
 expect_text '98 showings'
 expect_text 'WEEK 1 AT THE BOX OFFICE'
+
+# The same week, with the longest film previewed over three of its showings.
+{
+  echo 'book 1'
+  echo 'show 1 large 12 1:40 3:20 5 6:40 8:20 10'
+  echo 'show 1 small 12 1:40 3:20 5 6:40 8:20 10'
+  echo 'preview 3 large 7:30 fri young'
+  echo 'next'
+} | "$PROGRAM" --seed 7 > out
+expect_text '95 showings'
+expect_text '119 guests'  # No party fits in the last seat.
+expect_text 'preview fee of $507.00'

@@ -34,10 +34,21 @@ def read_offers(page):
     return {film: (int(stars), [int(n) for n in shares.split("/")]) for film, stars, shares in found}
 
 
-def audit(page, shares, weeks_played):
+def audit_preview(page):
+    """Checks the cards and the fee against the guests, and returns the guests and the fee."""
+    guests = int(re.search(r"Previewed for (\d+) guests", page)[1])
+    assert sum(map(int, re.findall(r"\d+", re.search(r"Cards: (.*)", page)[1]))) == guests
+    fee = 150 + 3 * guests
+    assert f"preview fee of ${fee}.00" in page, page
+    return guests, fee
+
+
+def audit(page, shares, weeks_played, has_preview):
     """Works out the week from its headcounts and the offers' terms, and returns the profit."""
     tickets, takings, showings = {}, {}, 0
     for hour, film, cells in re.findall(r"^ +(\d+):\d\dpm-\S+ *#(\d+)(.*)$", page, re.M):
+        if "P" in cells:
+            continue
         counts = [int(n) for n in re.findall(r"\d+", cells)]
         price = 6 if int(hour) % 12 < 5 else 9
         tickets[film] = tickets.get(film, 0) + sum(counts)
@@ -54,14 +65,16 @@ def audit(page, shares, weeks_played):
         assert (money(gross), money(share)) == (takings[film], Fraction(takings[film] * percent, 100))
         kept += money(share)
 
-    snacks, wages, rent = sum(tickets.values()), 20 * showings, 1400
-    profit = kept + snacks - wages - rent
+    assert ("preview" in page) == has_preview, page
+    guests, fee = audit_preview(page) if has_preview else (0, 0)
+    snacks, wages, rent = sum(tickets.values()) + guests, 20 * (showings + has_preview), 1400
+    profit = kept + snacks - wages - rent - fee
     printed = [money(cell) for cell in re.search(r"to distributors.*\n(.*)", page)[1].split()]
     assert printed == [sum(takings.values()) - kept, kept, snacks, -wages, -rent, profit], page
     return profit
 
 
-def play(seed):
+def play(seed, preview_weeks=()):
     """Keeps each film for five weeks, and returns how many weeks the cinema lasted."""
     game, cash, on_screen, shares, weeks_played = Game(seed), 5000, {}, {}, {}
     for week in range(1, 21):
@@ -74,8 +87,12 @@ def play(seed):
             assert game.say(f"book {film}").startswith("Booked")
             game.say(f"run {film} {screen}")
 
+        if week in preview_weeks:
+            newest = max(read_offers(game.say("offers")), key=int)
+            assert "set aside" in game.say(f"preview {newest} large 2:30 sat workers")
+
         page = game.say("next")
-        cash += audit(page, shares, weeks_played)
+        cash += audit(page, shares, weeks_played, week in preview_weeks)
         assert money(re.search(r"(OF 20|weeks?), with (\S+)", page)[2]) == cash
         assert ("THE END" in page) == (week == 20 or cash < 0)
         if "THE END" in page:
@@ -84,3 +101,4 @@ def play(seed):
 
 
 assert 20 in [play(seed) for seed in range(1, 7)]
+assert 20 in [play(seed, preview_weeks=range(2, 20, 5)) for seed in range(1, 7)]
