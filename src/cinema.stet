@@ -356,6 +356,9 @@ pub fn Cinema.play_week(edit self) -> List<Film> {
 
   returned = @runs.filter(run => not @schedule.has_film(run.film.id)).map(run => run.film)
   var playing = @runs.filter(run => @schedule.has_film(run.film.id))
+  prove every showing in @schedule.showings {
+    any run in playing { showing.is_of(run.film) }
+  }
 
   // A film only gets one run.
   @slate.retain(offer => not playing.any(run => run.film.id == offer.film.id))
@@ -363,6 +366,8 @@ pub fn Cinema.play_week(edit self) -> List<Film> {
   preview = @preview.take()
   (screenings, tryout) =
     turnout.play_week(edit @rng, @town, screened, preview, edit playing, edit @slate)
+  prove every showing in screened.showings { @schedule.showings.has(showing) }
+  prove every each in screenings { screened.showings.has(each.showing) }
   @past_weeks.push(Accounts.new(playing, screenings, tryout))
   @runs = playing.map(run => Run { ..run, weeks_played: run.weeks_played + 1 })
   returned

@@ -48,6 +48,10 @@ pub data Invitation { screen: Screen, day: Day, start: Showtime, crowd: Invitees
 pub data Preview { film: Film, invitation: Invitation }
 
 pub fn Preview.showing(self) -> Showing {
+  claim result.is_of(@film)
+  claim (result.screen, result.day, result.start)
+    == (@invitation.screen, @invitation.day, @invitation.start)
+
   Invitation { screen, day, start, .. } = @invitation
   Showing { film: @film.id, runtime: @film.runtime, screen, day, start }
 }
@@ -79,6 +83,22 @@ spec fn would_come(town: Town, party: Party, preview: Preview, run: Run) -> Bool
     and outings.suits(town, party, run, preview.showing())
 }
 
+fn accepts_invitation(town: Town, party: Party, preview: Preview, run: Run) -> Bool {
+  proved require run.film == preview.film
+
+  claim result == would_come(town, party, preview, run)
+
+  crowd_of(town, party) == preview.invitation.crowd
+    and outings.can_all_make(town, party, preview.showing())
+    and party.members.all(id => outings.accepts(town, id, run))
+}
+
+// One of the party has been out, perhaps to this screening, or it has too few seats left for them.
+spec fn is_dealt_with(party: Party, screening: Screening, been_out: Set<PersonId>) -> Bool {
+  (any id in party.members { been_out.has(id) })
+    or screening.tickets + party.members.size > screening.showing.screen.seats
+}
+
 // Seats the guests, and adds them to `been_out`. `run` is the film as it would open.
 pub fn hold(
   edit rng: Rng,
@@ -99,7 +119,7 @@ pub fn hold(
   // Such a party is only left out if one of them has been out this week, or if it doesn't fit.
   claim every party in town.parties {
     if would_come(town, party, preview, old run) {
-      (any id in party.members { been_out.has(id) }) or not result.screening.has_room(party)
+      is_dealt_with(party, result.screening, been_out)
     }
   }
 
@@ -117,18 +137,73 @@ pub fn hold(
     result.cards.get(at) == run.buzz.verdicts.get(id)
   }
 
-  var screening = Screening.new(preview.showing())
-  var queue = town.parties.filter(party => crowd_of(town, party) == preview.invitation.crowd)
+  var queue = town.parties.filter(party => accepts_invitation(town, party, preview, run))
   rng.shuffle(edit queue)
-  for party in queue {
-    if party.members.any(id => been_out.has(id)) or not screening.has_room(party) { continue }
-    if not outings.can_all_make(town, party, screening.showing) { continue }
-    if not party.members.all(id => outings.accepts(town, id, run)) { continue }
-    screening.seat(edit rng, town, party, edit run)
-    been_out.extend(party.members)
+  prove every party in queue {
+    town.parties.has(party) and would_come(town, party, preview, run)
   }
 
+  prove every party in town.parties {
+    if would_come(town, party, preview, run) { queue.has(party) }
+  }
+
+  screening = seat_in_turn(edit rng, town, preview.showing(), queue, edit run, edit been_out)
   guests = screening.parties.flat_map(party => party.members)
+  prove guests == screening.audience()
   cards = guests.map(id => run.buzz.verdicts.get(id) else panic("every guest gets a verdict"))
   Tryout { preview, screening, cards }
+}
+
+// Seats each party that fits and hasn't been out.
+fn seat_in_turn(
+  edit rng: Rng,
+  town: Town,
+  showing: Showing,
+  queue: [Party],
+  edit run: Run,
+  edit been_out: Set<PersonId>,
+) -> Screening {
+  proved require every party in queue { outings.suits(town, party, run, showing) }
+
+  claim result.showing == showing and result.audience().size == result.tickets
+  claim every party in result.parties { queue.has(party) }
+  claim every party in queue { is_dealt_with(party, result, been_out) }
+  claim every id: PersonId {
+    Int(been_out.has(id)) == Int((old been_out).has(id)) + result.audience().count_of(id)
+  }
+
+  claim every id: PersonId {
+    run.buzz.verdicts.has(id)
+      == ((old run).buzz.verdicts.has(id) or result.audience().count_of(id) > 0)
+  }
+
+  var screening = Screening.new(showing)
+  for at, party in queue {
+    invariant screening.showing == showing and screening.audience().size == screening.tickets
+    invariant every seated in screening.parties { queue.has(seated) }
+    invariant every earlier in queue[..at] { is_dealt_with(earlier, screening, been_out) }
+
+    invariant every id: PersonId {
+      Int(been_out.has(id)) == Int((old been_out).has(id)) + screening.audience().count_of(id)
+    }
+
+    invariant every id: PersonId {
+      run.buzz.verdicts.has(id)
+        == ((old run).buzz.verdicts.has(id) or screening.audience().count_of(id) > 0)
+    }
+
+    // Seating one party doesn't change anyone else's mind.
+    invariant run.film == (old run).film and run.weeks_played == (old run).weeks_played
+    invariant identical(run.buzz.heard, (old run).buzz.heard)
+    invariant every id: PersonId {
+      been_out.has(id) or run.buzz.verdicts.get(id) == (old run).buzz.verdicts.get(id)
+    }
+
+    if party.members.any(id => been_out.has(id)) or not screening.has_room(party) { continue }
+    screening.seat(edit rng, town, party, edit run)
+    been_out.extend(party.members)
+    prove been_out.has(party.members[0])
+  }
+
+  screening
 }

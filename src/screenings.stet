@@ -91,6 +91,12 @@ pub fn Screening.seat(edit self, edit rng: Rng, town: Town, party: Party, edit r
     run.buzz.verdicts.has(id) == (party.members.has(id) or (old run.buzz.verdicts).has(id))
   }
 
+  // Nobody else's view of the film changes.
+  claim identical(run.buzz.heard, old run.buzz.heard)
+  claim every id: PersonId {
+    party.members.has(id) or run.buzz.verdicts.get(id) == (old run.buzz.verdicts).get(id)
+  }
+
   @parties.push(party)
   @tickets += party.members.size
   for id in party.members {

@@ -176,29 +176,29 @@ test "the report gives a preview's guests, cards and fee, apart from the takings
   expect reply_to(preview_week, 7).cut_text("\n\nIN THE LOBBY").0 == """
     WEEK 1 AT THE BOX OFFICE
       large screen, 120 seats    Fri   Sat   Sun   Mon   Tue   Wed   Thu
-         2:00pm-3:20pm  #1         .    38    25     .     .     .     .
-         6:30pm-7:50pm  #1      *120   120    56    42    22    36    25
-         8:15pm-9:35pm  #1        83    89    47    15    27    21    18
+         2:00pm-3:20pm  #1         .    38    19     .     .     .     .
+         6:30pm-7:50pm  #1      *120   120    80    28    30    23    38
+         8:15pm-9:35pm  #1        83    89    40    33    19    27    10
       small screen, 40 seats     Fri   Sat   Sun   Mon   Tue   Wed   Thu
          7:00pm-8:35pm  #5         .     .     P     .     .     .     .
       * people were turned away
       P Sneak preview of #5 Two Tickets to Lisbon
-          Previewed for 39 guests from the young crowd.
-          Cards: 37 loved, 2 liked, 0 shrugged, 0 disliked.
+          Previewed for 40 guests from the young crowd.
+          Cards: 38 loved, 2 liked, 0 shrugged, 0 disliked.
 
       film              week  tickets  change  takings  cut   you keep
-      #1 Little Teapot     1      784     new   $6,867  85%  $1,030.05
+      #1 Little Teapot     1      797     new   $7,002  85%  $1,050.30
 
       to distributors  your share   snacks     wages        rent    profit
-      $5,836.95         $1,030.05  $823.00  -$340.00  -$1,400.00  -$153.95
-      The profit is after a preview fee of $267.00.
+      $5,951.70         $1,050.30  $837.00  -$340.00  -$1,400.00  -$122.70
+      The profit is after a preview fee of $270.00.
     """
   expect not in_town_7(preview_week + [each("times", "next")]).lower_ascii().contains("preview")
 }
 
 test "offers and films repeat the cards under their film, and the ledger lists the preview" {
-  cards = "Previewed for 39 guests from the young crowd. "
-    + "Cards: 37 loved, 2 liked, 0 shrugged, 0 disliked."
+  cards = "Previewed for 40 guests from the young crowd. "
+    + "Cards: 38 loved, 2 liked, 0 shrugged, 0 disliked."
   offers = in_town_7(preview_week + ["offers"])
   expect offers.count("Cards") == 1
   expect offers.contains(
@@ -206,7 +206,7 @@ test "offers and films repeat the cards under their film, and the ledger lists t
   )
   expect in_town_7(preview_week + ["book 5", "films"]).contains("you keep 40/52/64/65%. {cards}")
   expect in_town_7(preview_week + ["ledger"]).ends_with(
-    "Preview of #5 Two Tickets to Lisbon in week 1 39 guests from the young crowd, fee $267.00"
+    "Preview of #5 Two Tickets to Lisbon in week 1 40 guests from the young crowd, fee $270.00"
   )
 }
 

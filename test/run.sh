@@ -39,5 +39,5 @@ expect_text 'WEEK 1 AT THE BOX OFFICE'
   echo 'next'
 } | "$PROGRAM" --seed 7 > out
 expect_text '95 showings'
-expect_text '119 guests'  # No party fits in the last seat.
-expect_text 'preview fee of $507.00'
+expect_text '120 guests'
+expect_text 'preview fee of $510.00'
