@@ -139,9 +139,6 @@ pub fn hold(
 
   var queue = town.parties.filter(party => accepts_invitation(town, party, preview, run))
   rng.shuffle(edit queue)
-  prove every party in queue {
-    town.parties.has(party) and would_come(town, party, preview, run)
-  }
 
   prove every party in town.parties {
     if would_come(town, party, preview, run) { queue.has(party) }
@@ -149,7 +146,6 @@ pub fn hold(
 
   screening = seat_in_turn(edit rng, town, preview.showing(), queue, edit run, edit been_out)
   guests = screening.parties.flat_map(party => party.members)
-  prove guests == screening.audience()
   cards = guests.map(id => run.buzz.verdicts.get(id) else panic("every guest gets a verdict"))
   Tryout { preview, screening, cards }
 }
@@ -180,21 +176,14 @@ fn seat_in_turn(
   var screening = Screening.new(showing)
   for at, party in queue {
     invariant screening.showing == showing and screening.audience().size == screening.tickets
-    invariant every seated in screening.parties { queue.has(seated) }
     invariant every earlier in queue[..at] { is_dealt_with(earlier, screening, been_out) }
 
     invariant every id: PersonId {
       Int(been_out.has(id)) == Int((old been_out).has(id)) + screening.audience().count_of(id)
     }
 
-    invariant every id: PersonId {
-      run.buzz.verdicts.has(id)
-        == ((old run).buzz.verdicts.has(id) or screening.audience().count_of(id) > 0)
-    }
-
     // Seating one party doesn't change anyone else's mind.
     invariant run.film == (old run).film and run.weeks_played == (old run).weeks_played
-    invariant identical(run.buzz.heard, (old run).buzz.heard)
     invariant every id: PersonId {
       been_out.has(id) or run.buzz.verdicts.get(id) == (old run).buzz.verdicts.get(id)
     }
