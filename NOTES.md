@@ -1,7 +1,9 @@
 # Notes
 
 ## Open questions
-None.
+- The ticket for `replace` doesn't say what happens if the new film is too long for the old one's
+  times, or if the old one is partway through its minimum run. Both are refused, to keep rules 3
+  and 5. Would you rather have a longer film take just the showings that fit?
 
 ## Rules that must always hold
 1. A group attends only a showing that all its members can make and will accept, even as guests.
@@ -13,6 +15,8 @@ None.
 6. No showing admits more people than it has seats, and nobody is in two places at once.
 7. A preview never commits me to a film, ages it or changes its contract, and no film is previewed
    twice.
+8. A changeover never moves a start time, or touches a third film's showings.
+9. A refused `replace` changes nothing.
 
 ## Other rules
 The game's `rules` page gives the prices, costs and hours.
@@ -55,3 +59,13 @@ The game's `rules` page gives the prices, costs and hours.
   of a film once it has opened.
 - The fee counts against the profit, but isn't in "to distributors" or in a film's "paid", which are
   shares of the takings. The preview's wages and snacks are in the week's totals.
+
+### Changeovers
+- `replace` gives the new film all of the old one's regular showings, even any that are set aside,
+  and sends the old one back as `drop` does. It's free, and the new film keeps its own showings.
+- It's refused if either film isn't booked, if they're the same film, or if the old one has no
+  showings or has opened and is still in its minimum run.
+- The showings take the new film's running time. If any would then overlap another, cleaning
+  included, the whole changeover is refused.
+- The preview never blocks a changeover. What it sets aside goes by the new running time, so a longer
+  film may lose a showing that the old one kept, and a shorter one may get one back.
