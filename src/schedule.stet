@@ -97,6 +97,16 @@ pub fn Schedule.dedicate(edit self, film: Film, screen: Screen) {
   @fill(film, Slots { screen, days: [:saturday, :sunday], starts: [14 * hour] })
 }
 
+// Gives all of one film's showings to another, or none of them if it's too long for their times.
+pub fn Schedule.hand_over(edit self, leaving: FilmId, film: Film) {
+  var changed = Schedule { showings: @showings.filter(showing => showing.film != leaving) }
+  for showing in @showings.filter(each => each.film == leaving) {
+    changed.add(Showing { ..showing, film: film.id, runtime: film.runtime })
+  }
+
+  self = changed
+}
+
 // Moves every showing to the other screen.
 pub fn Schedule.swap_screens(edit self) {
   @showings = @showings.map(showing => Showing { ..showing, screen: showing.screen.other() })

@@ -115,3 +115,31 @@ test "making room removes just the showings that overlap, cleaning included" {
   expect schedule.with_room_for(friday_at(18 * hour - 1)).showings == elsewhere + [late]
   expect schedule.with_room_for(friday_at(18 * hour + 1)).showings == elsewhere + [early]
 }
+
+fn second_film(runtime: Runtime) -> Film { Film { ..plain_run(2).film, runtime } }
+
+test "showings that are handed over keep their places, and take the new film's length" (
+  runtime: Runtime,
+) {
+  (early, late) = (friday_at(18 * hour), Showing { ..friday_at(21 * hour), screen: :small })
+  own = Showing { ..early, film: FilmId(2), runtime, day: :monday }
+  third = Showing { ..early, film: FilmId(3), start: 21 * hour }
+  var schedule = schedule_of([early, own, late, third])
+  schedule.hand_over(FilmId(1), second_film(runtime))
+  expect schedule.showings == [
+    own,
+    third,
+    Showing { ..early, film: FilmId(2), runtime },
+    Showing { ..late, film: FilmId(2), runtime },
+  ]
+}
+
+test "nothing is handed over unless there's time to clean before the next showing, whoever's it is" {
+  next = Showing { ..friday_at(20 * hour + 30), film: FilmId(each(1, 2, 3)) }
+  before = [friday_at(12 * hour), next, friday_at(18 * hour)]
+  var schedule = schedule_of(before)
+  expect schedule.hand_over(FilmId(1), second_film(131)) fails Clash { .. }
+  expect schedule.showings == before
+  schedule.hand_over(FilmId(1), second_film(130))
+  expect schedule.showings.size == 3 and not schedule.has_film(FilmId(1))
+}
