@@ -23,6 +23,8 @@ pub type Refusal =
   | already_booked(Film)
   | overbooked(Film, evenings_free: Int)
   | minimum_not_served(Run)
+  | replaces_itself(Film)
+  | no_showings(Film)
   | too_few_evenings(Run, scheduled: Int, set_aside: Int)
   | all_set_aside(Film)
   | booked_before_preview(Film)
@@ -217,6 +219,17 @@ pub fn Cinema.drop(edit self, id: FilmId) -> Film {
   if @runs[at].is_binding() { fail Refusal.minimum_not_served(@runs[at]) }
   _ = @schedule.cancel(Selection { film: id })
   @runs.remove(at).film
+}
+
+// Gives one film's showings to another. Returns the first, which goes back to its distributor.
+pub fn Cinema.change_over(edit self, old_id: FilmId, new_id: FilmId) -> Film {
+  old_at = @find_run(old_id) else fail Refusal.not_booked(old_id)
+  new_at = @find_run(new_id) else fail Refusal.not_booked(new_id)
+  if old_id == new_id { fail Refusal.replaces_itself(@runs[old_at].film) }
+  if @runs[old_at].is_binding() { fail Refusal.minimum_not_served(@runs[old_at]) }
+  if not @schedule.has_film(old_id) { fail Refusal.no_showings(@runs[old_at].film) }
+  @schedule.hand_over(old_id, @runs[new_at].film)
+  @runs.remove(old_at).film
 }
 
 pub fn Cinema.show(edit self, id: FilmId, slots: Slots) {

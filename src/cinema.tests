@@ -209,3 +209,47 @@ test "the talk spreads while the film is unbooked, and outlives a booking that's
   expect run.buzz.heard == talk.heard and run.buzz.verdicts == talk.verdicts
   expect run.weeks_played == 0 and run.publicity() == run.film.publicity
 }
+
+test "a film can be replaced before it opens or after its minimum run, but not in between" {
+  weeks = each(0, 1, 2)
+  var cinema = cinema_with([2])
+  cinema.show_daily(2, :large, 19 * hour)
+  for _ in 0..weeks { _ = cinema.play_week() }
+  _ = cinema.book(FilmId(4))
+  if weeks == 1 {
+    expect cinema.change_over(FilmId(2), FilmId(4)) fails :minimum_not_served(_)
+    expect cinema.runs.size == 2 and cinema.schedule.evenings(FilmId(2)) == 7
+    return
+  }
+
+  expect cinema.change_over(FilmId(2), FilmId(4)).id == FilmId(2)
+  expect cinema.runs.map(run => run.film.id) == [FilmId(4)]
+  expect cinema.schedule.evenings(FilmId(4)) == 7
+  expect numbers_on_offer(cinema).has(2) == (weeks == 0)
+}
+
+test "a changeover needs two booked films, and showings to take over" {
+  var cinema = cinema_with([2, 5])
+  cinema.show_daily(2, :large, 19 * hour)
+  expect cinema.change_over(FilmId(2), FilmId(4)) fails :not_booked(_)
+  expect cinema.change_over(FilmId(4), FilmId(5)) fails :not_booked(_)
+  expect cinema.change_over(FilmId(2), FilmId(2)) fails :replaces_itself(_)
+  expect cinema.change_over(FilmId(5), FilmId(2)) fails :no_showings(_)
+}
+
+test "each film keeps its own talk in a changeover, and neither gets the other's" {
+  var cinema = cinema_with([2])
+  cinema.show_daily(2, :large, 19 * hour)
+  cinema.invite(4)
+  _ = cinema.play_week()
+  _ = cinema.book(FilmId(4))
+  (playing, previewed) = (cinema.runs[0].buzz, cinema.runs[1].buzz)
+  expect playing.heard.size > 0 and previewed.heard.size > 0
+
+  cinema.show_daily(4, :small, 19 * hour)
+  _ = cinema.change_over(FilmId(4), FilmId(2))
+  _ = cinema.book(FilmId(4))
+  expect cinema.runs.map(run => run.weeks_played) == [1, 0]
+  expect cinema.runs.map(run => run.buzz.heard) == [playing.heard, previewed.heard]
+  expect cinema.runs.map(run => run.buzz.verdicts) == [playing.verdicts, previewed.verdicts]
+}

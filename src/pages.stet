@@ -136,6 +136,8 @@ pub fn refusal(reason: Refusal) -> List<Text> {
         + "and your other contracts leave room for {free}."
     :minimum_not_served(run) => "{run.film.label()} has played {run.weeks_played} of the "
       + "{run.film.contract.minimum_weeks} weeks that you signed for, so it has to stay."
+    :replaces_itself(film) => "{film.label()} can't replace itself."
+    :no_showings(film) => "{film.label()} has no showings to take over."
     :too_few_evenings(
       run, scheduled, set_aside,
     ) => "You can't open yet. The contract for {run.film.label()} demands {run.evenings_owed()} "
