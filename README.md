@@ -23,6 +23,17 @@ opens a big cartoon downstairs and a quiet romance upstairs:
 
 The schedule carries over, so `next` alone holds both films for another week. A game isn't saved.
 
+### Changing films
+
+To keep your showtimes when you change films, book the new one and let it take them over:
+
+    replace 3 6
+
+That gives #6 all of #3's regular showings, on the same screens and days and at the same start
+times, and sends #3 back. #6 keeps any showings that it had, and it costs nothing. It's refused, and
+nothing changes, if #3 is partway through its minimum run, or if #6 is so long that two showings
+would overlap.
+
 ### Sneak previews
 
 To try a film before you sign for it, hold one free showing for an invited crowd:

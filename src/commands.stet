@@ -13,6 +13,7 @@ pub type Command =
   | films
   | book(FilmId)
   | drop(FilmId)
+  | replace(old_id: FilmId, new_id: FilmId)
   | times
   | show(FilmId, Slots)
   | run(FilmId, Screen)
@@ -39,6 +40,9 @@ pub fn parse(line: Str) -> Command {
     ["films"] => :films
     ["book", film] => :book(parse_film(film))
     ["drop", film] => :drop(parse_film(film))
+    ["replace", first, second]
+      if film_number(first) is some(old_id) and film_number(second) is some(new_id) =>
+        :replace(old_id, new_id)
     ["next"] => :next
     ["report"] => :report
     ["ledger"] => :ledger
@@ -58,16 +62,17 @@ pub fn parse(line: Str) -> Command {
     ["run", ..] => fail usage("run 3 large")
     ["book", ..] => fail usage("book 3")
     ["drop", ..] => fail usage("drop 3")
+    ["replace", ..] => fail usage("replace 3 6")
     else => fail Mistake { advice: "That isn't a command. Type help for the list." }
   }
 }
 
 fn usage(example: Str) -> Mistake { Mistake { advice: "Write it like this: {example}" } }
 
+fn film_number(word: Str) -> FilmId? { FilmId(try word.trim_prefix("#").parse_digits(10)) }
+
 fn parse_film(word: Str) -> FilmId {
-  number = word.trim_prefix("#").parse_digits(10)
-    else fail Mistake { advice: "Call a film by its number, as in 3 or #3." }
-  FilmId(number)
+  film_number(word) else fail Mistake { advice: "Call a film by its number, as in 3 or #3." }
 }
 
 fn parse_screen(word: Str) -> Screen {

@@ -35,6 +35,12 @@ test "preview takes a film, a screen, a time and a day in either order, and a cr
   expect parse("preview off") == :preview_off
 }
 
+test "replace takes two films, and gives an example for anything else" {
+  expect parse(each("replace 3 6", "Replace #3 #6")) == :replace(FilmId(3), FilmId(6))
+  rest = each("", "2", "2 5 large", "2 5 6", "2 large", "two 5", "2 #", "2 99999999999999999999")
+  expect parse("replace {rest}") fails Mistake { advice: "Write it like this: replace 3 6" }
+}
+
 test "a line that's only nearly a command is a mistake" {
   line = each(
     "help me",

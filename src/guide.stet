@@ -75,6 +75,7 @@ pub fn help() -> List<Text> {
       book 3                  sign the contract for film #3
       films                   your films, and where each contract stands
       drop 3                  send a film back, before it opens or after its minimum
+      replace 3 6             give #3's showings to #6, and send #3 back
       run 3 large             give a film a whole screen, at the usual times
       show 3 large 6:30 9:30  add showings every day
       show 3 small 2 sat sun  or on some days: fri, mon-thu, weekend, weekdays

@@ -44,6 +44,10 @@ fn Session.obey(edit self, command: Command) -> List<Text> {
       if called_off { pages.booked(film) + [pages.called_off(film)] } else { pages.booked(film) }
     }
     :drop(id) => [pages.returned(@cinema.drop(id))]
+    :replace(old_id, new_id) => {
+      film = @cinema.change_over(old_id, new_id)
+      [pages.returned(film)] + pages.showtimes(@cinema)
+    }
     :times => pages.showtimes(@cinema)
     :show(id, slots) => {
       @cinema.show(id, slots)
