@@ -11,6 +11,7 @@ type Pick = Int where 0 <= it <= 4
 type Move =
   | book(Pick)
   | drop(Pick)
+  | replace(Pick, Pick)
   | dedicate(Pick, Screen)
   | show(Pick, Screen, Day, Showtime)
   | cancel(Screen, Day)
@@ -31,6 +32,9 @@ fn attempt(edit cinema: Cinema, move: Move) {
   match move {
     :book(choice) => { _ = cinema.book(pick(offered, choice)) }
     :drop(choice) => { _ = cinema.drop(pick(booked, choice)) }
+    :replace(first, second) => {
+      _ = cinema.change_over(pick(booked, first), pick(booked, second))
+    }
     :dedicate(choice, screen) => cinema.dedicate(pick(booked, choice), screen)
     :show(choice, screen, day, start) =>
       cinema.show(pick(booked, choice), Slots { screen, days: [day], starts: [start] })
@@ -131,6 +135,44 @@ test "whatever the player does, the contracts can be honored, and are" (
   }
 }
 
+// A changeover as it's done without `replace`, or none if any step of that is refused.
+fn retyped(take cinema: Cinema, old_id: FilmId, new_id: FilmId) -> Cinema? {
+  inherited = cinema.schedule.showings.filter(showing => showing.film == old_id)
+  if inherited.is_empty() { return none }
+  _ = cinema.drop(old_id) catch _ { return none }
+  for each in inherited {
+    slots = Slots { screen: each.screen, days: [each.day], starts: [each.start] }
+    cinema.show(new_id, slots) catch _ { return none }
+  }
+
+  cinema
+}
+
+test "a changeover is the same as dropping one film and typing its times in for another" (
+  seed: u8,
+  showings: List<(Pick, Screen, Showtime)>,
+) {
+  // They're all on one day, so that a longer film often won't fit.
+  var before = Cinema.new(seed)
+  for number in 2..=4 { _ = before.book(FilmId(number)) }
+  for (choice, screen, start) in showings {
+    attempt(edit before, :show(choice, screen, :friday, start)) catch _ {}
+  }
+
+  for old_number in 2..=5 {
+    for new_number in 2..=5 {
+      (old_id, new_id) = (FilmId(old_number), FilmId(new_number))
+      by_hand = retyped(before, old_id, new_id)
+      var cinema = copy before
+      returned = cinema.change_over(old_id, new_id).id catch _ { FilmId(0) }
+      expect (returned == old_id) == (by_hand is not none)
+      wanted = by_hand else before
+      expect cinema.schedule.showings == wanted.schedule.showings
+      expect cinema.runs.map(run => run.film) == wanted.runs.map(run => run.film)
+    }
+  }
+}
+
 test "a season can have a preview in every week but the last" {
   var cinema = Cinema.new(each(1, 2, 7))
   while cinema.week() < 20 {
@@ -169,7 +211,7 @@ test "a season can have a preview in every week but the last" {
 
 const vocabulary = """
   book drop run show cancel swap times next report ledger films offers rules help
-  preview off young families
+  preview off young families replace
   1 2 4 #5 0 99999999999999999999 large small 7 9:30pm 23:00 noon sat mon-thu - : é
   """
 

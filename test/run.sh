@@ -41,3 +41,15 @@ expect_text 'WEEK 1 AT THE BOX OFFICE'
 expect_text '95 showings'
 expect_text '120 guests'
 expect_text 'preview fee of $510.00'
+
+# A changeover of both screens, filled from noon with a 95-minute film.
+{
+  echo 'book 1'
+  echo 'book 5'
+  echo 'show 5 large 12 1:55 3:50 5:45 7:40 9:35'
+  echo 'show 5 small 12 1:55 3:50 5:45 7:40 9:35'
+  echo 'replace 5 1'
+  echo 'next'
+} | "$PROGRAM" --seed 7 > out
+expect_text '#1 Little Teapot: 84 showings'
+expect_text 'WEEK 1 AT THE BOX OFFICE'

@@ -74,7 +74,24 @@ def audit(page, shares, weeks_played, has_preview):
     return profit
 
 
-def play(seed, preview_weeks=()):
+def change_over(game, old, new):
+    """Returns whether the new film fits the old one's times, which mustn't move either way."""
+    before = game.say("times")
+    reply = game.say(f"replace {old} {new}")
+    after = game.say("times")
+    if reply.startswith("Nothing was changed"):
+        assert after == before
+        return False
+
+    assert re.match(rf"#{old} .* goes back to", reply) and reply.endswith(after), reply
+    row = r"^ +(\S+)-\S+ *#(\d+) +(.*)$"
+    assert re.findall(row, after, re.M) == [
+        (start, new if film == old else film, days)
+        for start, film, days in re.findall(row, before, re.M)], after
+    return True
+
+
+def play(seed, preview_weeks=(), keeps_times=False):
     """Keeps each film for five weeks, and returns how many weeks the cinema lasted."""
     game, cash, on_screen, shares, weeks_played = Game(seed), 5000, {}, {}, {}
     for week in range(1, 21):
@@ -83,8 +100,13 @@ def play(seed, preview_weeks=()):
                 continue
             offers = read_offers(game.say("offers"))
             film = max(offers, key=lambda number: offers[number][0])
+            old = on_screen.get(screen)
             on_screen[screen], shares[film] = film, offers[film][1]
             assert game.say(f"book {film}").startswith("Booked")
+            if keeps_times and old:
+                changeovers.append(change_over(game, old, film))
+                if changeovers[-1]:
+                    continue
             game.say(f"run {film} {screen}")
 
         if week in preview_weeks:
@@ -100,5 +122,8 @@ def play(seed, preview_weeks=()):
             return week
 
 
+changeovers = []
 assert 20 in [play(seed) for seed in range(1, 7)]
 assert 20 in [play(seed, preview_weeks=range(2, 20, 5)) for seed in range(1, 7)]
+assert 20 in [play(seed, keeps_times=True) for seed in range(1, 7)]
+assert set(changeovers) == {True, False}
