@@ -6,7 +6,9 @@ import ./films { Film, FilmId }
 import ./money { Usd }
 import ./previews { Invitation, Invitees, Preview, Tryout, guest_seats, was_guest }
 import ./runs { Run, are_distinct }
-import ./schedule { Schedule, Screen, Selection, Slots, are_apart }
+import ./schedule {
+  Schedule, Screen, Selection, Showing, Slots, are_all_apart, are_apart, handed_over,
+}
 import ./screenings { had_ticket, showings_of, tickets_held }
 import ./slate { Offer, season_weeks }
 import ./town { PersonId, Town }
@@ -223,6 +225,47 @@ pub fn Cinema.drop(edit self, id: FilmId) -> Film {
 
 // Gives one film's showings to another. Returns the first, which goes back to its distributor.
 pub fn Cinema.change_over(edit self, old_id: FilmId, new_id: FilmId) -> Film {
+  // It's accepted exactly when the old film is free to leave and has showings, and the new one is
+  // another booked film that fits their times.
+  spec before = old @schedule.showings
+  claim succeeds
+    == (old_id != new_id
+      and (any showing in before { showing.film == old_id })
+      and (any run in old @runs {
+        run.film.id == old_id
+          and (run.weeks_played == 0 or run.weeks_played >= run.film.contract.minimum_weeks)
+      })
+      and any run in old @runs {
+        run.film.id == new_id and are_all_apart(handed_over(before, old_id, run.film))
+      })
+
+  claim if fails { identical(self, old self) }
+
+  // The old film leaves and the new one has its showings. Nothing else changes.
+  claim identical(self, Cinema { ..old self, runs: @runs, schedule: @schedule })
+  claim if succeeds {
+    result.id == old_id
+      and identical(@runs, (old @runs).filter(run => run.film.id != old_id))
+      and any run in @runs {
+        run.film.id == new_id and @schedule.showings == handed_over(before, old_id, run.film)
+      }
+  }
+
+  // No start time is moved, added or lost.
+  claim @schedule.showings.size == before.size
+  claim every was in before {
+    any now in @schedule.showings {
+      (now.screen, now.day, now.start) == (was.screen, was.day, was.start)
+    }
+  }
+
+  // A third film has just the showings that it had.
+  claim every showing: Showing {
+    if showing.film != old_id and showing.film != new_id {
+      @schedule.showings.has(showing) == before.has(showing)
+    }
+  }
+
   old_at = @find_run(old_id) else fail Refusal.not_booked(old_id)
   new_at = @find_run(new_id) else fail Refusal.not_booked(new_id)
   if old_id == new_id { fail Refusal.replaces_itself(@runs[old_at].film) }

@@ -97,8 +97,26 @@ pub fn Schedule.dedicate(edit self, film: Film, screen: Screen) {
   @fill(film, Slots { screen, days: [:saturday, :sunday], starts: [14 * hour] })
 }
 
+// The other films' showings, and then the leaving film's, as showings of the new one.
+pub spec fn handed_over(showings: [Showing], leaving: FilmId, film: Film) -> [Showing] {
+  showings.filter(each => each.film != leaving)
+    + showings
+      .filter(each => each.film == leaving)
+      .map(each => Showing { ..each, film: film.id, runtime: film.runtime })
+}
+
+pub spec fn are_all_apart(showings: [Showing]) -> Bool {
+  every i in 0..showings.size {
+    every j in 0..i { are_apart(showings[i], showings[j]) }
+  }
+}
+
 // Gives all of one film's showings to another, or none of them if it's too long for their times.
 pub fn Schedule.hand_over(edit self, leaving: FilmId, film: Film) {
+  spec wanted = handed_over(old @showings, leaving, film)
+  claim succeeds == are_all_apart(wanted)
+  claim @showings == if succeeds { wanted } else { old @showings }
+
   var changed = Schedule { showings: @showings.filter(showing => showing.film != leaving) }
   for showing in @showings.filter(each => each.film == leaving) {
     changed.add(Showing { ..showing, film: film.id, runtime: film.runtime })
