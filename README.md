@@ -86,6 +86,12 @@ state, so reading commands and printing pages are only tested.
   and no film has all its showings set aside. Contracts never claim more than 28 of those evenings a
   week, and booking a film on offer is refused only for that. No offer can be taken up after its
   three weeks. That it's on offer until then, and that 28 always fit, are only tested.
+- **Changeovers.** One is accepted exactly when the films are two different booked ones, the old one
+  has showings and is unopened or past its minimum, and no regular showings would overlap. The new
+  film gets all of the old one's showings and keeps its own. No start time moves, and a third film's
+  showings are untouched. The old film leaves, and nothing else changes, including the other films'
+  contracts, ages and talk, the preview and the accounts. A refusal changes nothing at all. The
+  reason that it gives, and that an unopened film is on offer again, are only tested.
 - **Previews.** One is accepted exactly when the film is unbooked, on offer this week and next, not
   yet previewed, and rated for the crowd. Arranging it or calling it off changes nothing else, and a
   refusal changes nothing at all. Playing it doesn't book the film, age it, or change its terms or
