@@ -53,59 +53,66 @@ that it overlaps are set aside for that week, and don't count toward a contract'
 ## What's proved
 
 These hold in every town and after any commands, unless the game crashes. They're about the game's
-state, so reading commands and printing pages are only tested.
+state, so reading commands, printing pages and ending the season are only tested. So is that `book`,
+`show`, `run`, `swap` and `cancel` do just what you asked, though they can't break a rule below.
+
+Two showings on a screen *overlap* if there are less than 20 minutes between them for cleaning.
 
 - **Who attends.** A group is seated whole, and only at a showing that every member is free for from
-  start to end, is old enough for and accepts. A newcomer accepts a film when their taste, its ads
-  and what they've heard add up to 30, and someone who has seen it only if they loved it. To buy
-  tickets, one newcomer has to reach 50. A group's search of the listings misses no showing that
-  meets all this. Ranking what it finds, that anyone does go out, and the numbers behind ratings and
-  friends' verdicts are only tested.
+  start to end, is old enough for and accepts. Someone who has seen the film accepts it only if they
+  loved it. Anyone else accepts it when their interest reaches 30 points, which come from their
+  taste, its ads and up to 40 for what they've heard. A group buys tickets only if a member who
+  hasn't seen it reaches 50. When a group looks through the listings, it finds every showing that
+  meets all this. Which one it picks, that anyone goes out at all, the age for each rating and the
+  points for a friend's verdict are only tested.
 - **Seats.** No showing admits more people than it has seats. Nobody has two seats in a week, even
   counting a preview, so nobody is in two places at once.
 - **Word of mouth.** A film's viewers are exactly the people who have had a ticket for it or were
   guests at its preview, and everything that anyone hears about it is the verdict of one of them.
   Booking a film, or dropping it unopened, loses none of the talk. How a verdict is reached, and how
   far and for how long it travels, are only tested.
-- **Showings.** Those that are screened never overlap on a screen, even across midnight or with a
-  preview, and have 20 minutes between them. Each regular one is of a booked film and has that
-  film's running time. A week screens its preview and each of the schedule's showings that doesn't
-  overlap it, once, and nothing else. That `show`, `run`, `swap` and `cancel` make the schedule that
-  you asked for, and leave the preview alone, is only tested.
+- **Showings.** Those that are screened never overlap, even across midnight or with a preview. Each
+  regular one is of a booked film and has that film's running time. A week screens just the
+  schedule's showings and any preview, once each, less the showings that the preview overlaps.
 - **A film's age.** Playing a week ages each booked film that has showings by exactly one week, and
   nothing else changes its age. Its contract stays as it was offered, and once it has opened it
   can't be booked again. A week that's refused changes nothing, and a past week's accounts never
   change.
-- **The split.** Each ticket is settled once, with its own film, at $6 before 5pm and $9 from then.
-  The distributor gets exactly its percentage for that week of the run, and the house gets the rest.
-  The house's percentage rises each week until the contract's last step. Snacks, wages, rent and
-  adding up the cash are only tested.
-- **Minimum runs.** A film that has opened stays booked until its minimum run is over, and any other
-  can be dropped, which removes just its own showings. A week is played exactly when every film in
-  its minimum has its showings that start from 6pm to 9:30pm, not counting any that are set aside,
-  and no film has all its showings set aside. Contracts never claim more than 28 of those evenings a
-  week, and booking a film on offer is refused only for that. No offer can be taken up after its
-  three weeks. That it's on offer until then, and that 28 always fit, are only tested.
+- **The split.** Each ticket is counted once, in its own film's takings, at $6 before 5pm and $9
+  from then. The distributor gets exactly its percentage for that week of the run, and the house
+  gets the rest. The house's percentage rises each week until the contract's last step. Snacks,
+  wages, rent and adding up the cash are only tested.
+- **Minimum runs.** A film that has opened stays booked until its minimum run is over. Any other can
+  be dropped, which removes just its own showings. A week is refused exactly when a film in its
+  minimum is short of evenings, or a preview sets aside all of a film's showings. An evening is a
+  showing that starts from 6pm to 9:30pm and isn't set aside.
+- **Booking.** Your contracts never demand more than 28 evenings a week, and a film on offer is
+  refused only if it would take them past that. No offer can be taken up after its three weeks. That
+  it stays on offer until then, and that 28 evenings always fit on the screens, are only tested.
 - **Changeovers.** One is accepted exactly when the films are two different booked ones, the old one
   has showings and is unopened or past its minimum, and no regular showings would overlap. The new
   film gets all of the old one's showings and keeps its own. No start time moves, and a third film's
-  showings are untouched. The old film leaves, and nothing else changes, including the other films'
-  contracts, ages and talk, the preview and the accounts. A refusal changes nothing at all. The
-  reason that it gives, and that an unopened film is on offer again, are only tested.
+  showings are untouched. The old film leaves, and the other films' contracts, ages and talk stay as
+  they were. So do the accounts and the preview, though what it sets aside goes by the new film's
+  length. A refusal changes nothing at all. The reason that it gives, and that an unopened film is
+  on offer again, are only tested.
 - **Previews.** One is accepted exactly when the film is unbooked, on offer this week and next, not
-  yet previewed, and rated for the crowd. Arranging it or calling it off changes nothing else, and a
-  refusal changes nothing at all. Playing it doesn't book the film, age it, or change its terms or
-  deadline. It never carries over, and no film has two. The fee is $150 plus $3 a guest, and guests
-  are in no film's tickets or takings. Taking the fee from the profit is only tested.
+  yet previewed, and rated for the crowd. Arranging it or calling it off changes nothing but which
+  showings are set aside, and a refusal changes nothing at all. Playing it doesn't book the film,
+  age it, or change its terms or deadline. It never carries over, and no film has two. The fee is
+  $150 plus $3 a guest, and guests are in no film's tickets or takings. Taking the fee from the
+  profit is only tested.
 - **Guests.** They're groups of the invited crowd. Such a group that's free, old enough and willing
   is left out only if one of them has been out that week, or if it doesn't fit. Each guest has one
   card, which is their verdict. Their random order, and counting the cards, are only tested.
-- **Gossip.** A review is that viewer's verdict. A friend who's quoted saw the film, and that's
-  their verdict as it was heard. The two people in a compromise came to the film together, and as
-  they chose it, the speaker was keener on the other film and the companion wouldn't accept it. A
-  caller belongs to a group that wants the film, and could sit through the showing that they ask
-  for, and the film didn't have that showing. Handing the lobby the right week, and putting its
-  remarks into words, are only tested.
+- **Gossip.** A review is that viewer's verdict. A friend who's quoted saw the film, and really gave
+  that verdict. Someone who "wanted to see" another film was keener on it that day, and came with
+  the companion that they name, who wouldn't accept it. That the gossip is about the week just
+  played is only tested.
+- **Callers.** A caller's group wants the film, and could sit through it on the day and at the time
+  that they ask for. The film wasn't screened at exactly that time on that day. By "matinee" they
+  mean 2pm, so they may ask for one on a day that had a matinee at another time. They may also ask
+  for a showing that a preview set aside.
 
 ## What's only tested
 
