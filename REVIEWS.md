@@ -50,3 +50,51 @@ NOTES.md gives each of these as a rule, but each can hurt a player.
   50 MB, and the game piped into itself. Nothing crashed.
 - Who attends and how talk spreads can't be seen from outside, so I only read that code and its
   claims.
+
+## 2027-01-07, a second look, at 923571c
+
+I found no new bug. The two above are still open, since no code has changed. I looked at what that
+review only read or left out: who attends, how talk spreads, the rest of the gossip, and what the
+figures tell a player.
+
+### For the owner to decide
+
+None of these breaks a stated rule, but each can mislead a player. Each input starts a new game with
+`--seed 7`, unless it names another town.
+- **The lobby quotes people who couldn't be let in.** After the welcome's own `book 2`,
+  `run 2 large`, `next`, Theo Mercer, 8, says "Yusuf Thorne saw it, and told me to save my money."
+  The film is 13+, so no sale was lost. Of 1,335 such warnings, 103 came from someone under age, and
+  1,234 from someone who hadn't been to the cinema that week.
+- **"Came on a friend's word" only means that they'd heard good things.** In the opening week of #1
+  in towns 1 to 100, 94% of the viewers whom the usher would count were in groups that wanted the
+  film with no talk at all. Someone who's back for a second viewing counts too, though talk plays no
+  part in that. In town 22, after `book 4`, `run 4 large`, `next`, `next`, Ben Duffy says "Kit
+  Nakamura wouldn't stop talking about it, so here we are", but he saw it in week 1.
+- **The order of two `show` commands decides which screen looks empty.** After `book 2`,
+  `show 2 small 7`, `show 2 large 7`, `next`, the large screen sells nothing from Monday to Thursday.
+  Type the two the other way round, and `times` is the same, but it's the small one that sells
+  nothing on those days. With #1, the order also changes the week's tickets, from 594 to 642.
+- **The matinees that `run` adds usually lose money.** With an opening film alone on the large
+  screen for five weeks, in towns 1 to 1,000, a third of them sold nothing for #1, and over half for
+  #4 and #5. `cancel 2pm` gained $97 on average over three weeks, of the $120 that it saves in wages.
+- **Every time in a command goes with every day.** After `book 2`, `show 2 large 7 fri 2 sat` adds
+  four showings, and not two. After `run 2 large`, `cancel 2 large 6:30 fri 2 sat` also removes
+  Saturday's 6:30. The page shows what happened, but `help` doesn't warn of it.
+
+### What I tried
+
+- 200 games, half of them with previews, through a scratch copy that also printed the town, each
+  audience and the talk. Its pages matched the committed program's in every game. A separate model
+  checked 2,343 weeks, with a million seats and 3.8 million things heard. It checked hours, ages,
+  seat limits, one outing a week, second viewings and each ticket buyer's interest. It also checked
+  that talk goes only to friends, that only strong verdicts are passed on, and that nothing is heard
+  after a viewer's three weeks, or after six as hearsay. Nothing differed.
+- None of those games used `replace`, and each printed just what it does at 5bcfa01, before that
+  command. No line was wider than 80 columns.
+- The cards of 300 previews matched their guests' verdicts, and the "change" column was right for
+  600 runs of up to six weeks.
+- Of 146 quiet films with an appeal of 80 or more, 142 sold more in their last week of those than in
+  their first. The stars and the usher's poll both follow the appeal, and the poll does so better.
+  Giving callers the weekend showing that they ask for pays about $25 in the next week, on average.
+- A real terminal, with capitals, tabs, an arrow key and Ctrl-D, and an input that's closed or is a
+  folder. Nothing crashed.
