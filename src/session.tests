@@ -372,3 +372,26 @@ test "a changeover costs nothing, and the week plays as if the times had been ty
 }
 
 expect reply_to(["help"]).contains("replace 3 6")
+
+// The tickets that a film sold, from the report that ends these lines.
+fn tickets_sold(lines: [Str], film: Str, town: Int = 7) -> Int? {
+  row = try reply_to(lines, town).cut_text("you keep").1?.cut_text(film).1
+  row.words().get(1)?.to_int()
+}
+
+test "one film on both screens sells the same, whichever screen was typed first" {
+  (large, small) = ("show 1 large 7", "show 1 small 7")
+  (first, second) = each((small, large), (large, small))
+  lines = ["book 1", first, second, each("", "swap"), "next"]
+  expect tickets_sold(lines, "#1 Little Teapot") == 642
+  expect in_town_7(lines).contains("#1 *120 *119 119 27 47 50 54 small screen")
+  expect in_town_7(lines).contains("#1 39 39 28 0 0 0 0")
+  expect reply_to(lines, 7) == reply_to(["book 1", large, small, "next"], 7)
+}
+
+test "two times give the same report, whichever was typed first" {
+  for town in 1..=40 {
+    expect reply_to(["book 1", "show 1 large 6 9", "next"], town)
+      == reply_to(["book 1", "show 1 large 9 6", "next"], town)
+  }
+}
