@@ -102,6 +102,18 @@ spec fn has_plan(found: [Plan], run: Int, showing: Int) -> Bool {
   any plan in found { plan.run == run and plan.showing == showing }
 }
 
+// With nothing to choose between two showings, a party tries the earlier first, and at the same
+// time the large screen first.
+spec fn may_precede(a: Plan, b: Plan, showings: [Showing], ideal_start: Int) -> Bool {
+  first = showings.get(a.showing) else return false
+  second = showings.get(b.showing) else return false
+  (first_gap, second_gap) = ((first.start - ideal_start).abs(), (second.start - ideal_start).abs())
+  if a.enthusiasm != b.enthusiasm { return a.enthusiasm > b.enthusiasm }
+  if first_gap != second_gap { return first_gap < second_gap }
+  if first.start != second.start { return first.start < second.start }
+  first.screen is :large or second.screen is :small
+}
+
 // Returns the showings that a party would go to, best first. The film matters more than the time.
 pub fn plans(
   town: Town,
@@ -122,6 +134,10 @@ pub fn plans(
     every s, showing in showings {
       if wants(town, party, run) and suits(town, party, run, showing) { has_plan(result, r, s) }
     }
+  }
+
+  claim every i in 0..result.size {
+    every j in 0..i { may_precede(result[j], result[i], showings, ideal_start) }
   }
 
   var found = List<Plan>()

@@ -1,8 +1,9 @@
 // Types generated commands at the game, and checks the rules after each.
+import random
 import ./cinema { Cinema }
 import ./films { FilmId }
 import ./previews { Invitation }
-import ./schedule { Screen, Selection, Slots }
+import ./schedule { Screen, Selection, Showing, Slots }
 import ./session { Session }
 import ./times { Day, Showtime, hour }
 
@@ -170,6 +171,46 @@ test "a changeover is the same as dropping one film and typing its times in for 
       expect cinema.schedule.showings == wanted.schedule.showings
       expect cinema.runs.map(run => run.film) == wanted.runs.map(run => run.film)
     }
+  }
+}
+
+type StartHour = Int where 12 <= it <= 23
+
+fn show_command(showing: Showing, is_swapped: Bool = false) -> Text {
+  screen = if (showing.screen is :large) == is_swapped { "small" } else { "large" }
+  "show {Int(showing.film)} {screen} {times.clock(showing.start)} {showing.day.name}"
+}
+
+test "the order in which showings were added or moved changes no figures or gossip" (
+  seed: u8,
+  extras: List<(Pick, Screen, Day, StartHour)>,
+) {
+  // They all start on the hour, so that the two screens often tie.
+  var cinema = Cinema.new(seed), in_order = Session.new(seed), rng = random.new(seed)
+  for number in 2..=4 {
+    _ = cinema.book(FilmId(number))
+    _ = in_order.respond("book {number}")
+  }
+
+  honor_contracts(edit cinema)
+  for (choice, screen, day, start) in extras {
+    attempt(edit cinema, :show(choice, screen, day, start * hour)) catch _ {}
+  }
+
+  var jumbled = copy in_order, showings = copy cinema.schedule.showings
+  for showing in showings { _ = in_order.respond(show_command(showing)) }
+
+  // Some go on the wrong screen at first, and are moved by a swap.
+  rng.shuffle(edit showings)
+  moved = rng.below(showings.size + 1)
+  for showing in showings[..moved] { _ = jumbled.respond(show_command(showing, is_swapped: true)) }
+  _ = jumbled.respond("swap")
+  for showing in showings[moved..] { _ = jumbled.respond(show_command(showing)) }
+
+  for week in 1..=2 {
+    report = in_order.respond("next")
+    expect report[0] == "WEEK {week} AT THE BOX OFFICE"
+    expect jumbled.respond("next") == report
   }
 }
 
