@@ -17,6 +17,7 @@
    twice.
 8. A changeover never moves a start time, or touches a third film's showings.
 9. A refused `replace` changes nothing.
+10. The order in which I added or moved my showings never changes a week's figures or gossip.
 
 ## Other rules
 The game's `rules` page gives the prices, costs and hours.
@@ -34,6 +35,8 @@ The game's `rules` page gives the prices, costs and hours.
 - If one showing of a `show` command would overlap, none of them is added.
 - A person goes out at most once a week, and only sees a film again if they loved it.
 - A group is seated whole or not at all. If its first choice is full, it tries its others that day.
+  With nothing to choose between showings, even of different films, it tries the earlier first, and
+  at the same time the large screen first.
 - A viewer talks for three weeks. A strong verdict may be passed on once more, at half strength.
   It stays at half strength even if the viewer later says it in person.
 - A film's appeal is never printed. The critics' stars and the usher's poll are rough guides to it.

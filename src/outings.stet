@@ -158,7 +158,11 @@ pub fn plans(
     }
   }
 
-  found.sort_by(plan => (-plan.enthusiasm, (showings[plan.showing].start - ideal_start).abs()))
+  found.sort_by(plan => {
+    showing = showings[plan.showing]
+    (-plan.enthusiasm, (showing.start - ideal_start).abs(), showing.place_in_day())
+  })
+
   found
 }
 

@@ -32,6 +32,9 @@ pub fn Showing.cleared(self) -> Int { @end() + cleaning_minutes }
 
 pub fn Showing.is_evening(self) -> Bool { first_evening_start <= @start <= last_evening_start }
 
+// Puts a day's showings in order: the earlier first, and at the same time the large screen first.
+pub fn Showing.place_in_day(self) -> (Int, Int) { (@start, Int(@screen)) }
+
 fn clashes(a: Showing, b: Showing) -> Bool {
   a.screen == b.screen and a.day == b.day and a.start < b.cleared() and b.start < a.cleared()
 }
@@ -157,6 +160,33 @@ pub fn Schedule.cancel(edit self, selection: Selection) -> Int {
   size_before = @showings.size
   @showings.retain(showing => not selection.has(showing))
   size_before - @showings.size
+}
+
+// A day's showings, in an order that doesn't depend on how they were added.
+pub fn Schedule.showings_on(self, day: Day) -> List<Showing> {
+  @showings.filter(showing => showing.day == day).sorted_by(showing => showing.place_in_day())
+}
+
+pub proof fn order_added_is_ignored(a: Schedule, b: Schedule, day: Day) {
+  require is_permutation(a.showings, b.showings)
+
+  claim a.showings_on(day) == b.showings_on(day)
+
+  permutation_filter(a.showings, b.showings, showing => showing.day == day)
+  prove every x in b.showings_on(day) { b.showings.has(x) and x.day == day }
+
+  // No two showings tie, since they'd overlap.
+  prove every x in b.showings {
+    every y in b.showings {
+      if x.day == y.day and x.place_in_day() == y.place_in_day() { x == y }
+    }
+  }
+
+  permutation_sorted(
+    a.showings_on(day),
+    b.showings_on(day),
+    (x, y) => x.place_in_day() < y.place_in_day(),
+  )
 }
 
 pub fn Schedule.evenings(self, film: FilmId) -> Int {

@@ -113,13 +113,12 @@ pub fn play_week(
       tryout = hold_preview(edit rng, town, due, edit offers, edit been_out)
     }
 
-    var today =
-      schedule.showings.filter(showing => showing.day == day).map(showing => Screening.new(showing))
+    var today = schedule.showings_on(day).map(showing => Screening.new(showing))
 
     // Nobody is always first in line.
     rng.shuffle(edit queue)
     for party in queue {
-      invariant showings_of(today) == schedule.showings.filter(showing => showing.day == day)
+      invariant showings_of(today) == schedule.showings_on(day)
       invariant every id: PersonId {
         tickets_held(week, id) + tickets_held(today, id) + guest_seats(tryout, id)
           == Int(been_out.has(id))
