@@ -395,3 +395,17 @@ test "two times give the same report, whichever was typed first" {
       == reply_to(["book 1", "show 1 large 9 6", "next"], town)
   }
 }
+
+test "a caller names the time, since the day may have a matinee already" {
+  lines = ["book 1", "show 1 large 1pm 7:30 9:30", "next"]
+  expect tickets_sold(lines, "#1 Little Teapot") == 636
+  expect in_town_7(lines).contains(`"We could come if you had a Sunday show at 2."`)
+}
+
+test "nobody calls for a showing that a preview only set aside" {
+  lines: List<Str> = ["book 1", "show 1 large 7:30 9:30", "show 1 large 2 sun"]
+    + ["preview 5 large 2 sun young", "next"]
+  expect tickets_sold(lines, "#1 Little Teapot") == 575
+  expect in_town_7(lines).contains("Previewed for 120 guests")
+  expect not in_town_7(lines).contains("if you had a Sunday")
+}
