@@ -1,4 +1,5 @@
 import ./previews
+import ./times { Day }
 
 // Plays these lines in a new game, and returns the reply to the last.
 fn reply_to(lines: [Str], town: Int = 1) -> Text {
@@ -408,4 +409,38 @@ test "nobody calls for a showing that a preview only set aside" {
   expect tickets_sold(lines, "#1 Little Teapot") == 575
   expect in_town_7(lines).contains("Previewed for 120 guests")
   expect not in_town_7(lines).contains("if you had a Sunday")
+}
+
+// Plays the week, and returns the words for the showing that a caller asks for.
+fn Session.next_request(edit self) -> Text? {
+  report = @respond("next").join(" ").words().list().join(" ")
+  expect report.contains("IN THE LOBBY")
+  rest = try report.cut_text("We could come if you had a ").1
+  rest.cut('.').0
+}
+
+type EveningStart = Int where 18 * 60 <= it <= 21 * 60 + 30
+type MatineeHour = Int where 12 <= it <= 15
+
+test "a caller names a day and a time that the film's regular schedule doesn't have" (
+  seed: u8,
+  evening: EveningStart,
+  matinees: List<(Day, MatineeHour)>,
+) {
+  var granted = Session.new(seed)
+  for line in ["book 2", "show 2 large {times.clock(evening)}"] { _ = granted.respond(line) }
+  for (day, start) in matinees { _ = granted.respond("show 2 large {start} {day.name}") }
+
+  var played = copy granted
+  wanted = played.next_request() else return
+  [day, "show", "at", time] = wanted.words().list() else panic("no time is named in: {wanted}")
+  start = times.parse_showtime(time) else panic("{time} isn't a time")
+  expect not played.cinema.schedule.showings.any(
+    each => each.day.title == day and each.start == start
+  )
+
+  // Had that showing been on the schedule, they wouldn't have asked, even if it was set aside.
+  _ = granted.respond("show 2 small {time} {day}")
+  expect granted.respond("preview 5 small {time} {day} young").join(" ").contains("set aside")
+  expect granted.next_request() != wanted
 }
