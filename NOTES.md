@@ -18,6 +18,7 @@
 8. A changeover never moves a start time, or touches a third film's showings.
 9. A refused `replace` changes nothing.
 10. The order in which I added or moved my showings never changes a week's figures or gossip.
+11. A caller always names a time, and never a day and time that the film has on its regular schedule.
 
 ## Other rules
 The game's `rules` page gives the prices, costs and hours.
@@ -51,8 +52,7 @@ The game's `rules` page gives the prices, costs and hours.
 - There's one preview a week. A second replaces it, and `preview off` or booking the film calls it
   off. A refused `preview` or `book` leaves it arranged. Its time and day can come in either order.
 - Showings that overlap it are set aside for that week. They're still on the regular schedule, so
-  `cancel` finds them and `show` can clash with them. Callers go by what was screened, so they may
-  ask for one that was set aside.
+  `cancel` finds them, `show` can clash with them, and callers count them as showings.
 - `next` is refused if that leaves a film short of its evenings, or with nothing to screen.
 - A group's youngest member decides its crowd, so parents without their children are workers.
 - Guests are seated before anyone else makes plans for that day, whatever the preview's time. The

@@ -6,14 +6,22 @@ import ./layout
 import ./lobby { Remark }
 import ./outings { Compromise }
 import ./runs { Run }
+import ./schedule { Showing }
 import ./screenings { Screening }
+import ./times { clock }
 import ./town { Person, Town }
 
-pub fn page(edit rng: Rng, town: Town, playing: [Run], week: [Screening]) -> List<Text> {
+pub fn page(
+  edit rng: Rng,
+  town: Town,
+  playing: [Run],
+  week: [Screening],
+  regular: [Showing],
+) -> List<Text> {
   var lines: List<Text> = ["IN THE LOBBY"]
   for run in playing {
     lines.push("  {run.film.label()}")
-    remarks = lobby.overhear(edit rng, town, run, week)
+    remarks = lobby.overhear(edit rng, town, run, week, regular)
     if remarks.is_empty() { lines.push("    - Nobody mentions it.") }
     for remark in remarks {
       lines += layout.paragraph(wording(edit rng, town, run.film.genre, remark), lead: "    - ")
@@ -45,8 +53,11 @@ fn wording(edit rng: Rng, town: Town, genre: Genre, remark: Remark) -> Text {
         "I wanted to see {wanted.title}, but {companion.first_name()} {reason}.",
       )
     }
-    :request(caller, wish, day) => "Several calls like this one, from "
-      + quote(town.people[caller], "We could come if you had a {day.title} {wish.label}.")
+    :request(caller, wish, day) => {
+      time = clock(wish.start).trim_suffix(":00pm")
+      "Several calls like this one, from "
+        + quote(town.people[caller], "We could come if you had a {day.title} show at {time}.")
+    }
   }
 }
 

@@ -32,14 +32,15 @@ test "each count and name goes in its own place" {
 
 test "a request's words give its day and its time" {
   for day in Day.all { expect day.title.lower_ascii() == day.name }
-  wish = each(lobby.Wish.all)
-  expect wish.label.ends_with(
-    if wish.start == 14 * 60 { "matinee" } else { "at {wish.start / 60 - 12}" }
-  )
+  (wish, day) = (each(lobby.Wish.all), each(Day.all))
+  town = town_of([easygoing(0), easygoing(0)])
+  var rng = random.new(1)
+  expect wording(edit rng, town, :comedy, :request(id_in(town, 0), wish, day))
+    .contains("a {day.title} show at {wish.start / 60 - 12}.")
 }
 
 test "a film that nobody cares about still gets a line" {
   var rng = random.new(1)
-  expect page(edit rng, town_of([easygoing(0), easygoing(0)]), [plain_run(1)], [])
+  expect page(edit rng, town_of([easygoing(0), easygoing(0)]), [plain_run(1)], [], [])
     == ["IN THE LOBBY", "  #1 Film", "    - Nobody mentions it."]
 }

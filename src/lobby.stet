@@ -11,12 +11,12 @@ import ./times { Day, Showtime, hour }
 import ./town { Party, PersonId, Town }
 
 // The kinds of showing that people ask for.
-pub table Wish    | label: Str  | start: Showtime | on_weekend: Bool {
-  weekday_matinee | "matinee"   | 14 * hour       | false
-  weekend_matinee | "matinee"   | 14 * hour       | true
-  after_school    | "show at 5" | 17 * hour       | false
-  weekday_evening | "show at 7" | 19 * hour       | false
-  weekend_evening | "show at 7" | 19 * hour       | true
+pub table Wish    | start: Showtime | on_weekend: Bool {
+  weekday_matinee | 14 * hour       | false
+  weekend_matinee | 14 * hour       | true
+  after_school    | 17 * hour       | false
+  weekday_evening | 19 * hour       | false
+  weekend_evening | 19 * hour       | true
 }
 
 fn Wish.days(self) -> List<Day> { Day.all.filter(day => day.is_weekend() == @on_weekend) }
@@ -60,7 +60,13 @@ spec fn is_granted_by(showing: Showing, film: Film, wish: Wish, day: Day) -> Boo
   showing.is_of(film) and showing.day == day and showing.start == wish.start
 }
 
-spec fn is_true(remark: Remark, town: Town, run: Run, week: [Screening]) -> Bool {
+spec fn is_true(
+  remark: Remark,
+  town: Town,
+  run: Run,
+  week: [Screening],
+  regular: [Showing],
+) -> Bool {
   match remark {
     :exit_poll(_, _, _) => true  // The usher's counts are only tested.
     :review(viewer, verdict) => run.buzz.verdicts.get(viewer) == verdict
@@ -70,13 +76,20 @@ spec fn is_true(remark: Remark, town: Town, run: Run, week: [Screening]) -> Bool
       not run.buzz.verdicts.has(listener) and was_told(run, listener, source, :disliked)
     :compromise(made) => was_made(week, run.film, made)
     :request(caller, wish, day) => would_come(town, run, caller, wish, day)
-      and every screening in week { not is_granted_by(screening.showing, run.film, wish, day) }
+      and every showing in regular { not is_granted_by(showing, run.film, wish, day) }
   }
 }
 
-// Returns what's being said about one of the films that just played.
-pub fn overhear(edit rng: Rng, town: Town, run: Run, week: [Screening]) -> List<Remark> {
-  claim every remark in result { is_true(remark, town, run, week) }
+// Returns what's being said about one of the films that just played. `regular` is the whole
+// schedule, with any showings that a preview set aside.
+pub fn overhear(
+  edit rng: Rng,
+  town: Town,
+  run: Run,
+  week: [Screening],
+  regular: [Showing],
+) -> List<Remark> {
+  claim every remark in result { is_true(remark, town, run, week, regular) }
 
   own = week.filter(screening => screening.showing.film == run.film.id)
   parties = own.flat_map(screening => screening.parties)
@@ -97,14 +110,12 @@ pub fn overhear(edit rng: Rng, town: Town, run: Run, week: [Screening]) -> List<
     rng.choice(compromises).map(made => Remark.compromise(made)),
   ]
   prove every found in anecdotes {
-    if found is some(remark) { is_true(remark, town, run, week) }
+    if found is some(remark) { is_true(remark, town, run, week, regular) }
   }
 
   if rng.choice(anecdotes.filter_map(found => found)) is some(anecdote) { remarks.push(anecdote) }
-  if request(edit rng, town, run, own.map(screening => screening.showing)) is some(asked) {
-    remarks.push(asked)
-  }
-
+  showings = regular.filter(showing => showing.film == run.film.id)
+  if request(edit rng, town, run, showings) is some(asked) { remarks.push(asked) }
   remarks
 }
 

@@ -89,7 +89,8 @@ fn Session.play_week(edit self) -> List<Text> {
 
   // The gossip has its own random numbers, so that its wording can't change the game.
   var rng = random.stream(@seed, @cinema.week())
-  talk = gossip.page(edit rng, @cinema.town, @cinema.runs, week.screenings)
+  talk =
+    gossip.page(edit rng, @cinema.town, @cinema.runs, week.screenings, @cinema.schedule.showings)
   @last_report = reports.figures(@cinema, week) + [""] + talk
 
   lines += @last_report + [""]
