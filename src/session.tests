@@ -444,3 +444,23 @@ test "a caller names a day and a time that the film's regular schedule doesn't h
   expect granted.respond("preview 5 small {time} {day} young").join(" ").contains("set aside")
   expect granted.next_request() != wanted
 }
+
+test "a show or cancel that mixes its times and days is refused, and changes nothing" {
+  line = each(
+    "cancel 2 large 6:30 fri 2 sat",
+    "show 2 small 7 fri 2 sat",
+    "show 2 small fri 7 sat 2",
+    "show 2 small fri 7 sat",
+  )
+  expect_refused(
+    ["book 2", "run 2 large"],
+    line,
+    "Every time goes with every day, so use a command for each pairing.",
+  )
+}
+
+test "a command for each pairing changes just those showings" {
+  lines = ["book 2", "run 2 large", "cancel 2 large 6:30 fri", "cancel 2 large 2 sat"]
+  expect in_town_7(lines).ends_with(": 14 showings")
+  expect in_town_7(lines + ["show 2 small fri sat 2 7"]).ends_with(": 18 showings")
+}
