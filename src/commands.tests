@@ -65,3 +65,38 @@ test "a line that's only nearly a command is a mistake" {
   )
   expect parse(line) fails Mistake { .. }
 }
+
+type When = day(Day) | time(Showtime)
+
+test "times and days are accepted only if they can't be read as pairs" (words: List<When>) {
+  (is_show, start) = each((true, "show 3 small"), (false, "cancel 3 small"))
+  line = start
+    + words
+      .map(word => match word {
+        :day(day) => " {day.name}"
+        :time(time) => " {times.clock(time)}"
+      })
+      .join("")
+
+  are_days = words.map(word => word is :day(_))
+  for at, is_day in are_days {
+    if are_days[..at].has(not is_day) and are_days[at..].has(not is_day) {
+      expect parse(line) fails Mistake { .. }
+      return
+    }
+  }
+
+  var days = List<Day>(), starts = List<Showtime>()
+  for word in words {
+    match word {
+      :day(day) => days.push_unique(day)
+      :time(time) => starts.push_unique(time)
+    }
+  }
+
+  if not is_show {
+    expect parse(line) == :cancel(Selection { film: FilmId(3), screen: :small, days, starts })
+  } else if days.size > 0 and starts.size > 0 {
+    expect parse(line) == :show(FilmId(3), Slots { screen: :small, days, starts })
+  }
+}
