@@ -33,6 +33,8 @@ The game's `rules` page gives the prices, costs and hours.
 - `run` replaces everything on its screen, with 6:30pm and a later show daily, and 2pm at weekends.
 - `cancel` takes a film, then a screen, then times and days. So `cancel 2` means film 2, while
   `cancel 2pm` and `cancel large 2` mean the time.
+- In `show` and `cancel`, every time goes with every day. Either may come first, but a day between
+  two times, or a time between two days, is refused.
 - If one showing of a `show` command would overlap, none of them is added.
 - A person goes out at most once a week, and only sees a film again if they loved it.
 - A group is seated whole or not at all. If its first choice is full, it tries its others that day.

@@ -129,5 +129,10 @@ fn parse_days_and_times(words: [Str]) -> (List<Day>, List<Showtime>) {
     }
   }
 
+  // "7 fri 2 sat" looks like two showings, but would be four.
+  if words.chunks_by(word => times.parse_showtime(word) is none).size > 2 {
+    fail Mistake { advice: "Every time goes with every day, so use a command for each pairing." }
+  }
+
   (days, starts)
 }

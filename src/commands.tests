@@ -6,8 +6,9 @@ test "case and spacing don't matter" {
   expect parse("Book  #12") == :book(FilmId(12))
 }
 
-test "show takes times and days in any order, and means every day if none is named" {
-  expect parse("show 3 small sun 2pm weekend 4:30 2") == :show(FilmId(3), Slots {
+test "show takes times and days in either order, and means every day if none is named" {
+  rest = each("sun weekend 2pm 4:30 2", "2pm 4:30 2 sun weekend")
+  expect parse("show 3 small {rest}") == :show(FilmId(3), Slots {
     screen: :small,
     days: [:sunday, :saturday],
     starts: [14 * hour, 16 * hour + 30],
