@@ -80,6 +80,8 @@ pub fn help() -> List<Text> {
       show 3 large 6:30 9:30  add showings every day
       show 3 small 2 sat sun  or on some days: fri, mon-thu, weekend, weekdays
       cancel small 9:30 mon   remove showings, by any of: film, screen, times, days
+      cancel 2 sat            a number at the front is a film: all of #2 on Saturday
+      cancel 2pm sat          for the time, write 2pm
       swap                    trade the two screens' showings
       preview 5 small 7pm sun young
                               invite a crowd to a film that you haven't booked:

@@ -464,3 +464,10 @@ test "a command for each pairing changes just those showings" {
   expect in_town_7(lines).ends_with(": 14 showings")
   expect in_town_7(lines + ["show 2 small fri sat 2 7"]).ends_with(": 18 showings")
 }
+
+test "a number at the front of cancel is a film, as the help says" {
+  expect in_town_7(["book 2", "run 2 large", "cancel 2 sat"]).ends_with(": 13 showings")
+  expect in_town_7(["book 2", "run 2 large", "cancel 2pm sat"]).ends_with(": 15 showings")
+  expect in_town_7(["help"]).contains("cancel 2 sat a number at the front is a film")
+  expect in_town_7(["help"]).contains("cancel 2pm sat for the time")
+}
