@@ -471,3 +471,21 @@ test "a number at the front of cancel is a film, as the help says" {
   expect in_town_7(["help"]).contains("cancel 2 sat a number at the front is a film")
   expect in_town_7(["help"]).contains("cancel 2pm sat for the time")
 }
+
+test "someone who's back for a second viewing doesn't credit a friend" {
+  lines = ["book 4", "run 4 large", "next", "next"]
+  expect tickets_sold(lines, "#4 Don't Open the Cabin", 22) == 171
+  expect not reply_to(lines, 22).contains("Ben Duffy, 14")
+}
+
+test "a child isn't warned off a 13+ film" {
+  lines = ["book 2", "run 2 large", "next"]
+  expect tickets_sold(lines, "#2 The Second Colonel") == 434
+  ages = in_town_7(lines).split_text(`: "`).filter_map(before => before.words().last()?.to_int())
+  expect ages.size > 0 and ages.all(age => age >= 13)
+}
+
+test "the usher only says what people had heard" {
+  expect in_town_7(["book 2", "run 2 large", "next"])
+    .contains("The usher asked 12: 1 enjoyed it, and 0 had heard good things.")
+}
