@@ -123,7 +123,8 @@ fn expected_tickets(cinema: Cinema, run: Run) -> Int {
 
 fn is_well_liked(cinema: Cinema, run: Run) -> Bool {
   var rng = random.new(cinema.week())
-  week = cinema.past_weeks[cinema.past_weeks.size - 1].screenings
-  lobby.overhear(edit rng, cinema.town, run, week, cinema.schedule.showings)
+  last = cinema.past_weeks.size - 1
+  (week, earlier) = (cinema.past_weeks[last].screenings, cinema.past_weeks[..last])
+  lobby.overhear(edit rng, cinema.town, run, week, cinema.schedule.showings, earlier)
     .any(remark => remark is :exit_poll(_, pleased, _) and pleased >= 10)
 }

@@ -1,5 +1,6 @@
 // Puts the lobby's remarks into words.
 import random { Rng }
+import ./accounts { Accounts }
 import ./buzz { Verdict }
 import ./films { Genre }
 import ./layout
@@ -17,11 +18,12 @@ pub fn page(
   playing: [Run],
   week: [Screening],
   regular: [Showing],
+  earlier: [Accounts],
 ) -> List<Text> {
   var lines: List<Text> = ["IN THE LOBBY"]
   for run in playing {
     lines.push("  {run.film.label()}")
-    remarks = lobby.overhear(edit rng, town, run, week, regular)
+    remarks = lobby.overhear(edit rng, town, run, week, regular, earlier)
     if remarks.is_empty() { lines.push("    - Nobody mentions it.") }
     for remark in remarks {
       lines += layout.paragraph(wording(edit rng, town, run.film.genre, remark), lead: "    - ")

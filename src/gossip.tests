@@ -41,6 +41,6 @@ test "a request's words give its day and its time" {
 
 test "a film that nobody cares about still gets a line" {
   var rng = random.new(1)
-  expect page(edit rng, town_of([easygoing(0), easygoing(0)]), [plain_run(1)], [], [])
+  expect page(edit rng, town_of([easygoing(0), easygoing(0)]), [plain_run(1)], [], [], [])
     == ["IN THE LOBBY", "  #1 Film", "    - Nobody mentions it."]
 }

@@ -1,12 +1,14 @@
 // Listens in the lobby after a week. Every remark is true of real townspeople, but it's a small
 // sample, so it can still mislead.
 import random { Rng }
+import ./accounts { Accounts }
 import ./buzz { Verdict }
 import ./films { Film }
 import ./outings { Compromise }
+import ./previews { was_guest }
 import ./runs { Run }
 import ./schedule { Showing }
-import ./screenings { Screening }
+import ./screenings { Screening, had_ticket }
 import ./times { Day, Showtime, hour }
 import ./town { Party, PersonId, Town }
 
@@ -40,6 +42,16 @@ spec fn was_told(run: Run, listener: PersonId, source: PersonId, verdict: Verdic
     and any word in words { word.source == source and not word.is_secondhand }
 }
 
+spec fn is_first_viewing(film: Film, id: PersonId, week: [Screening], earlier: [Accounts]) -> Bool {
+  had_ticket(week, film.id, id) and every past in earlier {
+    not had_ticket(past.screenings, film.id, id) and not was_guest(past.tryout, film.id, id)
+  }
+}
+
+spec fn is_old_enough(town: Town, film: Film, id: PersonId) -> Bool {
+  0 <= Int(id) < town.people.size and town.people[id].age >= film.rating.minimum_age
+}
+
 // A party made this compromise on its way in to this film.
 spec fn was_made(week: [Screening], film: Film, made: Compromise) -> Bool {
   any screening in week {
@@ -66,14 +78,17 @@ spec fn is_true(
   run: Run,
   week: [Screening],
   regular: [Showing],
+  earlier: [Accounts],
 ) -> Bool {
   match remark {
     :exit_poll(_, _, _) => true  // The usher's counts are only tested.
     :review(viewer, verdict) => run.buzz.verdicts.get(viewer) == verdict
-    :recommended(viewer, source) =>
-      run.buzz.verdicts.has(viewer) and was_told(run, viewer, source, :loved)
-    :warned_off(listener, source) =>
-      not run.buzz.verdicts.has(listener) and was_told(run, listener, source, :disliked)
+    :recommended(viewer, source) => run.buzz.verdicts.has(viewer)
+      and is_first_viewing(run.film, viewer, week, earlier)
+      and was_told(run, viewer, source, :loved)
+    :warned_off(listener, source) => not run.buzz.verdicts.has(listener)
+      and is_old_enough(town, run.film, listener)
+      and was_told(run, listener, source, :disliked)
     :compromise(made) => was_made(week, run.film, made)
     :request(caller, wish, day) => would_come(town, run, caller, wish, day)
       and every showing in regular { not is_granted_by(showing, run.film, wish, day) }
@@ -81,15 +96,16 @@ spec fn is_true(
 }
 
 // Returns what's being said about one of the films that just played. `regular` is the whole
-// schedule, with any showings that a preview set aside.
+// schedule, with any showings that a preview set aside, and `earlier` is the weeks before this one.
 pub fn overhear(
   edit rng: Rng,
   town: Town,
   run: Run,
   week: [Screening],
   regular: [Showing],
+  earlier: [Accounts],
 ) -> List<Remark> {
-  claim every remark in result { is_true(remark, town, run, week, regular) }
+  claim every remark in result { is_true(remark, town, run, week, regular, earlier) }
 
   own = week.filter(screening => screening.showing.film == run.film.id)
   parties = own.flat_map(screening => screening.parties)
@@ -110,7 +126,7 @@ pub fn overhear(
     rng.choice(compromises).map(made => Remark.compromise(made)),
   ]
   prove every found in anecdotes {
-    if found is some(remark) { is_true(remark, town, run, week, regular) }
+    if found is some(remark) { is_true(remark, town, run, week, regular, earlier) }
   }
 
   if rng.choice(anecdotes.filter_map(found => found)) is some(anecdote) { remarks.push(anecdote) }

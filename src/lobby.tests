@@ -32,7 +32,7 @@ fn after_a_week(appeal: Int, days: [Day] = Day.all) -> Overheard {
   schedule.fill(runs[1].film, Slots { screen: :small, days: copy Day.all[..], starts: [19 * hour] })
   week = regular_week(edit rng, town, schedule, edit runs)
   for _ in 0..10 {
-    remarks += overhear(edit rng, town, runs[0], week, schedule.showings)
+    remarks += overhear(edit rng, town, runs[0], week, schedule.showings, [])
   }
 
   own = week.filter(screening => screening.showing.screen is :large)
@@ -158,7 +158,7 @@ fn poll_of(seed: Int, couples: [(Guest, Guest)]) -> Remark? {
     week[at + 1].admit(edit rng, town, couple_at(town, 2 * at), edit run)
   }
 
-  overhear(edit rng, town, run, week, []).first_where(remark => remark is :exit_poll(_, _, _))
+  overhear(edit rng, town, run, week, [], []).first_where(remark => remark is :exit_poll(_, _, _))
 }
 
 fn couple_at(town: Town, first: Int) -> Party {
@@ -212,7 +212,8 @@ fn wish_of(couples: Size, window: Window, showings: [Showing] = []) -> Wish? {
   town = town_of_busy_couples(couples, window)
   var rng = random.new(1)
   run = plain_run(1)
-  remarks = overhear(edit rng, town, run, showings.map(showing => Screening.new(showing)), showings)
+  remarks =
+    overhear(edit rng, town, run, showings.map(showing => Screening.new(showing)), showings, [])
   if remarks is [:request(_, wish, _)] { wish } else { none }
 }
 
@@ -262,7 +263,8 @@ fn is_compromise_heard(couple: [Person], drama_ads: Int, horror_ads: Int) -> Boo
   week = regular_week(edit rng, town, schedule, edit runs)
   for edit run in runs { run.weeks_played += 1 }
   expect not runs[0].buzz.verdicts.is_empty()
-  overhear(edit rng, town, runs[0], week, schedule.showings).any(remark => remark is :compromise(_))
+  overhear(edit rng, town, runs[0], week, schedule.showings, [])
+    .any(remark => remark is :compromise(_))
 }
 
 test "a companion who was willing that week isn't blamed once the ads have faded" {
@@ -303,7 +305,8 @@ test "in a real game, a compromise is true of the week that it's told of" (seed:
     for (seen, other) in [(films[0], films[1]), (films[1], films[0])] {
       for _ in 0..5 {
         screenings = cinema.past_weeks[week].screenings
-        for remark in overhear(edit rng, town, seen.after, screenings, cinema.schedule.showings) {
+        (regular, earlier) = (cinema.schedule.showings, cinema.past_weeks[..week])
+        for remark in overhear(edit rng, town, seen.after, screenings, regular, earlier) {
           :compromise(Compromise { fan, wanted, objector }) = remark else continue
           expect wanted == other.before.film and town.people[fan].age >= wanted.rating.minimum_age
           expect other.interests(town, fan).any(level => level >= 30)
@@ -327,7 +330,7 @@ test "a caller names the day that they need, since another weekday may be no use
   town = town_of_busy_couples(25, Window { from: 19 * hour, until: 23 * hour })
   monday = Screening.new(Showing { ..friday_showing(1, 19 * hour), day: :monday })
   var rng = random.new(1)
-  page = gossip.page(edit rng, town, [plain_run(1)], [monday], [monday.showing])
+  page = gossip.page(edit rng, town, [plain_run(1)], [monday], [monday.showing], [])
   talk = page.join(" ").words().list().join(" ")
   expect talk.ends_with(`"We could come if you had a Tuesday show at 7."`)
 }
