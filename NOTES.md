@@ -19,6 +19,8 @@
 9. A refused `replace` changes nothing.
 10. The order in which I added or moved my showings never changes a week's figures or gossip.
 11. A caller always names a time, and never a day and time that the film has on its regular schedule.
+12. Anyone who says that a friend brought them in or warned them off is old enough for the film, and
+    hadn't seen it before that week, even at a preview.
 
 ## Other rules
 The game's `rules` page gives the prices, costs and hours.
@@ -43,6 +45,8 @@ The game's `rules` page gives the prices, costs and hours.
 - A viewer talks for three weeks. A strong verdict may be passed on once more, at half strength.
   It stays at half strength even if the viewer later says it in person.
 - A film's appeal is never printed. The critics' stars and the usher's poll are rough guides to it.
+- The usher counts a viewer as having "heard good things" if all that they heard adds up in the
+  film's favor, whether or not that's why they came.
 - A compromise in the lobby is how the two felt on the day that they came. A caller speaks of the
   coming week, with its ads.
 - People call when 25 groups that want a film can't make any of its weekday showings, or any of its

@@ -2,11 +2,12 @@
 import ./contracts { RunWeek, Split }
 import ./films { Film, FilmId }
 import ./money { Usd }
-import ./previews { Tryout }
+import ./previews { Tryout, was_guest }
 import ./runs { Run, are_distinct }
 import ./schedule { Showing }
-import ./screenings { Screening }
+import ./screenings { Screening, had_ticket }
 import ./times { hour }
+import ./town { PersonId }
 
 // Ticket prices are in whole dollars.
 pub const full_price = 9
@@ -111,6 +112,14 @@ pub spec fn Accounts.has_film(self, id: FilmId) -> Bool {
 
 pub spec fn Accounts.has_preview(self, id: FilmId) -> Bool {
   @tryout is some(held) and held.preview.film.id == id
+}
+
+// Whether this person saw the film in this week, with a ticket or as a guest.
+pub fn Accounts.has_viewer(self, film: FilmId, id: PersonId) -> Bool {
+  claim result == (had_ticket(@screenings, film, id) or was_guest(@tryout, film, id))
+
+  @screenings.any(each => each.has_viewer(film, id))
+    or (@tryout is some(held) and held.screening.has_viewer(film, id))
 }
 
 pub fn Accounts.tickets(self) -> Int { @statements.sum(statement => statement.tickets) }

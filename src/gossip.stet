@@ -36,8 +36,8 @@ pub fn page(
 
 fn wording(edit rng: Rng, town: Town, genre: Genre, remark: Remark) -> Text {
   match remark {
-    :exit_poll(asked, pleased, sent) =>
-      "The usher asked {asked}: {pleased} enjoyed it, and {sent} came on a friend's word."
+    :exit_poll(asked, pleased, heard_praise) =>
+      "The usher asked {asked}: {pleased} enjoyed it, and {heard_praise} had heard good things."
     :review(viewer, verdict) => quote(town.people[viewer], review(edit rng, genre, verdict))
     :recommended(viewer, source) => quote(
       town.people[viewer],

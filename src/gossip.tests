@@ -21,7 +21,7 @@ test "each count and name goes in its own place" {
   (ada, lou) = (id_in(town, 0), id_in(town, 1))
   var rng = random.new(1)
   expect wording(edit rng, town, :comedy, :exit_poll(12, 9, 4))
-    == "The usher asked 12: 9 enjoyed it, and 4 came on a friend's word."
+    == "The usher asked 12: 9 enjoyed it, and 4 had heard good things."
   expect wording(edit rng, town, :comedy, :recommended(ada, lou))
     == `Ada Dahl, 40: "Lou Rao wouldn't stop talking about it, so here we are."`
   expect wording(edit rng, town, :comedy, :warned_off(ada, lou))

@@ -24,7 +24,7 @@ pub table Wish    | start: Showtime | on_weekend: Bool {
 fn Wish.days(self) -> List<Day> { Day.all.filter(day => day.is_weekend() == @on_weekend) }
 
 pub type Remark =
-  | exit_poll(asked: Int, pleased: Int, sent_by_friends: Int)
+  | exit_poll(asked: Int, pleased: Int, heard_praise: Int)
   | review(viewer: PersonId, Verdict)
   | recommended(viewer: PersonId, source: PersonId)
   | warned_off(listener: PersonId, source: PersonId)
@@ -110,6 +110,11 @@ pub fn overhear(
   own = week.filter(screening => screening.showing.film == run.film.id)
   parties = own.flat_map(screening => screening.parties)
   polled = rng.sample(parties.flat_map(party => party.members), poll_size)
+  prove every id in polled {
+    any each in own { each.audience().has(id) }
+  }
+
+  prove every id in polled { had_ticket(week, run.film.id, id) }
 
   var remarks = List<Remark>()
   if polled.first() is some(viewer) {
@@ -121,8 +126,10 @@ pub fn overhear(
   prove every made in compromises { was_made(week, run.film, made) }
 
   anecdotes = [
-    rng.choice(polled.filter_map(viewer => recommendation(run, viewer))),
-    rng.choice(rng.sample(run.buzz.heard.keys(), poll_size).filter_map(id => warning(run, id))),
+    rng.choice(polled.filter_map(viewer => recommendation(run, viewer, earlier))),
+    rng.choice(
+      rng.sample(run.buzz.heard.keys(), poll_size).filter_map(id => warning(town, run, id))
+    ),
     rng.choice(compromises).map(made => Remark.compromise(made)),
   ]
   prove every found in anecdotes {
@@ -149,11 +156,13 @@ fn told_firsthand(run: Run, listener: PersonId, verdict: Verdict) -> PersonId? {
   words.first_where(word => word.verdict == verdict and not word.is_secondhand)?.source
 }
 
-fn recommendation(run: Run, viewer: PersonId) -> Remark? {
+fn recommendation(run: Run, viewer: PersonId, earlier: [Accounts]) -> Remark? {
+  if earlier.any(past => past.has_viewer(run.film.id, viewer)) { return none }
   :recommended(viewer, try told_firsthand(run, viewer, :loved))
 }
 
-fn warning(run: Run, listener: PersonId) -> Remark? {
+fn warning(town: Town, run: Run, listener: PersonId) -> Remark? {
+  if town.people[listener].age < run.film.rating.minimum_age { return none }
   if run.buzz.verdicts.has(listener) or run.buzz.sway(listener) >= 0 { return none }
   :warned_off(listener, try told_firsthand(run, listener, :disliked))
 }

@@ -1,6 +1,6 @@
 import ./census
 import ./cinema { Cinema }
-import ./films { FilmId, Genre }
+import ./films { FilmId, Genre, Rating }
 import ./fixtures { easygoing, friday_showing, id_in, plain_run, regular_week, town_of }
 import ./gossip
 import ./schedule { Schedule, Screen, Slots }
@@ -74,7 +74,9 @@ test "only viewers have opinions, and each remark is true of whoever it names" {
   expect remarks.any(remark => remark is :request(_, _, _))
   for remark in remarks {
     match remark {
-      :exit_poll(asked, pleased, sent) => { expect asked == 12 and pleased <= 12 and sent <= 12 }
+      :exit_poll(asked, pleased, heard_praise) => {
+        expect asked == 12 and pleased <= 12 and heard_praise <= 12
+      }
       :review(viewer, verdict) => { expect seen.get(viewer) == verdict }
       :recommended(viewer, source) => {
         expect seen.has(viewer) and seen.get(source) == :loved
@@ -130,6 +132,20 @@ test "nobody reviews a film that nobody saw" {
   expect after_a_week(90, []).remarks.all(remark => remark is :request(_, _, _))
 }
 
+test "someone is warned off a film only from the age at which they'd be let in" {
+  (rating, youngest) = each((Rating.teen, 13), (Rating.adult, 18))
+  age = each(youngest - 1, youngest)
+  var town = town_of([easygoing(60), Person { ..easygoing(60), age }])
+  var rng = random.new(1), run = plain_run(1)
+  (critic, listener) = (id_in(town, 0), id_in(town, 1))
+  town.people[critic].friends = [listener]
+  run.film.rating = rating
+  run.buzz.watch(critic, :disliked)
+  for _ in 0..21 { run.buzz.spread(edit rng, town) }
+  expect overhear(edit rng, town, run, [], [], []).has(:warned_off(listener, critic))
+    == (age == youngest)
+}
+
 // `tip` is what a friend who saw the film last week told them about it.
 data Guest { verdict: Verdict, tip: Verdict? }
 
@@ -170,7 +186,7 @@ test "the usher asks up to twelve of this week's viewers, and counts their answe
   couples: List<(Guest, Guest)>,
 ) {
   guests = guests_in(couples)
-  :exit_poll(asked, pleased, sent) = poll_of(seed, couples) else {
+  :exit_poll(asked, pleased, heard_praise) = poll_of(seed, couples) else {
     expect guests.is_empty()
     return
   }
@@ -178,19 +194,19 @@ test "the usher asks up to twelve of this week's viewers, and counts their answe
   // With twelve guests or fewer, nobody is left out and the counts are exact.
   left_out = guests.size - asked
   all_pleased = guests.count(guest => guest.verdict is :loved | :liked)
-  all_sent = guests.count(guest => guest.tip is some(:loved | :liked))
+  all_heard_praise = guests.count(guest => guest.tip is some(:loved | :liked))
   expect asked == min(guests.size, 12)
   expect all_pleased - left_out <= pleased <= min(all_pleased, asked)
-  expect all_sent - left_out <= sent <= min(all_sent, asked)
+  expect all_heard_praise - left_out <= heard_praise <= min(all_heard_praise, asked)
 }
 
 test "the usher doesn't just ask the first to arrive" {
   (fan, critic) = (Guest { verdict: :loved, tip: :liked }, Guest { verdict: :disliked, tip: none })
   couples = List.filled(6, (fan, fan)) + List.filled(6, (critic, critic))
   for seed in 0..20 {
-    expect poll_of(seed, couples) is some(:exit_poll(12, pleased, sent))
+    expect poll_of(seed, couples) is some(:exit_poll(12, pleased, heard_praise))
       and 0 < pleased < 12
-      and sent == pleased
+      and heard_praise == pleased
   }
 }
 

@@ -46,6 +46,13 @@ pub fn Screening.has_room(self, party: Party) -> Bool {
   party.members.size <= @showing.screen.seats - @tickets
 }
 
+pub fn Screening.has_viewer(self, film: FilmId, id: PersonId) -> Bool {
+  claim result == (@showing.film == film and @audience().count_of(id) > 0)
+
+  prove @audience().has(id) == any party in @parties { party.members.has(id) }
+  @showing.film == film and @parties.any(party => party.members.has(id))
+}
+
 pub fn Screening.turn_away(edit self, party: Party) { @turned_away += party.members.size }
 
 // Sells a party its tickets, which takes someone who's keen.

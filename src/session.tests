@@ -478,6 +478,10 @@ test "someone who's back for a second viewing doesn't credit a friend" {
   expect not reply_to(lines, 22).contains("Ben Duffy, 14")
 }
 
+test "someone at their first viewing can still credit a friend" {
+  expect reply_to(["book 4", "run 4 large", "next"], 22).contains("wouldn't stop talking about it")
+}
+
 test "a child isn't warned off a 13+ film" {
   lines = ["book 2", "run 2 large", "next"]
   expect tickets_sold(lines, "#2 The Second Colonel") == 434
