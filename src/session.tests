@@ -493,3 +493,9 @@ test "the usher only says what people had heard" {
   expect in_town_7(["book 2", "run 2 large", "next"])
     .contains("The usher asked 12: 1 enjoyed it, and 0 had heard good things.")
 }
+
+test "people call for a later show" {
+  lines = ["book 1", "show 1 large 7", "show 1 small 7", "show 1 large 2 weekend", "next"]
+  expect tickets_sold(lines, "#1 Little Teapot") == 693
+  expect in_town_7(lines).contains(`"We could come if you had a Friday show at 8."`)
+}
