@@ -210,11 +210,11 @@ test "the usher doesn't just ask the first to arrive" {
   }
 }
 
-// In each couple, one partner is only free in this window on Tuesdays.
-fn town_of_busy_couples(couples: Size, window: Window) -> Town {
+// In each couple, one partner is only free in this window on this day.
+fn town_of_busy_couples(couples: Size, window: Window, day: Day = :tuesday) -> Town {
   var town = Town {}, busy = easygoing(60)
   busy.windows = [none; 7]
-  busy.windows[Int(Day.tuesday)] = window
+  busy.windows[Int(day)] = window
   for at in 0..couples {
     town.people += [easygoing(60), busy]
     town.parties.push(couple_at(town, 2 * at))
@@ -242,6 +242,19 @@ test "a caller only asks for a showing that their whole party could sit through"
   expect wish_of(25, Window { from: start, until: start + 100 }) == wish
   expect wish_of(25, Window { from: start + 1, until: start + 101 }) is none
   expect wish_of(25, Window { from: start - 1, until: start + 99 }) is none
+}
+
+test "callers ask for 2, 7 or 8 on any day, or 5 on a weekday, and for no other time" {
+  (day, start) = (each(Day.all), each(24..=46) * 30)
+  town = town_of_busy_couples(25, Window { from: start, until: start + 100 }, day)
+  var rng = random.new(1)
+  remarks = overhear(edit rng, town, plain_run(1), [], [], [])
+  hours: List<Int> = if day is :saturday | :sunday { [2, 7, 8] } else { [2, 5, 7, 8] }
+  if hours.any(named => start == (12 + named) * hour) {
+    expect remarks is [:request(_, wish, asked_day)] and (asked_day, wish.start) == (day, start)
+  } else {
+    expect remarks.is_empty()
+  }
 }
 
 test "a request takes 25 parties that can't make any of the film's showings on such a day" {
