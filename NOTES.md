@@ -50,7 +50,8 @@ The game's `rules` page gives the prices, costs and hours.
 - A compromise in the lobby is how the two felt on the day that they came. A caller speaks of the
   coming week, with its ads.
 - People call when 25 groups that want a film can't make any of its weekday showings, or any of its
-  weekend ones, but could come at another time. They ask for the day that suits most of them.
+  weekend ones, but could come at one of the times that README.md lists. They ask for the day that
+  suits most of them. If two requests are as common, the earlier time is reported.
 
 ### Previews
 - A film can be previewed if it's unbooked, on offer this week and next, and hasn't had a preview

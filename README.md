@@ -23,6 +23,13 @@ opens a big cartoon downstairs and a quiet romance upstairs:
 
 The schedule carries over, so `next` alone holds both films for another week. A game isn't saved.
 
+### Calls
+
+If 25 groups want a film but need another time, the lobby reports a call. Callers can ask for a show
+at 2, 7 or 8 on any day, or at 5 on a weekday. They ask for no other times, and you only hear each
+film's commonest request. They go by the regular schedule, including anything that a preview set
+aside.
+
 ### Changing films
 
 To keep your showtimes when you change films, book the new one and let it take them over:

@@ -19,6 +19,8 @@ pub table Wish    | start: Showtime | on_weekend: Bool {
   after_school    | 17 * hour       | false
   weekday_evening | 19 * hour       | false
   weekend_evening | 19 * hour       | true
+  weekday_late    | 20 * hour       | false
+  weekend_late    | 20 * hour       | true
 }
 
 fn Wish.days(self) -> List<Day> { Day.all.filter(day => day.is_weekend() == @on_weekend) }
