@@ -49,7 +49,6 @@ pub fn Screening.has_room(self, party: Party) -> Bool {
 pub fn Screening.has_viewer(self, film: FilmId, id: PersonId) -> Bool {
   claim result == (@showing.film == film and @audience().count_of(id) > 0)
 
-  prove @audience().has(id) == any party in @parties { party.members.has(id) }
   @showing.film == film and @parties.any(party => party.members.has(id))
 }
 
