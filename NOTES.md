@@ -1,9 +1,9 @@
 # Notes
 
 ## Open questions
-- The ticket for `replace` doesn't say what happens if the new film is too long for the old one's
-  times, or if the old one is partway through its minimum run. Both are refused, to keep rules 3
-  and 5. Would you rather have a longer film take just the showings that fit?
+- The order in which I *book* films still changes the luck of a week. In town 7, with `run 2 large`
+  and `run 5 small`, #2 sells 422 if it was booked first, and 434 if #5 was. Rule 10 only names
+  showings. Should it cover bookings too?
 
 ## Rules that must always hold
 1. A group attends only a showing that all its members can make and will accept, even as guests.
@@ -51,7 +51,8 @@ The game's `rules` page gives the prices, costs and hours.
   coming week, with its ads.
 - People call when 25 groups that want a film can't make any of its weekday showings, or any of its
   weekend ones, but could come at one of the times that README.md lists. They ask for the day that
-  suits most of them. If two requests are as common, the earlier time is reported.
+  suits most of them. If two requests are as common, the earlier time is reported, and then the
+  one for a weekday.
 
 ### Previews
 - A film can be previewed if it's unbooked, on offer this week and next, and hasn't had a preview

@@ -70,8 +70,10 @@ Two showings on a screen *overlap* if there are less than 20 minutes between the
   loved it. Anyone else accepts it when their interest reaches 30 points, which come from their
   taste, its ads and up to 40 for what they've heard. A group buys tickets only if a member who
   hasn't seen it reaches 50. When a group looks through the listings, it finds every showing that
-  meets all this. Which one it picks, that anyone goes out at all, the age for each rating and the
-  points for a friend's verdict are only tested.
+  meets all this. With nothing to choose between two, it ranks the earlier first, and at the same
+  time the large screen first. How keen it is on each film, that it takes its best choice that has
+  room, that anyone goes out at all, the age for each rating and the points for a friend's verdict
+  are only tested.
 - **Seats.** No showing admits more people than it has seats. Nobody has two seats in a week, even
   counting a preview, so nobody is in two places at once.
 - **Word of mouth.** A film's viewers are exactly the people who have had a ticket for it or were
@@ -81,6 +83,8 @@ Two showings on a screen *overlap* if there are less than 20 minutes between the
 - **Showings.** Those that are screened never overlap, even across midnight or with a preview. Each
   regular one is of a booked film and has that film's running time. A week screens just the
   schedule's showings and any preview, once each, less the showings that the preview overlaps.
+  A day's showings come out in the same order however you added or moved them. That the figures and
+  gossip are then the same is only tested.
 - **A film's age.** Playing a week ages each booked film that has showings by exactly one week, and
   nothing else changes its age. Its contract stays as it was offered, and once it has opened it
   can't be booked again. A week that's refused changes nothing, and a past week's accounts never
@@ -113,13 +117,14 @@ Two showings on a screen *overlap* if there are less than 20 minutes between the
   is left out only if one of them has been out that week, or if it doesn't fit. Each guest has one
   card, which is their verdict. Their random order, and counting the cards, are only tested.
 - **Gossip.** A review is that viewer's verdict. A friend who's quoted saw the film, and really gave
-  that verdict. Someone who "wanted to see" another film was keener on it that day, and came with
-  the companion that they name, who wouldn't accept it. That the gossip is about the week just
-  played is only tested.
+  that verdict. Someone whom a friend brought in had a ticket that week, so is old enough, and hadn't
+  seen the film before, even at a preview. Someone who was warned off is old enough, and has never
+  seen it. Someone who "wanted to see" another film was keener on it that day, and came with the
+  companion that they name, who wouldn't accept it. That the lobby is given the week just played,
+  the weeks before it and the regular schedule is only tested.
 - **Callers.** A caller's group wants the film, and could sit through it on the day and at the time
-  that they ask for. The film wasn't screened at exactly that time on that day. By "matinee" they
-  mean 2pm, so they may ask for one on a day that had a matinee at another time. They may also ask
-  for a showing that a preview set aside.
+  that they ask for. The film has no regular showing at that time on that day, even one that's set
+  aside. Which times they can ask for is only tested.
 
 ## What's only tested
 
