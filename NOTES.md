@@ -1,10 +1,5 @@
 # Notes
 
-## Open questions
-- The order in which I *book* films still changes the luck of a week. In town 7, with `run 2 large`
-  and `run 5 small`, #2 sells 422 if it was booked first, and 434 if #5 was. Rule 10 only names
-  showings. Should it cover bookings too?
-
 ## Rules that must always hold
 1. A group attends only a showing that all its members can make and will accept, even as guests.
 2. Word of mouth starts only with people who saw the film, as a guest or with a ticket.
@@ -25,6 +20,7 @@
 ## Other rules
 The game's `rules` page gives the prices, costs and hours.
 - A season lasts 20 weeks, or until the cash runs out.
+- The order in which films were booked may change a week's luck.
 - A minimum run may outlast the season, and the unplayed weeks cost nothing.
 - People may share a name, even in a couple.
 - A week runs from Friday to Thursday. `weekend` means Saturday and Sunday, and a bare `7` is 7pm.
