@@ -39,6 +39,24 @@ test "a request's words give its day and its time" {
     .contains("a {day.title} show at {wish.start / 60 - 12}.")
 }
 
+// The verdicts whose reviews can have these words.
+fn verdicts_behind(words: Str, genre: Genre) -> List<Verdict> {
+  var rng = random.new(1)
+  Verdict.all.filter(
+    verdict => List.filled_by(100, _ => review(edit rng, genre, verdict)).has(words)
+  )
+}
+
+test "a review's words fit its verdict, in every genre" {
+  genre = each(Genre.all)
+  expect verdicts_behind("I'm telling everyone I know.", genre) == [Verdict.loved]
+  expect verdicts_behind("A good night out.", genre) == [Verdict.liked]
+  expect verdicts_behind("The popcorn was good.", genre) == [Verdict.shrugged]
+  expect verdicts_behind("The poster was the best part.", genre) == [Verdict.disliked]
+  expect verdicts_behind(rave(genre), genre) == [Verdict.loved]
+  expect verdicts_behind(pan(genre), genre) == [Verdict.disliked]
+}
+
 test "a film that nobody cares about still gets a line" {
   var rng = random.new(1)
   expect page(edit rng, town_of([easygoing(0), easygoing(0)]), [plain_run(1)], [], [], [])

@@ -3,7 +3,7 @@ import ./accounts { Accounts, Statement, preview_fee, weekly_rent }
 import ./buzz { Verdict }
 import ./cinema { Cinema }
 import ./layout
-import ./money { dollars }
+import ./money { Usd, dollars }
 import ./previews { Tryout }
 import ./screenings { Screening }
 
@@ -107,16 +107,18 @@ pub fn ledger(cinema: Cinema) -> List<Text> {
 }
 
 pub fn ending(cinema: Cinema) -> List<Text> {
-  verdict = match cinema.cash().to_int(:floor) {
+  weeks = cinema.past_weeks.size.with_noun("week", "weeks")
+  ledger(cinema)
+    + ["", "THE END, after {weeks}, with {dollars(cinema.cash())}"]
+    + layout.paragraph(closing_words(cinema.cash()))
+}
+
+fn closing_words(cash: Usd) -> Str {
+  match cash.to_int(:floor) {
     ..0 => "The bank chains the doors. They say it's going to be a mattress showroom."
     0..5_000 => "You made it to the end, but with less than you began. The roof will have to wait."
     5_000..15_000 => "The lights stay on for another season, and you can fix the roof."
     15_000..25_000 => "A fine season. There's enough for new seats, and the town has noticed."
     else => "People drive in from three counties to see what you'll book next."
   }
-
-  weeks = cinema.past_weeks.size.with_noun("week", "weeks")
-  ledger(cinema)
-    + ["", "THE END, after {weeks}, with {dollars(cinema.cash())}"]
-    + layout.paragraph(verdict)
 }

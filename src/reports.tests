@@ -66,3 +66,16 @@ test "the cards count the guests' own verdicts, and later viewers don't change t
         + "{verdicts.count(each => each is :disliked)} disliked.",
     ]
 }
+
+test "the closing words go by the final cash" {
+  expect closing_words(-0.01).starts_with("The bank chains the doors")
+  for (least, most, words) in [
+    (0, 4_999_99, "You made it to the end"),
+    (5_000_00, 14_999_99, "The lights stay on"),
+    (15_000_00, 24_999_99, "A fine season"),
+  ] {
+    for cents in [least, most] { expect closing_words(Usd.units(cents)).starts_with(words) }
+  }
+
+  expect closing_words(25_000).starts_with("People drive in")
+}

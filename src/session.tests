@@ -499,3 +499,56 @@ test "people call for a later show" {
   expect tickets_sold(lines, "#1 Little Teapot") == 693
   expect in_town_7(lines).contains(`"We could come if you had a Friday show at 8."`)
 }
+
+test "a week that ends at exactly $0 doesn't close the house" {
+  lines = ["preview 5 large 7 sun young", "next", "preview 6 large 8 sun teens", "next", "next"]
+  expect in_town_7(lines[..2]).contains("Previewed for 120 guests")
+  expect in_town_7(lines[..4]).contains("Previewed for 110 guests")
+  expect in_town_7(lines).ends_with("WEEK 4 OF 20, with $0.00 in the bank")
+  expect in_town_7(lines + ["next"]).contains("THE END, after 4 weeks, with -$1,400.00")
+}
+
+test "a viewer who disliked the film says so" {
+  expect in_town_7(["book 2", "run 2 large", "next"])
+    .contains(`Tess Nakamura, 37: "The poster was the best part."`)
+}
+
+test "an offer names its distributor, and says how loud the ads are" {
+  (film, source) = each(
+    ("#1 ", "From Monolith, with ads everywhere."),
+    ("#2 ", "From Harbor Pictures, with a fair campaign."),
+    ("#5 ", "From Lantern Films, with hardly any ads."),
+  )
+  expect in_town_7(["offers"]).cut_text(film).1?.cut('#').0.contains(source) == true
+}
+
+test "a film with no showings goes back when the week is played" {
+  lines = ["book 3", "run 3 large", "next", "next", "cancel 3"]
+  expect in_town_7(lines).ends_with("#3 Rogue Protocol: no showings, so it goes back when you open")
+  report = in_town_7(lines + ["next"])
+  expect report.starts_with("#3 Rogue Protocol goes back to Harbor Pictures.")
+  expect report.contains("IN THE LOBBY Only the hum of the drinks machine.")
+  expect report.ends_with("with $2,223.44 in the bank")
+}
+
+test "the ledger is empty until something has played" {
+  expect in_town_7(["ledger"]) == "THE LEDGER Nothing has played."
+}
+
+test "a question mark asks for the help" { expect reply_to(["?"], 7) == reply_to(["help"], 7) }
+
+test "a mistake says what to type instead" {
+  expect reply_to(["book two"], 7) == "Call a film by its number, as in 3 or #3."
+  expect reply_to(["run 2 big"], 7) == "The screens are called large and small."
+  expect reply_to(["show 2 large sat"], 7) == "Give at least one time, such as 7pm."
+}
+
+test "a film can't be booked twice" {
+  expect reply_to(["book 2", "book 2"], 7) == "You already have #2 The Second Colonel."
+}
+
+test "the order of booking may change a week's luck" {
+  week = ["run 2 large", "run 5 small", "next"]
+  expect tickets_sold(["book 2", "book 5"] + week, "#2 The Second Colonel") == 422
+  expect tickets_sold(["book 5", "book 2"] + week, "#2 The Second Colonel") == 434
+}
