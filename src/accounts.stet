@@ -2,7 +2,7 @@
 import ./contracts { RunWeek, Split }
 import ./films { Film, FilmId }
 import ./money { Usd }
-import ./previews { Tryout, was_guest }
+import ./previews { PlayedPreview, was_guest }
 import ./runs { Run, are_distinct }
 import ./schedule { Showing }
 import ./screenings { Screening, had_ticket }
@@ -70,17 +70,17 @@ spec fn Statement.is_exact(self, week: [Screening]) -> Bool {
 }
 
 // What the distributor charges for a preview.
-pub fn preview_fee(tryout: Tryout) -> Usd {
-  claim result.units == 100 * (150 + 3 * tryout.screening.parties.sum(party => party.members.size))
+pub fn preview_fee(preview: PlayedPreview) -> Usd {
+  claim result.units == 100 * (150 + 3 * preview.screening.parties.sum(party => party.members.size))
 
-  preview_base_fee + preview_fee_per_guest * tryout.guests()
+  preview_base_fee + preview_fee_per_guest * preview.guests()
 }
 
 pub type Accounts {
   pub readonly statements: List<Statement>,
   pub readonly screenings: List<Screening>,
   // The preview isn't among the screenings, so its guests are in no film's statement.
-  pub readonly tryout: Tryout?,
+  pub readonly preview: PlayedPreview?,
 }
   claim every statement in @statements { statement.is_exact(@screenings) }
 
@@ -93,7 +93,7 @@ pub type Accounts {
 pub fn Accounts.new(
   runs: [Run],
   take screenings: List<Screening>,
-  take tryout: Tryout? = none,
+  take preview: PlayedPreview? = none,
 ) -> Accounts {
   proved require are_distinct(runs)
   proved require every each in screenings {
@@ -103,7 +103,7 @@ pub fn Accounts.new(
   // Every film is settled, by its own contract.
   claim result.statements == runs.map(run => settle(run, old screenings))
 
-  Accounts { statements: runs.map(run => settle(run, screenings)), screenings, tryout }
+  Accounts { statements: runs.map(run => settle(run, screenings)), screenings, preview }
 }
 
 pub spec fn Accounts.has_film(self, id: FilmId) -> Bool {
@@ -111,15 +111,15 @@ pub spec fn Accounts.has_film(self, id: FilmId) -> Bool {
 }
 
 pub spec fn Accounts.has_preview(self, id: FilmId) -> Bool {
-  @tryout is some(held) and held.preview.film.id == id
+  @preview is some(played) and played.arranged.film.id == id
 }
 
 // Whether this person saw the film in this week, with a ticket or as a guest.
 pub fn Accounts.has_viewer(self, film: FilmId, id: PersonId) -> Bool {
-  claim result == (had_ticket(@screenings, film, id) or was_guest(@tryout, film, id))
+  claim result == (had_ticket(@screenings, film, id) or was_guest(@preview, film, id))
 
   @screenings.any(each => each.has_viewer(film, id))
-    or (@tryout is some(held) and held.screening.has_viewer(film, id))
+    or (@preview is some(played) and played.screening.has_viewer(film, id))
 }
 
 pub fn Accounts.tickets(self) -> Int { @statements.sum(statement => statement.tickets) }
@@ -128,14 +128,14 @@ pub fn Accounts.house_share(self) -> Usd { @statements.sum(statement => statemen
 
 // Distributors get none of this.
 pub fn Accounts.snacks(self) -> Usd {
-  snacks_per_ticket * (@tickets() + (@tryout?.guests() else 0))
+  snacks_per_ticket * (@tickets() + (@preview?.guests() else 0))
 }
 
 pub fn Accounts.wages(self) -> Usd {
-  wages_per_showing * (@screenings.size + Int(@tryout is not none))
+  wages_per_showing * (@screenings.size + Int(@preview is not none))
 }
 
 pub fn Accounts.profit(self) -> Usd {
-  fee: Usd = if @tryout is some(held) { preview_fee(held) } else { 0 }
+  fee: Usd = if @preview is some(played) { preview_fee(played) } else { 0 }
   @house_share() + @snacks() - @wages() - weekly_rent - fee
 }

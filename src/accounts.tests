@@ -36,13 +36,13 @@ test "a preview costs its fee and wages, even if nobody comes, and its guests on
   (invited, fee, snacks) = each((7, 171, 7), (40, 270, 40), (41, 150, 0))
   town = town_of(List.filled(invited, easygoing(60)))
   var rng = random.new(1), run = plain_run(2), been_out = Set<PersonId>()
-  tryout =
+  played =
     previews.hold(edit rng, town, friday_preview(run.film, :workers), edit run, edit been_out)
   screenings: List<Screening> = [screening_for(1, 19 * hour, 10)]
   (plain, week) =
-    (Accounts.new([plain_run(1)], screenings), Accounts.new([plain_run(1)], screenings, tryout))
+    (Accounts.new([plain_run(1)], screenings), Accounts.new([plain_run(1)], screenings, played))
   expect week.statements == plain.statements and week.tickets() == 10
-  expect preview_fee(tryout).units == 100 * fee
+  expect preview_fee(played).units == 100 * fee
   expect week.wages() == 40 and week.snacks().units == 100 * (10 + snacks)
   expect (week.profit() - plain.profit()).units == 100 * (snacks - fee - 20)
 }

@@ -41,7 +41,7 @@ test "a loud film opens big whatever its appeal, and a bad one then collapses" {
 // The tickets that a film sells when it opens in week 2.
 fn opening_tickets(take cinema: Cinema, film: Film) -> Int {
   _ = cinema.play_week()
-  if cinema.tryout(film.id) is some(held) { expect held.guests() >= 39 }
+  if cinema.played_preview(film.id) is some(played) { expect played.guests() >= 39 }
   cinema.dedicate(cinema.book(film.id).id, :large)
   _ = cinema.play_week()
   cinema.past_weeks[1].tickets()

@@ -4,7 +4,7 @@ import ./accounts { Accounts, Statement }
 import ./census
 import ./films { Film, FilmId }
 import ./money { Usd }
-import ./previews { Invitation, Invitees, Preview, Tryout, guest_seats, was_guest }
+import ./previews { Invitation, Invitees, PlayedPreview, Preview, guest_seats, was_guest }
 import ./runs { Run, are_distinct }
 import ./schedule {
   Schedule, Screen, Selection, Showing, Slots, are_all_apart, are_apart, handed_over,
@@ -68,14 +68,14 @@ pub type Cinema {
   // Nobody has ever had two seats in one week, counting the preview's.
   claim every week in @past_weeks {
     every id: PersonId {
-      tickets_held(week.screenings, id) + guest_seats(week.tryout, id) <= 1
+      tickets_held(week.screenings, id) + guest_seats(week.preview, id) <= 1
     }
   }
 
   // Nothing has ever been screened over a preview.
   claim every week in @past_weeks {
-    if week.tryout is some(held) {
-      every each in week.screenings { are_apart(each.showing, held.screening.showing) }
+    if week.preview is some(played) {
+      every each in week.screenings { are_apart(each.showing, played.screening.showing) }
     }
   }
 
@@ -83,14 +83,14 @@ pub type Cinema {
   claim every run in @runs {
     every id: PersonId {
       run.buzz.verdicts.has(id) == any week in @past_weeks {
-        had_ticket(week.screenings, run.film.id, id) or was_guest(week.tryout, run.film.id, id)
+        had_ticket(week.screenings, run.film.id, id) or was_guest(week.preview, run.film.id, id)
       }
     }
   }
   claim every offer in @slate {
     every id: PersonId {
       offer.buzz.verdicts.has(id)
-        == any week in @past_weeks { was_guest(week.tryout, offer.film.id, id) }
+        == any week in @past_weeks { was_guest(week.preview, offer.film.id, id) }
     }
   }
 
@@ -155,10 +155,10 @@ pub fn Cinema.statements(self, id: FilmId) -> List<Statement> {
 }
 
 // The film's preview, if it has played.
-pub fn Cinema.tryout(self, id: FilmId) -> Tryout? {
+pub fn Cinema.played_preview(self, id: FilmId) -> PlayedPreview? {
   claim (result is not none) == any week in @past_weeks { week.has_preview(id) }
 
-  @past_weeks.first_where(week => week.tryout?.preview.film.id == id)?.tryout
+  @past_weeks.first_where(week => week.preview?.arranged.film.id == id)?.preview
 }
 
 pub fn Cinema.is_over(self) -> Bool { @week() > season_weeks or @cash() < 0 }
@@ -320,7 +320,7 @@ pub fn Cinema.arrange_preview(edit self, id: FilmId, invitation: Invitation) -> 
   offers = @offers()
   offer = offers.first_where(each => each.film.id == id) else fail Refusal.not_on_offer(id)
   film = offer.film
-  if @tryout(id) is not none { fail Refusal.already_previewed(film) }
+  if @played_preview(id) is not none { fail Refusal.already_previewed(film) }
   if not offer.is_open(@week() + 1) { fail Refusal.offer_ends_this_week(film) }
   if invitation.crowd.youngest < film.rating.minimum_age {
     fail Refusal.too_young(film, invitation.crowd)
@@ -388,7 +388,7 @@ pub fn Cinema.play_week(edit self) -> List<Film> {
   claim if succeeds {
     @past_weeks.last() is some(week)
       and is_permutation(showings_of(week.screenings), left.showings)
-      and week.tryout?.preview == old @preview
+      and week.preview?.arranged == old @preview
       and @preview is none
   }
 
@@ -420,11 +420,11 @@ pub fn Cinema.play_week(edit self) -> List<Film> {
   @slate.retain(offer => not playing.any(run => run.film.id == offer.film.id))
 
   preview = @preview.take()
-  (screenings, tryout) =
+  (screenings, played) =
     turnout.play_week(edit @rng, @town, screened, preview, edit playing, edit @slate)
   prove every showing in screened.showings { @schedule.showings.has(showing) }
   prove every each in screenings { screened.showings.has(each.showing) }
-  @past_weeks.push(Accounts.new(playing, screenings, tryout))
+  @past_weeks.push(Accounts.new(playing, screenings, played))
   @runs = playing.map(run => Run { ..run, weeks_played: run.weeks_played + 1 })
   returned
 }

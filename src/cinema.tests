@@ -164,7 +164,7 @@ test "a preview plays once, and leaves the film on offer as it was" {
   expect after.film == before.film and after.last_week() == 3 and cinema.runs.is_empty()
   expect cinema.invite(4) fails :already_previewed(_)
   _ = cinema.play_week()
-  expect cinema.past_weeks.map(week => week.tryout is not none) == [true, false]
+  expect cinema.past_weeks.map(week => week.preview is not none) == [true, false]
 }
 
 test "showings are set aside for one week, whichever was arranged first" {
@@ -190,7 +190,7 @@ test "the doors stay shut if the preview takes a contract's evening, or a film's
   expect cinema.play_week() fails :all_set_aside(_)
   _ = cinema.cancel(Selection {})
   expect cinema.play_week().map(film => film.id) == [FilmId(2)]
-  expect cinema.tryout(FilmId(6)) is not none
+  expect cinema.played_preview(FilmId(6)) is not none
 }
 
 test "the talk spreads while the film is unbooked, and outlives a booking that's dropped" {

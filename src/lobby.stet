@@ -46,7 +46,7 @@ spec fn was_told(run: Run, listener: PersonId, source: PersonId, verdict: Verdic
 
 spec fn is_first_viewing(film: Film, id: PersonId, week: [Screening], earlier: [Accounts]) -> Bool {
   had_ticket(week, film.id, id) and every past in earlier {
-    not had_ticket(past.screenings, film.id, id) and not was_guest(past.tryout, film.id, id)
+    not had_ticket(past.screenings, film.id, id) and not was_guest(past.preview, film.id, id)
   }
 }
 

@@ -37,7 +37,7 @@ pub fn offers(cinema: Cinema, heading: Str, listed: [Offer]) -> List<Text> {
       "From {film.distributor}, with {campaign(film)}. Book by week {offer.last_week()}."
     )
     lines += details("Minimum {minimum(film.contract)}. You keep {shares(film.contract, 1)}.")
-    if cinema.tryout(film.id) is some(held) { lines += reports.cards(held) }
+    if cinema.played_preview(film.id) is some(played) { lines += reports.cards(played) }
   }
 
   if listed.is_empty() { lines.push("  Nothing more until next week.") }
@@ -54,7 +54,7 @@ pub fn bookings(cinema: Cinema) -> List<Text> {
     lines.push(headline(run.film))
     lines += details(standing(run))
     lines += details("From this week you keep {shares(run.film.contract, run.weeks_played + 1)}.")
-    if cinema.tryout(run.film.id) is some(held) { lines += reports.cards(held) }
+    if cinema.played_preview(run.film.id) is some(played) { lines += reports.cards(played) }
   }
 
   lines.push("Contracts claim {cinema.evenings_owed()} of your {evenings_per_week} evening slots.")

@@ -73,10 +73,10 @@ fn honor_contracts(edit cinema: Cinema) {
 // Checks a past week's preview, if it had one.
 fn expect_sound_preview(cinema: Cinema, at: Int) {
   week = cinema.past_weeks[at]
-  held = week.tryout else return
-  (film, invitation) = (held.preview.film, held.preview.invitation)
+  played = week.preview else return
+  (film, invitation) = (played.arranged.film, played.arranged.invitation)
   end = invitation.start + film.runtime
-  expect cinema.past_weeks.count(other => other.tryout?.preview.film.id == film.id) == 1
+  expect cinema.past_weeks.count(other => other.preview?.arranged.film.id == film.id) == 1
   expect cinema.past_weeks[..at + 1].all(other => other.statements.all(each => each.film != film))
   for screening in week.screenings {
     other = screening.showing
@@ -85,7 +85,7 @@ fn expect_sound_preview(cinema: Cinema, at: Int) {
   }
 
   paying = week.screenings.flat_map(each => each.parties).flat_map(party => party.members)
-  for id in held.screening.parties.flat_map(party => party.members) {
+  for id in played.screening.parties.flat_map(party => party.members) {
     guest = cinema.town.people[id]
     expect not paying.has(id) and guest.age >= film.rating.minimum_age
     expect guest.taste(film.genre) + film.publicity >= 30
@@ -238,7 +238,7 @@ test "a season can have a preview in every week but the last" {
   }
 
   for at, week in cinema.past_weeks {
-    expect week.tryout is not none
+    expect week.preview is not none
     expect_sound_preview(cinema, at)
   }
 

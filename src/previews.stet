@@ -45,6 +45,7 @@ spec fn has_under(town: Town, party: Party, age: Int) -> Bool {
 
 pub data Invitation { screen: Screen, day: Day, start: Showtime, crowd: Invitees }
 
+// A preview that's arranged for the coming week.
 pub data Preview { film: Film, invitation: Invitation }
 
 pub fn Preview.showing(self) -> Showing {
@@ -56,25 +57,25 @@ pub fn Preview.showing(self) -> Showing {
   Showing { film: @film.id, runtime: @film.runtime, screen, day, start }
 }
 
-// A preview that has played. Its screening's tickets were free.
-pub type Tryout {
-  pub readonly preview: Preview,
+// A preview once it has played, with its guests and what they thought.
+pub type PlayedPreview {
+  pub readonly arranged: Preview,
   pub readonly screening: Screening,
   pub readonly cards: List<Verdict>,
 }
-  claim @screening.showing == @preview.showing()
+  claim @screening.showing == @arranged.showing()
 
   // Every guest fills in one comment card.
   claim @cards.size == @screening.tickets
 
-pub fn Tryout.guests(self) -> Size { @screening.tickets }
+pub fn PlayedPreview.guests(self) -> Size { @screening.tickets }
 
-pub spec fn guest_seats(tryout: Tryout?, id: PersonId) -> Int {
-  if tryout is some(held) { held.screening.audience().count_of(id) } else { 0 }
+pub spec fn guest_seats(preview: PlayedPreview?, id: PersonId) -> Int {
+  if preview is some(played) { played.screening.audience().count_of(id) } else { 0 }
 }
 
-pub spec fn was_guest(tryout: Tryout?, film: FilmId, id: PersonId) -> Bool {
-  tryout is some(held) and held.preview.film.id == film and guest_seats(tryout, id) > 0
+pub spec fn was_guest(preview: PlayedPreview?, film: FilmId, id: PersonId) -> Bool {
+  preview is some(played) and played.arranged.film.id == film and guest_seats(preview, id) > 0
 }
 
 // The party was invited, and all its members are free, old enough and willing.
@@ -106,10 +107,10 @@ pub fn hold(
   preview: Preview,
   edit run: Run,
   edit been_out: Set<PersonId>,
-) -> Tryout {
+) -> PlayedPreview {
   proved require run.film == preview.film
 
-  claim result.preview == preview
+  claim result.arranged == preview
 
   // Guests come as whole parties, and only to what they can all make and will accept.
   claim every party in result.screening.parties {
@@ -147,7 +148,7 @@ pub fn hold(
   screening = seat_in_turn(edit rng, town, preview.showing(), queue, edit run, edit been_out)
   guests = screening.parties.flat_map(party => party.members)
   cards = guests.map(id => run.buzz.verdicts.get(id) else panic("every guest gets a verdict"))
-  Tryout { preview, screening, cards }
+  PlayedPreview { arranged: preview, screening, cards }
 }
 
 // Seats each party that fits and hasn't been out.

@@ -3,14 +3,14 @@ import ./fixtures { easygoing, friday_preview, id_in, plain_run, town_of }
 import ./times { hour }
 import ./town { Person, Window }
 
-fn held(town: Town, preview: Preview, seed: Int = 1) -> Tryout {
+fn play(town: Town, preview: Preview, seed: Int = 1) -> PlayedPreview {
   var rng = random.new(seed), run = Run { film: preview.film }, been_out = Set<PersonId>()
   hold(edit rng, town, preview, edit run, edit been_out)
 }
 
 // Whether someone comes with a worker who's only just willing.
 fn comes(person: Person, crowd: Invitees = :workers, film: Film = plain_run(1).film) -> Bool {
-  held(town_of([easygoing(30), person]), friday_preview(film, crowd)).guests() == 2
+  play(town_of([easygoing(30), person]), friday_preview(film, crowd)).guests() == 2
 }
 
 // A town of willing workers, in parties of these sizes.
@@ -39,7 +39,7 @@ test "a party's youngest member decides its crowd, and only that crowd comes" {
   )
   town = town_of([80, age, 70].map(years => Person { ..easygoing(30), age: years }))
   for invited in Invitees.all {
-    guests = held(town, friday_preview(plain_run(1).film, invited)).guests()
+    guests = play(town, friday_preview(plain_run(1).film, invited)).guests()
     expect guests == if invited == crowd { 3 } else { 0 }
   }
 }
@@ -66,16 +66,16 @@ test "a party stays home if one of them has been out, even to this preview" {
   var town = town_in_parties([2, 2, 2]), rng = random.new(each(0..5)), run = plain_run(1)
   town.parties.push(Party.new(:couple, [id_in(town, 2), id_in(town, 4)]))
   var been_out = Set.of([id_in(town, 0)])
-  tryout = hold(edit rng, town, friday_preview(run.film, :workers), edit run, edit been_out)
-  guests = tryout.screening.parties.flat_map(party => party.members)
+  played = hold(edit rng, town, friday_preview(run.film, :workers), edit run, edit been_out)
+  guests = played.screening.parties.flat_map(party => party.members)
   expect guests.map(id => Int(id)).sorted() is [2, 4] | [2, 3, 4, 5]
   expect been_out == Set.of(guests + [id_in(town, 0)])
-  expect run.buzz.verdicts.keys() == guests and run.buzz.verdicts.values() == tryout.cards
+  expect run.buzz.verdicts.keys() == guests and run.buzz.verdicts.values() == played.cards
 }
 
 test "parties are seated whole, in random order, until no more fit" {
   town = town_in_parties([30, 25, 4])
   preview = friday_preview(plain_run(1).film, :workers)
-  expect Set.of(List.filled_by(30, seed => Int(held(town, preview, seed).guests())))
+  expect Set.of(List.filled_by(30, seed => Int(play(town, preview, seed).guests())))
     == Set.of([34, 29])
 }

@@ -4,41 +4,41 @@ import ./buzz { Verdict }
 import ./cinema { Cinema }
 import ./layout
 import ./money { Usd, dollars }
-import ./previews { Tryout }
+import ./previews { PlayedPreview }
 import ./screenings { Screening }
 
 // `week` is the one that was just played.
 pub fn figures(cinema: Cinema, week: Accounts) -> List<Text> {
   var lines: List<Text> = ["WEEK {cinema.past_weeks.size} AT THE BOX OFFICE"]
   var cells = week.screenings.map(each => (each.showing, headcount(each)))
-  if week.tryout is some(held) { cells.push((held.screening.showing, "P")) }
+  if week.preview is some(played) { cells.push((played.screening.showing, "P")) }
   lines += layout.week_grid(cells)
   if week.screenings.any(each => each.turned_away > 0) { lines.push("  * people were turned away") }
-  if week.tryout is some(held) {
-    lines.push("  P Sneak preview of {held.preview.film.label()}")
-    lines += cards(held)
+  if week.preview is some(played) {
+    lines.push("  P Sneak preview of {played.arranged.film.label()}")
+    lines += cards(played)
   }
 
   if not week.statements.is_empty() { lines += [""] + film_table(cinema, week) }
   lines += [""] + profit_table(week)
 
   // The table has no room for another column.
-  if week.tryout is some(held) {
-    lines.push("  The profit is after a preview fee of {dollars(preview_fee(held))}.")
+  if week.preview is some(played) {
+    lines.push("  The profit is after a preview fee of {dollars(preview_fee(played))}.")
   }
 
   lines
 }
 
 // Who came to a preview and what they thought, to go under the film's name.
-pub fn cards(tryout: Tryout) -> List<Text> {
+pub fn cards(played: PlayedPreview) -> List<Text> {
   counts =
-    Verdict.all.map(verdict => "{tryout.cards.count(card => card == verdict)} {verdict.name}")
-  ["      Previewed for {guests(tryout)}.", "      Cards: {counts.join(", ")}."]
+    Verdict.all.map(verdict => "{played.cards.count(card => card == verdict)} {verdict.name}")
+  ["      Previewed for {guests(played)}.", "      Cards: {counts.join(", ")}."]
 }
 
-fn guests(tryout: Tryout) -> Text {
-  "{tryout.guests().with_noun("guest", "guests")} from the {tryout.preview.invitation.crowd.name} crowd"
+fn guests(played: PlayedPreview) -> Text {
+  "{played.guests().with_noun("guest", "guests")} from the {played.arranged.invitation.crowd.name} crowd"
 }
 
 fn headcount(screening: Screening) -> Text {
@@ -97,9 +97,9 @@ pub fn ledger(cinema: Cinema) -> List<Text> {
   }
 
   for at, week in cinema.past_weeks {
-    held = week.tryout else continue
-    lines.push("  Preview of {held.preview.film.label()} in week {at + 1}")
-    lines.push("      {guests(held)}, fee {dollars(preview_fee(held))}")
+    played = week.preview else continue
+    lines.push("  Preview of {played.arranged.film.label()} in week {at + 1}")
+    lines.push("      {guests(played)}, fee {dollars(preview_fee(played))}")
   }
 
   if lines.size == 1 { lines.push("  Nothing has played.") }

@@ -57,8 +57,8 @@ test "the cards count the guests' own verdicts, and later viewers don't change t
   cinema.dedicate(cinema.book(id).id, :large)
   verdicts = cinema.runs[0].buzz.verdicts.values()
   _ = cinema.play_week()
-  expect cinema.tryout(id) is some(held)
-    and cards(held) == [
+  expect cinema.played_preview(id) is some(played)
+    and cards(played) == [
       "      Previewed for {verdicts.size} guests from the young crowd.",
       "      Cards: {verdicts.count(each => each is :loved)} loved, "
         + "{verdicts.count(each => each is :liked)} liked, "

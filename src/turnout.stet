@@ -1,7 +1,7 @@
 // Plays out a week in the town, a day at a time.
 import random { Rng }
 import ./outings
-import ./previews { Preview, Tryout, guest_seats, was_guest }
+import ./previews { PlayedPreview, Preview, guest_seats, was_guest }
 import ./runs { Run, are_distinct }
 import ./schedule { Schedule, Showing }
 import ./screenings { Screening, had_ticket, showings_of, tickets_held }
@@ -38,13 +38,13 @@ spec fn viewers_match_tickets(before: [Run], now: [Run], screenings: [Screening]
 }
 
 // The offers keep their terms and deadlines, and their only new viewers are the preview's guests.
-spec fn offers_match_guests(before: [Offer], now: [Offer], tryout: Tryout?) -> Bool {
+spec fn offers_match_guests(before: [Offer], now: [Offer], played: PlayedPreview?) -> Bool {
   now.size == before.size and every at in 0..now.size {
     now[at].film == before[at].film
       and now[at].first_week == before[at].first_week
       and every id: PersonId {
         now[at].buzz.verdicts.has(id)
-          == (before[at].buzz.verdicts.has(id) or was_guest(tryout, before[at].film.id, id))
+          == (before[at].buzz.verdicts.has(id) or was_guest(played, before[at].film.id, id))
       }
   }
 }
@@ -74,14 +74,14 @@ pub fn play_week(
   preview: Preview?,
   edit runs: [Run],
   edit offers: [Offer],
-) -> (List<Screening>, Tryout?) {
+) -> (List<Screening>, PlayedPreview?) {
   proved require are_distinct(runs) and offers.all_distinct(offer => offer.film.id)
 
   // Each of the schedule's showings is screened once, and nothing else is.
   claim is_permutation(showings_of(result.0), schedule.showings)
 
   // So is the preview.
-  claim result.1?.preview == preview
+  claim result.1?.arranged == preview
 
   // Nobody has two seats in a week, so nobody is in two places at once.
   claim every id: PersonId { tickets_held(result.0, id) + guest_seats(result.1, id) <= 1 }
@@ -92,25 +92,25 @@ pub fn play_week(
   claim all_belong(town, old runs, result.0)
 
   var week = List<Screening>(), been_out = Set<PersonId>(), queue = copy town.parties
-  var tryout: Tryout? = none
+  var played: PlayedPreview? = none
   for day_at, day in Day.all {
     invariant is_permutation(
       showings_of(week),
       schedule.showings.filter(each => Int(each.day) < day_at),
     )
     invariant every id: PersonId {
-      tickets_held(week, id) + guest_seats(tryout, id) == Int(been_out.has(id))
+      tickets_held(week, id) + guest_seats(played, id) == Int(been_out.has(id))
     }
 
     invariant are_same_bookings(old runs, runs) and viewers_match_tickets(old runs, runs, week)
     invariant all_belong(town, old runs, week) and every party in queue { town.parties.has(party) }
-    invariant offers_match_guests(old offers, offers, tryout)
-    invariant tryout?.preview
+    invariant offers_match_guests(old offers, offers, played)
+    invariant played?.arranged
       == if preview is some(due) and Int(due.invitation.day) < day_at { preview } else { none }
 
     // The guests were invited ahead, so they're seated before anyone makes plans for the day.
     if preview is some(due) and due.invitation.day == day {
-      tryout = hold_preview(edit rng, town, due, edit offers, edit been_out)
+      played = hold_preview(edit rng, town, due, edit offers, edit been_out)
     }
 
     var today = schedule.showings_on(day).map(showing => Screening.new(showing))
@@ -120,7 +120,7 @@ pub fn play_week(
     for party in queue {
       invariant showings_of(today) == schedule.showings_on(day)
       invariant every id: PersonId {
-        tickets_held(week, id) + tickets_held(today, id) + guest_seats(tryout, id)
+        tickets_held(week, id) + tickets_held(today, id) + guest_seats(played, id)
           == Int(been_out.has(id))
       }
 
@@ -138,7 +138,7 @@ pub fn play_week(
     week += today
   }
 
-  (week, tryout)
+  (week, played)
 }
 
 fn hold_preview(
@@ -147,13 +147,13 @@ fn hold_preview(
   preview: Preview,
   edit offers: [Offer],
   edit been_out: Set<PersonId>,
-) -> Tryout {
+) -> PlayedPreview {
   edit offer = offers.first_where(each => each.film == preview.film)
     else panic("only a film on offer is previewed")
   var run = offer.opening()
-  tryout = previews.hold(edit rng, town, preview, edit run, edit been_out)
+  played = previews.hold(edit rng, town, preview, edit run, edit been_out)
   offer.buzz = run.buzz
-  tryout
+  played
 }
 
 // Returns whether the party saw a film. If its first choice is full, it tries the others in turn.

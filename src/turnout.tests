@@ -93,9 +93,9 @@ fn previewed_on(day: Day) -> Previewed {
   schedule.dedicate(runs[0].film, :small)
   invitation = Invitation { screen: :large, day, start: 20 * hour, crowd: :young }
   preview = Preview { film: offers[1].film, invitation }
-  (week, some(tryout)) = play_week(edit rng, town, schedule, preview, edit runs, edit offers)
+  (week, some(held)) = play_week(edit rng, town, schedule, preview, edit runs, edit offers)
     else panic("the preview wasn't held")
-  Previewed { offers, week, guests: audience([tryout.screening]) }
+  Previewed { offers, week, guests: audience([held.screening]) }
 }
 
 test "a guest has no ticket in the same week, before the preview or after it" {
