@@ -1,26 +1,26 @@
 // Invents a town. It's made of circles, which are three households with similar tastes.
 import random { Rng }
 import ./films { Genre }
-import ./town { Crowd, Party, Person, PersonId, Taste, Town, Window }
+import ./town { LifeStage, Party, Person, PersonId, Taste, Town, Window }
 import ./times { Day, hour }
 
 const households_per_circle = 3
 
 // In Genre's order: action, comedy, drama, romance, horror, mystery, cartoon.
-table usual_tastes(crowd: Crowd) -> [Taste; 7] {
-  :children     => [26, 28, 0, 0, 0, 8, 44]
-  :teens        => [34, 28, 10, 22, 34, 16, 12]
-  :young_adults => [27, 27, 23, 27, 29, 22, 12]
-  :workers      => [23, 25, 27, 26, 14, 28, 16]
-  :retirees     => [8, 21, 34, 28, 2, 33, 6]
+table usual_tastes(stage: LifeStage) -> [Taste; 7] {
+  :child      => [26, 28, 0, 0, 0, 8, 44]
+  :adolescent => [34, 28, 10, 22, 34, 16, 12]
+  :twenties   => [27, 27, 23, 27, 29, 22, 12]
+  :midlife    => [23, 25, 27, 26, 14, 28, 16]
+  :senior     => [8, 21, 34, 28, 2, 33, 6]
 }
 
-table Circle | crowd: Crowd  | count: Int | has_children: Bool {
-  families   | :workers      | 70         | true
-  school     | :teens        | 60         | false
-  young      | :young_adults | 100        | false
-  working    | :workers      | 80         | false
-  retired    | :retirees     | 80         | false
+table Circle | stage: LifeStage | count: Int | has_children: Bool {
+  families   | :midlife         | 70         | true
+  school     | :adolescent      | 60         | false
+  young      | :twenties        | 100        | false
+  working    | :midlife         | 80         | false
+  retired    | :senior          | 80         | false
 }
 
 pub fn invent(edit rng: Rng) -> Town {
@@ -31,7 +31,7 @@ pub fn invent(edit rng: Rng) -> Town {
     add_friends(edit rng, edit town, first, 5)
   }
 
-  // A few friendships cross the town, so that word can get from one crowd to another.
+  // A few friendships cross the town, so that word can get from one kind of circle to another.
   add_friends(edit rng, edit town, 0, 2)
   town
 }
@@ -56,7 +56,7 @@ fn add_circle(edit rng: Rng, edit town: Town, circle: Circle) {
       // Teenagers pair off with someone from another house.
       family_name = if circle is :school { pick(edit rng, surnames) } else { surname }
       members.push(
-        add_person(edit town, invent_person(edit rng, circle.crowd, family_name, leanings))
+        add_person(edit town, invent_person(edit rng, circle.stage, family_name, leanings))
       )
     }
 
@@ -66,7 +66,7 @@ fn add_circle(edit rng: Rng, edit town: Town, circle: Circle) {
     for _ in 0..rng.between(1, 3) {
       invariant are_different_people(town, gang) and are_different_people(town, members)
 
-      members.push(add_person(edit town, invent_person(edit rng, :children, surname, leanings)))
+      members.push(add_person(edit town, invent_person(edit rng, :child, surname, leanings)))
     }
 
     town.parties.push(Party.new(:family, members))
@@ -92,22 +92,22 @@ fn add_friends(edit rng: Rng, edit town: Town, first: Int, count: Int) {
   }
 }
 
-fn invent_person(edit rng: Rng, crowd: Crowd, surname: Str, leanings: [Int]) -> Person {
-  var tastes = usual_tastes(crowd), windows: [Window?; 7] = [none; 7]
+fn invent_person(edit rng: Rng, stage: LifeStage, surname: Str, leanings: [Int]) -> Person {
+  var tastes = usual_tastes(stage), windows: [Window?; 7] = [none; 7]
   for at, leaning in leanings { tastes[at] += leaning + rng.between(-10, 10) }
 
   taken_day = rng.below(7)
   for day in Day.all {
-    if Int(day) != taken_day { windows[Int(day)] = invent_window(edit rng, crowd, day) }
+    if Int(day) != taken_day { windows[Int(day)] = invent_window(edit rng, stage, day) }
   }
 
-  age = rng.between(crowd.youngest, crowd.oldest)
-  Person { name: "{pick(edit rng, first_names)} {surname}", age, crowd, tastes, windows }
+  age = rng.between(stage.youngest, stage.oldest)
+  Person { name: "{pick(edit rng, first_names)} {surname}", age, stage, tastes, windows }
 }
 
-fn invent_window(edit rng: Rng, crowd: Crowd, day: Day) -> Window {
-  from = if day.is_weekend() { min(crowd.from, 13) } else { crowd.from }
-  until = if day is :friday | :saturday { crowd.until_on_nights_out } else { crowd.until }
+fn invent_window(edit rng: Rng, stage: LifeStage, day: Day) -> Window {
+  from = if day.is_weekend() { min(stage.from, 13) } else { stage.from }
+  until = if day is :friday | :saturday { stage.late_until } else { stage.until }
   Window { from: from * hour + rng.between(-60, 30), until: until * hour + rng.between(-15, 60) }
 }
 

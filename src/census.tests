@@ -19,7 +19,7 @@ test "everyone has friends besides themselves" {
 test "children only go out with their parents" {
   town = town_for(1)
   for party in town.parties {
-    has_child = party.members.any(id => town.people[id].crowd is :children)
+    has_child = party.members.any(id => town.people[id].stage is :child)
     expect has_child == (party.kind is :family)
     if has_child {
       expect party.members.count(id => town.people[id].age >= 30) == 2
@@ -32,17 +32,17 @@ test "on a Monday at 2pm, only retirees are free" {
   free = town.people.filter(
     person => person.window(:monday) is some(window) and window.from <= 14 * hour
   )
-  expect free.size > 300 and free.all(person => person.crowd is :retirees)
+  expect free.size > 300 and free.all(person => person.stage is :senior)
 }
 
-test "each crowd's tastes are listed in the order of the genres" {
+test "each life stage's tastes are listed in the order of the genres" {
   town = town_for(1)
-  for (crowd, favorite) in [
-    (Crowd.children, Genre.cartoon),
-    (:retirees, :drama),
-    (:young_adults, :horror),
+  for (stage, favorite) in [
+    (LifeStage.child, Genre.cartoon),
+    (:senior, :drama),
+    (:twenties, :horror),
   ] {
-    people = town.people.filter(person => person.crowd == crowd)
+    people = town.people.filter(person => person.stage == stage)
     expect Genre.all.max_by(genre => people.sum(person => person.taste(genre))) == favorite
   }
 }

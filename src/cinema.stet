@@ -4,7 +4,7 @@ import ./accounts { Accounts, Statement }
 import ./census
 import ./films { Film, FilmId }
 import ./money { Usd }
-import ./previews { Invitation, Invitees, PlayedPreview, Preview, guest_seats, was_guest }
+import ./previews { Crowd, Invitation, PlayedPreview, Preview, guest_seats, was_guest }
 import ./runs { Run, are_distinct }
 import ./schedule {
   Schedule, Screen, Selection, Showing, Slots, are_all_apart, are_apart, handed_over,
@@ -32,7 +32,7 @@ pub type Refusal =
   | booked_before_preview(Film)
   | already_previewed(Film)
   | offer_ends_this_week(Film)
-  | too_young(Film, Invitees)
+  | too_young(Film, Crowd)
 
 pub type Cinema {
   pub readonly town: Town,

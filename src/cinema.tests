@@ -100,7 +100,7 @@ test "the longest films can fill all 28 evenings" {
   expect cinema.past_weeks[0].screenings.size == 28
 }
 
-fn sunday_at(start: Showtime, screen: Screen = :small, crowd: Invitees = :young) -> Invitation {
+fn sunday_at(start: Showtime, screen: Screen = :small, crowd: Crowd = :young) -> Invitation {
   Invitation { screen, day: :sunday, start, crowd }
 }
 
@@ -132,7 +132,7 @@ test "a crowd is refused if any of it may be too young for the film" {
   // In town 7, these are rated for all ages, 13+ and 18+.
   (number, crowds_refused) = each((1, 0), (5, 1), (4, 2))
   var cinema = Cinema.new(7)
-  for at, crowd in Invitees.all {
+  for at, crowd in Crowd.all {
     if at < crowds_refused {
       expect cinema.invite(number, sunday_at(19 * hour, crowd: crowd)) fails :too_young(_, _)
     } else {

@@ -1,6 +1,6 @@
 // Turns a line that the player typed into a command.
 import ./films { FilmId }
-import ./previews { Invitation, Invitees }
+import ./previews { Crowd, Invitation }
 import ./schedule { Screen, Selection, Slots }
 import ./times { Day, Showtime }
 
@@ -93,7 +93,7 @@ fn parse_invitation(screen_name: Str, words: [Str], crowd_name: Str) -> Invitati
   screen = parse_screen(screen_name)
   ([day], [start]) = parse_days_and_times(words)
     else fail Mistake { advice: "A preview has one time and one day, as in 7pm sun." }
-  crowd = Invitees.from_name(crowd_name)
+  crowd = Crowd.from_name(crowd_name)
     else fail Mistake { advice: "The crowds are families, teens, young, workers and retirees." }
   Invitation { screen, day, start, crowd }
 }

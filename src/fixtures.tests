@@ -2,7 +2,7 @@
 import random { Rng }
 import ./contracts { Contract }
 import ./films { Film, FilmId, Genre }
-import ./previews { Invitation, Invitees, Preview }
+import ./previews { Crowd, Invitation, Preview }
 import ./runs { Run }
 import ./schedule { Schedule, Showing }
 import ./screenings { Screening }
@@ -16,7 +16,7 @@ pub fn easygoing(taste: Taste) -> Person {
   Person {
     name: "Pat",
     age: 40,
-    crowd: :workers,
+    stage: :midlife,
     tastes: [taste; 7],
     windows: [Window { from: 12 * hour, until: 24 * hour }; 7],
   }
@@ -62,7 +62,7 @@ pub fn friday_showing(number: Int, start: Showtime) -> Showing {
   Showing { film: FilmId(number), runtime: 100, screen: :small, day: :friday, start }
 }
 
-pub fn friday_preview(film: Film, crowd: Invitees) -> Preview {
+pub fn friday_preview(film: Film, crowd: Crowd) -> Preview {
   Preview { film, invitation: Invitation { screen: :small, day: :friday, start: 19 * hour, crowd } }
 }
 

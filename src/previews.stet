@@ -11,23 +11,23 @@ import ./outings
 
 // The crowds that can be invited. A party is in the last one whose age all its members have
 // reached.
-pub table Invitees | youngest: Int {
-  families         | 0
-  teens            | 13
-  young            | 18
-  workers          | 30
-  retirees         | 60
+pub table Crowd | youngest: Int {
+  families      | 0
+  teens         | 13
+  young         | 18
+  workers       | 30
+  retirees      | 60
 }
 
-fn crowd_of(town: Town, party: Party) -> Invitees {
+fn crowd_of(town: Town, party: Party) -> Crowd {
   claim is_in_crowd(town, party, result)
 
   age = party.members.map(id => town.people[id].age).min() else panic("a party has members")
-  Invitees.all.last_where(crowd => crowd.youngest <= age) else panic("no age is negative")
+  Crowd.all.last_where(crowd => crowd.youngest <= age) else panic("no age is negative")
 }
 
 // This has its own ages, so that a slip in the table can't change both.
-spec fn is_in_crowd(town: Town, party: Party, crowd: Invitees) -> Bool {
+spec fn is_in_crowd(town: Town, party: Party, crowd: Crowd) -> Bool {
   match crowd {
     :families => has_under(town, party, 13)
     :teens => has_under(town, party, 18) and not has_under(town, party, 13)
@@ -43,7 +43,7 @@ spec fn has_under(town: Town, party: Party, age: Int) -> Bool {
   }
 }
 
-pub data Invitation { screen: Screen, day: Day, start: Showtime, crowd: Invitees }
+pub data Invitation { screen: Screen, day: Day, start: Showtime, crowd: Crowd }
 
 // A preview that's arranged for the coming week.
 pub data Preview { film: Film, invitation: Invitation }

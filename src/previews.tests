@@ -9,7 +9,7 @@ fn play(town: Town, preview: Preview, seed: Int = 1) -> PlayedPreview {
 }
 
 // Whether someone comes with a worker who's only just willing.
-fn comes(person: Person, crowd: Invitees = :workers, film: Film = plain_run(1).film) -> Bool {
+fn comes(person: Person, crowd: Crowd = :workers, film: Film = plain_run(1).film) -> Bool {
   play(town_of([easygoing(30), person]), friday_preview(film, crowd)).guests() == 2
 }
 
@@ -27,18 +27,18 @@ fn town_in_parties(sizes: [Size]) -> Town {
 
 test "a party's youngest member decides its crowd, and only that crowd comes" {
   (age, crowd) = each(
-    (6, Invitees.families),
-    (12, Invitees.families),
-    (13, Invitees.teens),
-    (17, Invitees.teens),
-    (18, Invitees.young),
-    (29, Invitees.young),
-    (30, Invitees.workers),
-    (59, Invitees.workers),
-    (60, Invitees.retirees),
+    (6, Crowd.families),
+    (12, Crowd.families),
+    (13, Crowd.teens),
+    (17, Crowd.teens),
+    (18, Crowd.young),
+    (29, Crowd.young),
+    (30, Crowd.workers),
+    (59, Crowd.workers),
+    (60, Crowd.retirees),
   )
   town = town_of([80, age, 70].map(years => Person { ..easygoing(30), age: years }))
-  for invited in Invitees.all {
+  for invited in Crowd.all {
     guests = play(town, friday_preview(plain_run(1).film, invited)).guests()
     expect guests == if invited == crowd { 3 } else { 0 }
   }

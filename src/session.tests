@@ -244,7 +244,7 @@ test "a film whose only showing is set aside stays booked, and plays after a swa
 
 test "the help and the rules explain previews, and name every crowd" {
   page = in_town_7([each("help", "rules")])
-  expect page.contains("preview") and previews.Invitees.all.all(crowd => page.contains(crowd.name))
+  expect page.contains("preview") and previews.Crowd.all.all(crowd => page.contains(crowd.name))
 }
 
 // A film's week of its run and its distributor's cut, from the report that ends these lines.

@@ -4,14 +4,15 @@ import ./times { Day }
 
 pub type PersonId = index of Town.people
 
-// On a weekday, a crowd is free between these hours, give or take. Friday and Saturday nights run
-// later, and everyone's weekend begins by early afternoon.
-pub table Crowd | youngest: Int | oldest: Int | from: Int | until: Int | until_on_nights_out: Int {
-  children      | 6             | 12          | 16        | 20         | 21
-  teens         | 14            | 17          | 16        | 22         | 24
-  young_adults  | 19            | 29          | 19        | 25         | 26
-  workers       | 30            | 59          | 18        | 23         | 24
-  retirees      | 62            | 85          | 12        | 21         | 21
+// A person's stage of life sets their age and their hours. On a weekday they're free between these
+// hours, give or take. Friday and Saturday nights run to `late_until`, and everyone's weekend
+// begins by early afternoon.
+pub table LifeStage | youngest: Int | oldest: Int | from: Int | until: Int | late_until: Int {
+  child             | 6             | 12          | 16        | 20         | 21
+  adolescent        | 14            | 17          | 16        | 22         | 24
+  twenties          | 19            | 29          | 19        | 25         | 26
+  midlife           | 30            | 59          | 18        | 23         | 24
+  senior            | 62            | 85          | 12        | 21         | 21
 }
 
 // The part of a day when someone can be at the cinema.
@@ -23,7 +24,7 @@ pub type Taste = Int where -100 <= it <= 100
 pub data Person {
   name: Text,
   age: Int,
-  crowd: Crowd,
+  stage: LifeStage,
   tastes: [Taste; 7],     // by Genre
   windows: [Window?; 7],  // by Day, with none for a day that's taken
   // The people that they tell about films.
