@@ -36,7 +36,7 @@ fn settle(run: Run, week: [Screening]) -> Statement {
   claim result.takings.units
     == 100 * week
       .filter(each => each.showing.film == run.film.id)
-      .sum(each => each.tickets * ticket_price(each.showing))
+      .sum(each => each.headcount * ticket_price(each.showing))
 
   // The distributor gets its percentage for this week of the run, and the house gets the rest.
   claim result.split.distributor.units * 100
@@ -46,11 +46,11 @@ fn settle(run: Run, week: [Screening]) -> Statement {
   claim result.is_exact(week)
 
   own = week.filter(each => each.showing.film == run.film.id)
-  dollars = own.sum(each => each.tickets * ticket_price(each.showing))
+  dollars = own.sum(each => each.headcount * ticket_price(each.showing))
   Statement {
     film: run.film,
     week: run.weeks_played + 1,
-    tickets: own.sum(each => each.tickets),
+    tickets: own.sum(each => each.headcount),
     takings: Usd.units(100 * dollars),
     split: run.film.contract.split(run.weeks_played + 1, dollars),
   }
@@ -60,10 +60,10 @@ fn settle(run: Run, week: [Screening]) -> Statement {
 // cut for itself, so that a slip in the code can't change both.
 spec fn Statement.is_exact(self, week: [Screening]) -> Bool {
   own = week.filter(each => each.showing.film == @film.id)
-  dollars = own.sum(each => each.tickets * if each.showing.start < 17 * 60 { 6 } else { 9 })
+  dollars = own.sum(each => each.headcount * if each.showing.start < 17 * 60 { 6 } else { 9 })
   terms = @film.contract
   cut = max(terms.opening_cut - terms.weekly_drop * (@week - 1), terms.final_cut)
-  @tickets == own.sum(each => each.tickets)
+  @tickets == own.sum(each => each.headcount)
     and @takings.units == dollars * 100
     and @split.distributor.units == dollars * cut
     and @split.house.units == dollars * (100 - cut)

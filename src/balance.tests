@@ -18,7 +18,7 @@ fn weekly_tickets(seed: Int, publicity: Int, appeal: Int) -> List<Int> {
   town = census.invent(edit rng)
   schedule.dedicate(runs[0].film, :large)
   for _ in 0..6 {
-    sold.push(regular_week(edit rng, town, schedule, edit runs).sum(each => each.tickets))
+    sold.push(regular_week(edit rng, town, schedule, edit runs).sum(each => each.headcount))
     runs[0].weeks_played += 1
   }
 

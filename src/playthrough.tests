@@ -117,7 +117,7 @@ test "whatever the player does, the contracts can be honored, and are" (
   }
 
   for at, week in cinema.past_weeks {
-    expect week.tickets() == week.screenings.sum(screening => screening.tickets)
+    expect week.tickets() == week.screenings.sum(screening => screening.headcount)
     expect_sound_preview(cinema, at)
     for statement in week.statements {
       film = statement.film

@@ -66,9 +66,9 @@ pub type PlayedPreview {
   claim @screening.showing == @arranged.showing()
 
   // Every guest fills in one comment card.
-  claim @cards.size == @screening.tickets
+  claim @cards.size == @screening.headcount
 
-pub fn PlayedPreview.guests(self) -> Size { @screening.tickets }
+pub fn PlayedPreview.guests(self) -> Size { @screening.headcount }
 
 pub spec fn guest_seats(preview: PlayedPreview?, id: PersonId) -> Int {
   if preview is some(played) { played.screening.audience().count_of(id) } else { 0 }
@@ -97,7 +97,7 @@ fn accepts_invitation(town: Town, party: Party, preview: Preview, run: Run) -> B
 // One of the party has been out, perhaps to this screening, or it has too few seats left for them.
 spec fn is_dealt_with(party: Party, screening: Screening, been_out: Set<PersonId>) -> Bool {
   (any id in party.members { been_out.has(id) })
-    or screening.tickets + party.members.size > screening.showing.screen.seats
+    or screening.headcount + party.members.size > screening.showing.screen.seats
 }
 
 // Seats the guests, and adds them to `been_out`. `run` is the film as it would open.
@@ -162,7 +162,7 @@ fn seat_in_turn(
 ) -> Screening {
   proved require every party in queue { outings.suits(town, party, run, showing) }
 
-  claim result.showing == showing and result.audience().size == result.tickets
+  claim result.showing == showing and result.audience().size == result.headcount
   claim every party in result.parties { queue.has(party) }
   claim every party in queue { is_dealt_with(party, result, been_out) }
   claim every id: PersonId {
@@ -176,7 +176,7 @@ fn seat_in_turn(
 
   var screening = Screening.new(showing)
   for at, party in queue {
-    invariant screening.showing == showing and screening.audience().size == screening.tickets
+    invariant screening.showing == showing and screening.audience().size == screening.headcount
     invariant every earlier in queue[..at] { is_dealt_with(earlier, screening, been_out) }
 
     invariant every id: PersonId {

@@ -10,7 +10,7 @@ import ./screenings { Screening }
 // `week` is the one that was just played.
 pub fn figures(cinema: Cinema, week: Accounts) -> List<Text> {
   var lines: List<Text> = ["WEEK {cinema.past_weeks.size} AT THE BOX OFFICE"]
-  var cells = week.screenings.map(each => (each.showing, headcount(each)))
+  var cells = week.screenings.map(each => (each.showing, grid_cell(each)))
   if week.preview is some(played) { cells.push((played.screening.showing, "P")) }
   lines += layout.week_grid(cells)
   if week.screenings.any(each => each.turned_away > 0) { lines.push("  * people were turned away") }
@@ -41,8 +41,8 @@ fn guests(played: PlayedPreview) -> Text {
   "{played.guests().with_noun("guest", "guests")} from the {played.arranged.invitation.crowd.name} crowd"
 }
 
-fn headcount(screening: Screening) -> Text {
-  if screening.turned_away > 0 { "*{screening.tickets}" } else { "{screening.tickets}" }
+fn grid_cell(screening: Screening) -> Text {
+  if screening.turned_away > 0 { "*{screening.headcount}" } else { "{screening.headcount}" }
 }
 
 fn film_table(cinema: Cinema, week: Accounts) -> List<Text> {

@@ -38,9 +38,9 @@ test "a star marks a showing that turned people away" {
   town = town_of([easygoing(60), easygoing(60)])
   var screening = Screening.new(friday_showing(1, 19 * 60)), run = plain_run(1), rng = random.new(1)
   screening.admit(edit rng, town, town.parties[0], edit run)
-  expect headcount(screening) == "2"
+  expect grid_cell(screening) == "2"
   screening.turn_away(town.parties[0])
-  expect headcount(screening) == "*2"
+  expect grid_cell(screening) == "*2"
 }
 
 test "the cards count the guests' own verdicts, and later viewers don't change them" {

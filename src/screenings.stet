@@ -10,13 +10,14 @@ import ./town { Party, Person, PersonId, Town }
 pub type Screening {
   pub readonly showing: Showing,
   pub readonly parties: List<Party> = [],
-  pub readonly tickets: Size = 0,
+  // The people who have seats. They hold tickets, unless they're guests at a preview.
+  pub readonly headcount: Size = 0,
   // The people who wanted this showing most, and went home because it was full.
   pub readonly turned_away: Size = 0,
   pub readonly compromises: List<Compromise> = [],
 }
-  claim @tickets == @parties.sum(party => party.members.size)
-  claim @tickets <= @showing.screen.seats
+  claim @headcount == @parties.sum(party => party.members.size)
+  claim @headcount <= @showing.screen.seats
 
   // The two people in a compromise came together.
   claim every made in @compromises {
@@ -27,7 +28,7 @@ pub spec fn showings_of(screenings: [Screening]) -> [Showing] {
   screenings.map(each => each.showing)
 }
 
-// Everyone who had a seat, once for each ticket.
+// Everyone who had a seat, once for each seat.
 pub spec fn Screening.audience(self) -> [PersonId] { @parties.flat_map(party => party.members) }
 
 pub spec fn tickets_held(screenings: [Screening], id: PersonId) -> Int {
@@ -43,7 +44,7 @@ pub spec fn had_ticket(screenings: [Screening], film: FilmId, id: PersonId) -> B
 pub fn Screening.new(showing: Showing) -> Screening { Screening { showing } }
 
 pub fn Screening.has_room(self, party: Party) -> Bool {
-  party.members.size <= @showing.screen.seats - @tickets
+  party.members.size <= @showing.screen.seats - @headcount
 }
 
 pub fn Screening.has_viewer(self, film: FilmId, id: PersonId) -> Bool {
@@ -104,7 +105,7 @@ pub fn Screening.seat(edit self, edit rng: Rng, town: Town, party: Party, edit r
   }
 
   @parties.push(party)
-  @tickets += party.members.size
+  @headcount += party.members.size
   for id in party.members {
     run.buzz.watch(id, judge(edit rng, town.people[id], run.film))
   }

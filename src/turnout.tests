@@ -63,7 +63,7 @@ test "everyone in the audience is old enough, and free for the whole showing" {
 test "a hit fills the small screen, and only a full house turns people away" {
   week = played(4, [advertised(1, 0), advertised(2, 70)]).week
   crowded = week.filter(screening => screening.turned_away > 0)
-  expect crowded.size > 3 and crowded.all(screening => 36 <= screening.tickets <= 40)
+  expect crowded.size > 3 and crowded.all(screening => 36 <= screening.headcount <= 40)
 }
 
 test "a party gets its best choice that has room, or is turned away from its favorite" {
@@ -77,7 +77,7 @@ test "a party gets its best choice that has room, or is turned away from its fav
   for at, sold in [[0, 40, 0], [0, 40, 40], [40, 40, 40], [40, 40, 40]] {
     party = Party.new(:friends, List.filled_by(40, seat => id_in(town, 40 * at + seat)))
     expect go_out(edit rng, town, party, edit today, edit runs) == (at < 3)
-    for screening_at, screening in today { expect screening.tickets == sold[screening_at] }
+    for screening_at, screening in today { expect screening.headcount == sold[screening_at] }
   }
 
   expect today.map(screening => screening.turned_away) == [0, 40, 0]
