@@ -1,5 +1,5 @@
 import random
-import ./fixtures { easygoing, friday_preview, friday_showing, plain_run, town_of }
+import ./fixtures { easygoing, friday_preview, friday_showing, offer_of, plain_run, town_of }
 import ./times { Showtime }
 import ./town { PersonId }
 
@@ -35,9 +35,9 @@ test "a preview costs its fee and wages, even if nobody comes, and its guests on
   // A party of 41 doesn't fit.
   (invited, fee, snacks) = each((7, 171, 7), (40, 270, 40), (41, 150, 0))
   town = town_of(List.filled(invited, easygoing(60)))
-  var rng = random.new(1), run = plain_run(2), been_out = Set<PersonId>()
+  var rng = random.new(1), offer = offer_of(plain_run(2).film), been_out = Set<PersonId>()
   played =
-    previews.hold(edit rng, town, friday_preview(run.film, :workers), edit run, edit been_out)
+    previews.hold(edit rng, town, friday_preview(offer.film, :workers), edit offer, edit been_out)
   screenings: List<Screening> = [screening_for(1, 19 * hour, 10)]
   (plain, week) =
     (Accounts.new([plain_run(1)], screenings), Accounts.new([plain_run(1)], screenings, played))

@@ -58,6 +58,8 @@ pub fn plain_run(number: Int, genre: Genre = :drama) -> Run {
   Run { film }
 }
 
+pub fn offer_of(film: Film) -> Offer { Offer { film, first_week: 1 } }
+
 pub fn friday_showing(number: Int, start: Showtime) -> Showing {
   Showing { film: FilmId(number), runtime: 100, screen: :small, day: :friday, start }
 }

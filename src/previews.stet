@@ -5,6 +5,7 @@ import ./films { Film, FilmId }
 import ./runs { Run }
 import ./schedule { Screen, Showing }
 import ./screenings { Screening }
+import ./slate { Offer }
 import ./times { Day, Showtime }
 import ./town { Party, PersonId, Town }
 import ./outings
@@ -100,26 +101,27 @@ spec fn is_dealt_with(party: Party, screening: Screening, been_out: Set<PersonId
     or screening.headcount + party.members.size > screening.showing.screen.seats
 }
 
-// Seats the guests, and adds them to `been_out`. `run` is the film as it would open.
+// Seats the guests, and adds them to `been_out`. Their talk stays with the offer.
 pub fn hold(
   edit rng: Rng,
   town: Town,
   preview: Preview,
-  edit run: Run,
+  edit offer: Offer,
   edit been_out: Set<PersonId>,
 ) -> PlayedPreview {
-  proved require run.film == preview.film
+  proved require offer.film == preview.film
 
   claim result.arranged == preview
 
   // Guests come as whole parties, and only to what they can all make and will accept.
+  spec opening = (old offer).opening()
   claim every party in result.screening.parties {
-    town.parties.has(party) and would_come(town, party, preview, old run)
+    town.parties.has(party) and would_come(town, party, preview, opening)
   }
 
   // Such a party is only left out if one of them has been out this week, or if it doesn't fit.
   claim every party in town.parties {
-    if would_come(town, party, preview, old run) {
+    if would_come(town, party, preview, opening) {
       is_dealt_with(party, result.screening, been_out)
     }
   }
@@ -131,13 +133,17 @@ pub fn hold(
 
   // Just the guests become viewers, and each one's card is their verdict.
   claim every id: PersonId {
-    run.buzz.verdicts.has(id) == ((old run).buzz.verdicts.has(id) or guest_seats(result, id) > 0)
+    offer.buzz.verdicts.has(id)
+      == ((old offer).buzz.verdicts.has(id) or guest_seats(result, id) > 0)
   }
 
   claim every at, id in result.screening.audience() {
-    result.cards.get(at) == run.buzz.verdicts.get(id)
+    result.cards.get(at) == offer.buzz.verdicts.get(id)
   }
 
+  // Guests weigh up the film as they would in its opening week, by the same rules as anyone who
+  // pays, and those rules take a Run. The film isn't booked, so only the talk is kept afterward.
+  var run = offer.opening()
   var queue = town.parties.filter(party => accepts_invitation(town, party, preview, run))
   rng.shuffle(edit queue)
 
@@ -148,6 +154,7 @@ pub fn hold(
   screening = seat_in_turn(edit rng, town, preview.showing(), queue, edit run, edit been_out)
   guests = screening.parties.flat_map(party => party.members)
   cards = guests.map(id => run.buzz.verdicts.get(id) else panic("every guest gets a verdict"))
+  offer.buzz = run.buzz
   PlayedPreview { arranged: preview, screening, cards }
 }
 

@@ -1,11 +1,11 @@
 import ./films { Rating }
-import ./fixtures { easygoing, friday_preview, id_in, plain_run, town_of }
+import ./fixtures { easygoing, friday_preview, id_in, offer_of, plain_run, town_of }
 import ./times { hour }
 import ./town { Person, Window }
 
 fn play(town: Town, preview: Preview, seed: Int = 1) -> PlayedPreview {
-  var rng = random.new(seed), run = Run { film: preview.film }, been_out = Set<PersonId>()
-  hold(edit rng, town, preview, edit run, edit been_out)
+  var rng = random.new(seed), offer = offer_of(preview.film), been_out = Set<PersonId>()
+  hold(edit rng, town, preview, edit offer, edit been_out)
 }
 
 // Whether someone comes with a worker who's only just willing.
@@ -63,14 +63,14 @@ test "guests all have to be free from the start to the end" {
 }
 
 test "a party stays home if one of them has been out, even to this preview" {
-  var town = town_in_parties([2, 2, 2]), rng = random.new(each(0..5)), run = plain_run(1)
+  var town = town_in_parties([2, 2, 2]), rng = random.new(each(0..5))
   town.parties.push(Party.new(:couple, [id_in(town, 2), id_in(town, 4)]))
-  var been_out = Set.of([id_in(town, 0)])
-  played = hold(edit rng, town, friday_preview(run.film, :workers), edit run, edit been_out)
+  var offer = offer_of(plain_run(1).film), been_out = Set.of([id_in(town, 0)])
+  played = hold(edit rng, town, friday_preview(offer.film, :workers), edit offer, edit been_out)
   guests = played.screening.parties.flat_map(party => party.members)
   expect guests.map(id => Int(id)).sorted() is [2, 4] | [2, 3, 4, 5]
   expect been_out == Set.of(guests + [id_in(town, 0)])
-  expect run.buzz.verdicts.keys() == guests and run.buzz.verdicts.values() == played.cards
+  expect offer.buzz.verdicts.keys() == guests and offer.buzz.verdicts.values() == played.cards
 }
 
 test "parties are seated whole, in random order, until no more fit" {

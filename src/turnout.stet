@@ -110,7 +110,9 @@ pub fn play_week(
 
     // The guests were invited ahead, so they're seated before anyone makes plans for the day.
     if preview is some(due) and due.invitation.day == day {
-      played = hold_preview(edit rng, town, due, edit offers, edit been_out)
+      edit offer = offers.first_where(each => each.film == due.film)
+        else panic("only a film on offer is previewed")
+      played = previews.hold(edit rng, town, due, edit offer, edit been_out)
     }
 
     var today = schedule.showings_on(day).map(showing => Screening.new(showing))
@@ -139,21 +141,6 @@ pub fn play_week(
   }
 
   (week, played)
-}
-
-fn hold_preview(
-  edit rng: Rng,
-  town: Town,
-  preview: Preview,
-  edit offers: [Offer],
-  edit been_out: Set<PersonId>,
-) -> PlayedPreview {
-  edit offer = offers.first_where(each => each.film == preview.film)
-    else panic("only a film on offer is previewed")
-  var run = offer.opening()
-  played = previews.hold(edit rng, town, preview, edit run, edit been_out)
-  offer.buzz = run.buzz
-  played
 }
 
 // Returns whether the party saw a film. If its first choice is full, it tries the others in turn.

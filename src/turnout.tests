@@ -1,6 +1,6 @@
 import ./census
 import ./films { Genre }
-import ./fixtures { easygoing, friday_showing, id_in, plain_run, regular_week, town_of }
+import ./fixtures { easygoing, friday_showing, id_in, offer_of, plain_run, regular_week, town_of }
 import ./previews { Invitation }
 import ./schedule { Screen, Slots }
 import ./times { Showtime }
@@ -88,7 +88,7 @@ data Previewed { offers: List<Offer>, week: List<Screening>, guests: List<Person
 // Plays film 1 daily, with films 2 and 3 on offer, and previews film 3 for the young.
 fn previewed_on(day: Day) -> Previewed {
   var rng = random.new(1), schedule = Schedule.new(), runs: List<Run> = [advertised(1, 60)]
-  var offers = [2, 3].map(number => Offer { film: advertised(number, 20).film, first_week: 1 })
+  var offers = [2, 3].map(number => offer_of(advertised(number, 20).film))
   town = census.invent(edit rng)
   schedule.dedicate(runs[0].film, :small)
   invitation = Invitation { screen: :large, day, start: 20 * hour, crowd: :young }
