@@ -24,12 +24,22 @@ pub fn easygoing(taste: Taste) -> Person {
 
 pub fn id_in(town: Town, at: Int) -> PersonId { PersonId.at(town.people, at) }
 
-// A town whose people all go out as one party.
-pub fn town_of(people: [Person]) -> Town {
-  var town = Town { people: copy people }
-  town.parties.push(Party.new(:friends, List.filled_by(people.size, at => id_in(town, at))))
+// A town in which each of these lists of people goes out as a party.
+pub fn town_of_parties(parties: [List<Person>]) -> Town {
+  var town = Town {}
+  for people in parties {
+    first = town.people.size
+    town.people.extend(people)
+    town.parties.push(
+      Party.new(:friends, List.filled_by(people.size, at => id_in(town, first + at)))
+    )
+  }
+
   town
 }
+
+// A town whose people all go out as one party.
+pub fn town_of(people: [Person]) -> Town { town_of_parties([copy people]) }
 
 // A film of 100 minutes, for all ages and with no publicity.
 pub fn plain_run(number: Int, genre: Genre = :drama) -> Run {

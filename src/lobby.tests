@@ -1,7 +1,9 @@
 import ./census
 import ./cinema { Cinema }
 import ./films { FilmId, Genre, Rating }
-import ./fixtures { easygoing, friday_showing, id_in, plain_run, regular_week, town_of }
+import ./fixtures {
+  easygoing, friday_showing, id_in, plain_run, regular_week, town_of, town_of_parties,
+}
 import ./gossip
 import ./schedule { Schedule, Screen, Slots }
 import ./town { Person, Taste, Window }
@@ -212,15 +214,10 @@ test "the usher doesn't just ask the first to arrive" {
 
 // In each couple, one partner is only free in this window on this day.
 fn town_of_busy_couples(couples: Size, window: Window, day: Day = :tuesday) -> Town {
-  var town = Town {}, busy = easygoing(60)
+  var busy = easygoing(60)
   busy.windows = [none; 7]
   busy.windows[Int(day)] = window
-  for at in 0..couples {
-    town.people += [easygoing(60), busy]
-    town.parties.push(couple_at(town, 2 * at))
-  }
-
-  town
+  town_of_parties(List.filled_by(couples, _ => [easygoing(60), busy]))
 }
 
 // Returns those couples' request, after a week with these showings of a 100-minute film.
@@ -277,12 +274,8 @@ fn with_tastes(drama: Taste, horror: Taste) -> Person {
 // Whether the drama's audience talks of a compromise, after its opening week beside a horror film
 // in a town of twenty such couples. Nobody there has friends, so only tastes and ads count.
 fn is_compromise_heard(couple: [Person], drama_ads: Int, horror_ads: Int) -> Bool {
-  var town = Town {}, rng = random.new(1), schedule = Schedule.new()
-  for at in 0..20 {
-    town.people.extend(couple)
-    town.parties.push(couple_at(town, 2 * at))
-  }
-
+  town = town_of_parties(List.filled(20, copy couple))
+  var rng = random.new(1), schedule = Schedule.new()
   var runs: List<Run> = [plain_run(1, :drama), plain_run(2, :horror)]
   for at, ads in [drama_ads, horror_ads] {
     runs[at].film.publicity = ads

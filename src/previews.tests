@@ -1,5 +1,7 @@
 import ./films { Rating }
-import ./fixtures { easygoing, friday_preview, id_in, offer_of, plain_run, town_of }
+import ./fixtures {
+  easygoing, friday_preview, id_in, offer_of, plain_run, town_of, town_of_parties,
+}
 import ./times { hour }
 import ./town { Person, Window }
 
@@ -13,17 +15,8 @@ fn comes(person: Person, crowd: Crowd = :workers, film: Film = plain_run(1).film
   play(town_of([easygoing(30), person]), friday_preview(film, crowd)).guests() == 2
 }
 
-// A town of willing workers, in parties of these sizes.
-fn town_in_parties(sizes: [Size]) -> Town {
-  var town = Town {}
-  for size in sizes {
-    first = town.people.size
-    town.people.grow_by(size, easygoing(30))
-    town.parties.push(Party.new(:friends, List.filled_by(size, at => id_in(town, first + at))))
-  }
-
-  town
-}
+// A party of this many workers, who are only just willing.
+fn workers(size: Size) -> List<Person> { List.filled(size, easygoing(30)) }
 
 test "a party's youngest member decides its crowd, and only that crowd comes" {
   (age, crowd) = each(
@@ -63,7 +56,7 @@ test "guests all have to be free from the start to the end" {
 }
 
 test "a party stays home if one of them has been out, even to this preview" {
-  var town = town_in_parties([2, 2, 2]), rng = random.new(each(0..5))
+  var town = town_of_parties(List.filled(3, workers(2))), rng = random.new(each(0..5))
   town.parties.push(Party.new(:couple, [id_in(town, 2), id_in(town, 4)]))
   var offer = offer_of(plain_run(1).film), been_out = Set.of([id_in(town, 0)])
   played = hold(edit rng, town, friday_preview(offer.film, :workers), edit offer, edit been_out)
@@ -74,7 +67,7 @@ test "a party stays home if one of them has been out, even to this preview" {
 }
 
 test "parties are seated whole, in random order, until no more fit" {
-  town = town_in_parties([30, 25, 4])
+  town = town_of_parties([workers(30), workers(25), workers(4)])
   preview = friday_preview(plain_run(1).film, :workers)
   expect Set.of(List.filled_by(30, seed => Int(play(town, preview, seed).guests())))
     == Set.of([34, 29])
