@@ -2,6 +2,7 @@
 import random { Rng }
 import ./accounts { Accounts }
 import ./buzz { Verdict }
+import ./callers { Request }
 import ./films { Genre }
 import ./layout
 import ./lobby { Remark }
@@ -55,7 +56,7 @@ fn wording(edit rng: Rng, town: Town, genre: Genre, remark: Remark) -> Text {
         "I wanted to see {wanted.title}, but {companion.first_name()} {reason}.",
       )
     }
-    :request(caller, wish, day) => {
+    :request(Request { caller, wish, day }) => {
       time = clock(wish.start).trim_suffix(":00pm")
       "Several calls like this one, from "
         + quote(town.people[caller], "We could come if you had a {day.title} show at {time}.")

@@ -26,16 +26,17 @@ test "each count and name goes in its own place" {
     == `Ada Dahl, 40: "Lou Rao wouldn't stop talking about it, so here we are."`
   expect wording(edit rng, town, :comedy, :warned_off(ada, lou))
     == `Ada Dahl, 40: "Lou Rao saw it, and told me to save my money."`
-  expect wording(edit rng, town, :comedy, :request(lou, :after_school, :monday))
+  request = Request { caller: lou, wish: :after_school, day: :monday }
+  expect wording(edit rng, town, :comedy, :request(request))
     == `Several calls like this one, from Lou Rao, 31: "We could come if you had a Monday show at 5."`
 }
 
 test "a request's words give its day and its time" {
   for day in Day.all { expect day.title.lower_ascii() == day.name }
-  (wish, day) = (each(lobby.Wish.all), each(Day.all))
+  (wish, day) = (each(callers.Wish.all), each(Day.all))
   town = town_of([easygoing(0), easygoing(0)])
   var rng = random.new(1)
-  expect wording(edit rng, town, :comedy, :request(id_in(town, 0), wish, day))
+  expect wording(edit rng, town, :comedy, :request(Request { caller: id_in(town, 0), wish, day }))
     .contains("a {day.title} show at {wish.start / 60 - 12}.")
 }
 

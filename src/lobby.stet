@@ -3,27 +3,14 @@
 import random { Rng }
 import ./accounts { Accounts }
 import ./buzz { Verdict }
+import ./callers { Request }
 import ./films { Film }
 import ./outings { Compromise }
 import ./previews { was_guest }
 import ./runs { Run }
 import ./schedule { Showing }
 import ./screenings { Screening, had_ticket }
-import ./times { Day, Showtime, hour }
-import ./town { Party, PersonId, Town }
-
-// The kinds of showing that people ask for.
-pub table Wish    | start: Showtime | on_weekend: Bool {
-  weekday_matinee | 14 * hour       | false
-  weekend_matinee | 14 * hour       | true
-  after_school    | 17 * hour       | false
-  weekday_evening | 19 * hour       | false
-  weekend_evening | 19 * hour       | true
-  weekday_late    | 20 * hour       | false
-  weekend_late    | 20 * hour       | true
-}
-
-fn Wish.days(self) -> List<Day> { Day.all.filter(day => day.is_weekend() == @on_weekend) }
+import ./town { PersonId, Town }
 
 pub type Remark =
   | exit_poll(asked: Int, pleased: Int, heard_praise: Int)
@@ -31,12 +18,9 @@ pub type Remark =
   | recommended(viewer: PersonId, source: PersonId)
   | warned_off(listener: PersonId, source: PersonId)
   | compromise(Compromise)
-  | request(caller: PersonId, Wish, Day)
+  | request(Request)
 
 const poll_size = 12
-
-// A wish gets a mention when this many parties share it.
-const parties_for_a_request = 25
 
 spec fn was_told(run: Run, listener: PersonId, source: PersonId, verdict: Verdict) -> Bool {
   run.buzz.verdicts.get(source) == verdict
@@ -61,19 +45,6 @@ spec fn was_made(week: [Screening], film: Film, made: Compromise) -> Bool {
   }
 }
 
-// The caller's party wants the film, and could sit through the showing that they ask for.
-spec fn would_come(town: Town, run: Run, caller: PersonId, wish: Wish, day: Day) -> Bool {
-  any party in town.parties {
-    party.members.has(caller)
-      and outings.wants(town, party, run)
-      and outings.are_free(town, party, day, wish.start, run.film.runtime)
-  }
-}
-
-spec fn is_granted_by(showing: Showing, film: Film, wish: Wish, day: Day) -> Bool {
-  showing.is_of(film) and showing.day == day and showing.start == wish.start
-}
-
 spec fn is_true(
   remark: Remark,
   town: Town,
@@ -92,8 +63,7 @@ spec fn is_true(
       and is_old_enough(town, run.film, listener)
       and was_told(run, listener, source, :disliked)
     :compromise(made) => was_made(week, run.film, made)
-    :request(caller, wish, day) => would_come(town, run, caller, wish, day)
-      and every showing in regular { not is_granted_by(showing, run.film, wish, day) }
+    :request(asked) => asked.is_real(town, run, regular)
   }
 }
 
@@ -139,8 +109,10 @@ pub fn overhear(
   }
 
   if rng.choice(anecdotes.filter_map(found => found)) is some(anecdote) { remarks.push(anecdote) }
-  showings = regular.filter(showing => showing.film == run.film.id)
-  if request(edit rng, town, run, showings) is some(asked) { remarks.push(asked) }
+  if callers.commonest_request(edit rng, town, run, regular) is some(asked) {
+    remarks.push(:request(asked))
+  }
+
   remarks
 }
 
@@ -167,52 +139,4 @@ fn warning(town: Town, run: Run, listener: PersonId) -> Remark? {
   if town.people[listener].age < run.film.rating.minimum_age { return none }
   if run.buzz.verdicts.has(listener) or run.buzz.sway(listener) >= 0 { return none }
   :warned_off(listener, try told_firsthand(run, listener, :disliked))
-}
-
-// Finds the kind of showing that the most parties are missing, and the day that suits most of them.
-fn request(edit rng: Rng, town: Town, run: Run, showings: [Showing]) -> Remark? {
-  claim if result is some(remark) {
-    remark is :request(caller, wish, day)
-      and would_come(town, run, caller, wish, day)
-      and every showing in showings { not is_granted_by(showing, run.film, wish, day) }
-  }
-
-  waiting = town.parties.filter(party => outings.enthusiasm(town, party, run) is not none)
-  wishes = Wish.all.map(
-    wish => (wish, waiting.filter(party => would_gain(town, party, run.film, showings, wish)))
-  )
-  (wish, parties) = try wishes.max_by(each => each.1.size)
-  if parties.size < parties_for_a_request { return none }
-
-  days = wish.days()
-  day = days.max_by(each => parties.count(party => can_come(town, party, run.film, wish, each)))
-    else panic("every wish has some days")
-  callers = parties.filter(party => can_come(town, party, run.film, wish, day))
-  caller = callers[rng.below(callers.size)]
-  prove waiting.has(caller) and would_gain(town, caller, run.film, showings, wish)
-  prove town.parties.has(caller) and outings.wants(town, caller, run)
-  prove outings.are_free(town, caller, day, wish.start, run.film.runtime)
-  :request(caller.members[0], wish, day)
-}
-
-// Whether the party could make the showing that's wished for, but none that's on those days now.
-fn would_gain(town: Town, party: Party, film: Film, showings: [Showing], wish: Wish) -> Bool {
-  claim if result {
-    every showing in showings {
-      not (wish.days().has(showing.day)
-        and outings.are_free(town, party, showing.day, showing.start, showing.runtime))
-    }
-  }
-
-  days = wish.days()
-  is_served =
-    showings.any(showing => days.has(showing.day) and outings.can_all_make(town, party, showing))
-  not is_served and days.any(day => can_come(town, party, film, wish, day))
-}
-
-fn can_come(town: Town, party: Party, film: Film, wish: Wish, day: Day) -> Bool {
-  claim result == outings.are_free(town, party, day, wish.start, film.runtime)
-
-  wished = Showing { film: film.id, runtime: film.runtime, screen: :small, day, start: wish.start }
-  outings.can_all_make(town, party, wished)
 }

@@ -1,12 +1,13 @@
+import ./callers { Wish }
 import ./census
 import ./cinema { Cinema }
 import ./films { FilmId, Genre, Rating }
 import ./fixtures {
   easygoing, friday_showing, id_in, plain_run, regular_week, town_of, town_of_parties,
 }
-import ./gossip
 import ./schedule { Schedule, Screen, Slots }
-import ./town { Person, Taste, Window }
+import ./times { Day, hour }
+import ./town { Party, Person, Taste }
 
 // The showings and the audience are those of the first film.
 data Overheard {
@@ -57,10 +58,14 @@ fn is_free(town: Town, party: Party, day: Day, start: Int, runtime: Int) -> Bool
   })
 }
 
+fn days_of(wish: Wish) -> List<Day> {
+  Day.all.filter(day => (day is :saturday | :sunday) == wish.on_weekend)
+}
+
 // Whether they'd all see the drama, and could make the wish but no showing on such a day now.
 fn is_kept_away(heard: Overheard, party: Party, wish: Wish) -> Bool {
   Overheard { town, runs, showings, .. } = heard
-  days = Day.all.filter(day => (day is :saturday | :sunday) == wish.on_weekend)
+  days = days_of(wish)
   outings.enthusiasm(town, party, runs[0]) is not none
     and days.any(day => is_free(town, party, day, wish.start, runs[0].film.runtime))
     and not showings.any(showing => {
@@ -73,7 +78,7 @@ test "only viewers have opinions, and each remark is true of whoever it names" {
   Overheard { town, runs, audience, compromises, remarks, .. } = heard
   seen = runs[0].buzz.verdicts
   expect remarks.any(remark => remark is :compromise(_)) == (compromises.size > 0)
-  expect remarks.any(remark => remark is :request(_, _, _))
+  expect remarks.any(remark => remark is :request(_))
   for remark in remarks {
     match remark {
       :exit_poll(asked, pleased, heard_praise) => {
@@ -95,12 +100,12 @@ test "only viewers have opinions, and each remark is true of whoever it names" {
         expect audience.any(party => party.members.has(viewer) and party.members.has(objector))
         expect town.people[viewer].taste(:horror) > town.people[viewer].taste(:drama)
       }
-      :request(caller, wish, day) => {
+      :request(Request { caller, wish, day }) => {
         expect outings.accepts(town, caller, runs[0])
         kept_away = town.parties.filter(party => is_kept_away(heard, party, wish))
         expect kept_away.size >= 25 and kept_away.any(party => party.members.has(caller))
         expect (day is :saturday | :sunday) == wish.on_weekend
-        for other_day in wish.days() {
+        for other_day in days_of(wish) {
           expect kept_away.count(party => is_free(town, party, other_day, wish.start, 100))
             <= kept_away.count(party => is_free(town, party, day, wish.start, 100))
         }
@@ -126,12 +131,12 @@ test "the talk tells a good film from a bad one" {
 test "people ask for the days that are missing" {
   weekdays_only = after_a_week(70, [:monday, :tuesday]).remarks
   weekend_only = after_a_week(70, [:saturday, :sunday]).remarks
-  expect weekdays_only.count(remark => remark is :request(_, wish, _) and wish.on_weekend) == 10
-  expect weekend_only.count(remark => remark is :request(_, wish, _) and not wish.on_weekend) == 10
+  expect weekdays_only.count(remark => remark is :request(asked) and asked.wish.on_weekend) == 10
+  expect weekend_only.count(remark => remark is :request(asked) and not asked.wish.on_weekend) == 10
 }
 
 test "nobody reviews a film that nobody saw" {
-  expect after_a_week(90, []).remarks.all(remark => remark is :request(_, _, _))
+  expect after_a_week(90, []).remarks.all(remark => remark is :request(_))
 }
 
 test "someone is warned off a film only from the age at which they'd be let in" {
@@ -210,58 +215,6 @@ test "the usher doesn't just ask the first to arrive" {
       and 0 < pleased < 12
       and heard_praise == pleased
   }
-}
-
-// In each couple, one partner is only free in this window on this day.
-fn town_of_busy_couples(couples: Size, window: Window, day: Day = :tuesday) -> Town {
-  var busy = easygoing(60)
-  busy.windows = [none; 7]
-  busy.windows[Int(day)] = window
-  town_of_parties(List.filled_by(couples, _ => [easygoing(60), busy]))
-}
-
-// Returns those couples' request, after a week with these showings of a 100-minute film.
-fn wish_of(couples: Size, window: Window, showings: [Showing] = []) -> Wish? {
-  town = town_of_busy_couples(couples, window)
-  var rng = random.new(1)
-  run = plain_run(1)
-  remarks =
-    overhear(edit rng, town, run, showings.map(showing => Screening.new(showing)), showings, [])
-  if remarks is [:request(_, wish, _)] { wish } else { none }
-}
-
-test "a caller only asks for a showing that their whole party could sit through" {
-  (start, wish) = each(
-    (14 * hour, Wish.weekday_matinee),
-    (17 * hour, Wish.after_school),
-    (19 * hour, Wish.weekday_evening),
-  )
-  expect wish_of(25, Window { from: start, until: start + 100 }) == wish
-  expect wish_of(25, Window { from: start + 1, until: start + 101 }) is none
-  expect wish_of(25, Window { from: start - 1, until: start + 99 }) is none
-}
-
-test "callers ask for 2, 7 or 8 on any day, or 5 on a weekday, and for no other time" {
-  (day, start) = (each(Day.all), each(24..=46) * 30)
-  town = town_of_busy_couples(25, Window { from: start, until: start + 100 }, day)
-  var rng = random.new(1)
-  remarks = overhear(edit rng, town, plain_run(1), [], [], [])
-  hours: List<Int> = if day is :saturday | :sunday { [2, 7, 8] } else { [2, 5, 7, 8] }
-  if hours.any(named => start == (12 + named) * hour) {
-    expect remarks is [:request(_, wish, asked_day)] and (asked_day, wish.start) == (day, start)
-  } else {
-    expect remarks.is_empty()
-  }
-}
-
-test "a request takes 25 parties that can't make any of the film's showings on such a day" {
-  evening = Window { from: 19 * hour, until: 23 * hour }
-  tuesday = Showing { ..friday_showing(1, 21 * hour), day: :tuesday }
-  expect wish_of(24, evening) is none
-  expect wish_of(25, evening, [tuesday]) is none
-  expect wish_of(25, evening, [Showing { ..tuesday, day: :monday }]) == :weekday_evening
-  expect wish_of(25, evening, [Showing { ..tuesday, film: plain_run(2).film.id }])
-    == :weekday_evening
 }
 
 fn with_tastes(drama: Taste, horror: Taste) -> Person {
@@ -345,14 +298,4 @@ test "nobody pines for another film if they were keener on the one that they saw
   couple = [with_tastes(drama: 50, horror: 60), with_tastes(drama: 90, horror: 0)]
   expect is_compromise_heard(couple, 9, 0)
   expect not is_compromise_heard(couple, each(10, 40), 0)
-}
-
-test "a caller names the day that they need, since another weekday may be no use to them" {
-  // These couples are only free on Tuesdays, and the film is on at 7 on Monday.
-  town = town_of_busy_couples(25, Window { from: 19 * hour, until: 23 * hour })
-  monday = Screening.new(Showing { ..friday_showing(1, 19 * hour), day: :monday })
-  var rng = random.new(1)
-  page = gossip.page(edit rng, town, [plain_run(1)], [monday], [monday.showing], [])
-  talk = page.join(" ").words().list().join(" ")
-  expect talk.ends_with(`"We could come if you had a Tuesday show at 7."`)
 }
