@@ -79,8 +79,5 @@ fn would_gain(town: Town, party: Party, film: Film, showings: [Showing], wish: W
 }
 
 fn can_come(town: Town, party: Party, film: Film, wish: Wish, day: Day) -> Bool {
-  claim result == outings.are_free(town, party, day, wish.start, film.runtime)
-
-  wished = Showing { film: film.id, runtime: film.runtime, screen: :small, day, start: wish.start }
-  outings.can_all_make(town, party, wished)
+  outings.can_all_stay(town, party, day, wish.start, film.runtime)
 }

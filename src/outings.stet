@@ -1,9 +1,9 @@
 // How a party decides what to see. It takes one member who wants to go, and nobody who refuses.
-import ./films { Film }
+import ./films { Film, Runtime }
 import ./runs { Run }
 import ./schedule { Showing }
-import ./times { Day }
-import ./town { Party, Person, PersonId, Town }
+import ./times { Day, Showtime }
+import ./town { Party, PersonId, Town }
 
 // With this much interest, someone will go along with the others.
 pub const willing = 30
@@ -58,13 +58,19 @@ pub fn accepts(town: Town, id: PersonId, run: Run) -> Bool {
   town.people[id].age >= run.film.rating.minimum_age and interest(town, id, run) >= willing
 }
 
-fn can_make(person: Person, showing: Showing) -> Bool {
-  window = person.window(showing.day) else return false
-  window.from <= showing.start and showing.end() <= window.until
+// Whether every member is free on this day, for `runtime` minutes from `start`.
+pub fn can_all_stay(town: Town, party: Party, day: Day, start: Showtime, runtime: Runtime) -> Bool {
+  claim result == are_free(town, party, day, start, runtime)
+
+  party.members.all(id => {
+    town.people[id].window(day) is some(free)
+      and free.from <= start
+      and start + runtime <= free.until
+  })
 }
 
 pub fn can_all_make(town: Town, party: Party, showing: Showing) -> Bool {
-  party.members.all(id => can_make(town.people[id], showing))
+  can_all_stay(town, party, showing.day, showing.start, showing.runtime)
 }
 
 // How much a party wants to see a film, or none if it won't go. The keenest and the most reluctant

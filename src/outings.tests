@@ -1,7 +1,7 @@
 import ./films { Genre, Rating }
 import ./fixtures { easygoing, friday_showing, id_in, plain_run, town_of }
 import ./times { Day, hour }
-import ./town { Window }
+import ./town { Person, Window }
 import ./buzz { Verdict }
 
 // The positions of the showings that the town's one party would go to, best first.
