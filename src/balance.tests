@@ -4,7 +4,7 @@ import ./census
 import ./cinema { Cinema, opening_cash }
 import ./films { Film }
 import ./fixtures { plain_run, regular_week }
-import ./lobby
+import ./lobby { Lobby }
 import ./previews { Invitation }
 import ./runs { Run }
 import ./schedule { Schedule, Screen }
@@ -123,8 +123,7 @@ fn expected_tickets(cinema: Cinema, run: Run) -> Int {
 
 fn is_well_liked(cinema: Cinema, run: Run) -> Bool {
   var rng = random.new(cinema.week())
-  last = cinema.past_weeks.size - 1
-  (week, earlier) = (cinema.past_weeks[last].screenings, cinema.past_weeks[..last])
-  lobby.overhear(edit rng, cinema.town, run, week, cinema.schedule.showings, earlier)
+  Lobby.after_week(cinema)
+    .overhear(edit rng, run)
     .any(remark => remark is :exit_poll(_, pleased, _) and pleased >= 10)
 }

@@ -1,5 +1,6 @@
 import ./fixtures { easygoing, friday_showing, plain_run, town_of_parties }
 import ./gossip
+import ./lobby { Lobby }
 import ./screenings { Screening }
 import ./town { Window }
 
@@ -66,7 +67,8 @@ test "a caller names the day that they need, since another weekday may be no use
   town = town_of_busy_couples(25, Window { from: 19 * hour, until: 23 * hour })
   monday = Screening.new(Showing { ..friday_showing(1, 19 * hour), day: :monday })
   var rng = random.new(1)
-  page = gossip.page(edit rng, town, [plain_run(1)], [monday], [monday.showing], [])
+  page =
+    gossip.page(edit rng, Lobby { town, week: [monday], regular: [monday.showing] }, [plain_run(1)])
   talk = page.join(" ").words().list().join(" ")
   expect talk.ends_with(`"We could come if you had a Tuesday show at 7."`)
 }

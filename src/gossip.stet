@@ -1,33 +1,26 @@
 // Puts the lobby's remarks into words.
 import random { Rng }
-import ./accounts { Accounts }
 import ./buzz { Verdict }
 import ./callers { Request }
 import ./films { Genre }
 import ./layout
-import ./lobby { Remark }
+import ./lobby { Lobby, Remark }
 import ./outings { Compromise }
 import ./runs { Run }
-import ./schedule { Showing }
-import ./screenings { Screening }
 import ./times { clock }
 import ./town { Person, Town }
 
-pub fn page(
-  edit rng: Rng,
-  town: Town,
-  playing: [Run],
-  week: [Screening],
-  regular: [Showing],
-  earlier: [Accounts],
-) -> List<Text> {
+pub fn page(edit rng: Rng, lobby: Lobby, playing: [Run]) -> List<Text> {
   var lines: List<Text> = ["IN THE LOBBY"]
   for run in playing {
     lines.push("  {run.film.label()}")
-    remarks = lobby.overhear(edit rng, town, run, week, regular, earlier)
+    remarks = lobby.overhear(edit rng, run)
     if remarks.is_empty() { lines.push("    - Nobody mentions it.") }
     for remark in remarks {
-      lines += layout.paragraph(wording(edit rng, town, run.film.genre, remark), lead: "    - ")
+      lines += layout.paragraph(
+        wording(edit rng, lobby.town, run.film.genre, remark),
+        lead: "    - ",
+      )
     }
   }
 

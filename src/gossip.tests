@@ -60,6 +60,7 @@ test "a review's words fit its verdict, in every genre" {
 
 test "a film that nobody cares about still gets a line" {
   var rng = random.new(1)
-  expect page(edit rng, town_of([easygoing(0), easygoing(0)]), [plain_run(1)], [], [], [])
+  town = town_of([easygoing(0), easygoing(0)])
+  expect page(edit rng, Lobby { town }, [plain_run(1)])
     == ["IN THE LOBBY", "  #1 Film", "    - Nobody mentions it."]
 }

@@ -4,6 +4,7 @@ import random { Rng }
 import ./accounts { Accounts }
 import ./buzz { Verdict }
 import ./callers { Request }
+import ./cinema { Cinema }
 import ./films { Film }
 import ./outings { Compromise }
 import ./previews { was_guest }
@@ -11,6 +12,30 @@ import ./runs { Run }
 import ./schedule { Showing }
 import ./screenings { Screening, had_ticket }
 import ./town { PersonId, Town }
+
+// All that the talk after a week can draw on, besides each film's own word of mouth.
+pub data Lobby {
+  town: read Town,
+  // The screenings of the week that was just played.
+  week: [Screening] = [],
+  // The whole schedule, with any showings that a preview set aside.
+  regular: [Showing] = [],
+  // The weeks before this one.
+  earlier: [Accounts] = [],
+}
+
+// The lobby as it is when a week has just been played.
+pub fn Lobby.after_week(cinema: Cinema) -> Lobby {
+  require not cinema.past_weeks.is_empty()
+
+  last = cinema.past_weeks.size - 1
+  Lobby {
+    town: cinema.town,
+    week: cinema.past_weeks[last].screenings,
+    regular: cinema.schedule.showings,
+    earlier: cinema.past_weeks[..last],
+  }
+}
 
 pub type Remark =
   | exit_poll(asked: Int, pleased: Int, heard_praise: Int)
@@ -45,48 +70,33 @@ spec fn was_made(week: [Screening], film: Film, made: Compromise) -> Bool {
   }
 }
 
-spec fn is_true(
-  remark: Remark,
-  town: Town,
-  run: Run,
-  week: [Screening],
-  regular: [Showing],
-  earlier: [Accounts],
-) -> Bool {
+spec fn Lobby.is_true(self, remark: Remark, run: Run) -> Bool {
   match remark {
     :exit_poll(_, _, _) => true  // The usher's counts are only tested.
     :review(viewer, verdict) => run.buzz.verdicts.get(viewer) == verdict
     :recommended(viewer, source) => run.buzz.verdicts.has(viewer)
-      and is_first_viewing(run.film, viewer, week, earlier)
+      and is_first_viewing(run.film, viewer, @week, @earlier)
       and was_told(run, viewer, source, :loved)
     :warned_off(listener, source) => not run.buzz.verdicts.has(listener)
-      and is_old_enough(town, run.film, listener)
+      and is_old_enough(@town, run.film, listener)
       and was_told(run, listener, source, :disliked)
-    :compromise(made) => was_made(week, run.film, made)
-    :request(asked) => asked.is_real(town, run, regular)
+    :compromise(made) => was_made(@week, run.film, made)
+    :request(asked) => asked.is_real(@town, run, @regular)
   }
 }
 
-// Returns what's being said about one of the films that just played. `regular` is the whole
-// schedule, with any showings that a preview set aside, and `earlier` is the weeks before this one.
-pub fn overhear(
-  edit rng: Rng,
-  town: Town,
-  run: Run,
-  week: [Screening],
-  regular: [Showing],
-  earlier: [Accounts],
-) -> List<Remark> {
-  claim every remark in result { is_true(remark, town, run, week, regular, earlier) }
+// Returns what's being said about one of the films that just played.
+pub fn Lobby.overhear(self, edit rng: Rng, run: Run) -> List<Remark> {
+  claim every remark in result { @is_true(remark, run) }
 
-  own = week.filter(screening => screening.showing.film == run.film.id)
+  own = @week.filter(screening => screening.showing.film == run.film.id)
   parties = own.flat_map(screening => screening.parties)
   polled = rng.sample(parties.flat_map(party => party.members), poll_size)
   prove every id in polled {
     any each in own { each.audience().has(id) }
   }
 
-  prove every id in polled { had_ticket(week, run.film.id, id) }
+  prove every id in polled { had_ticket(@week, run.film.id, id) }
 
   var remarks = List<Remark>()
   if polled.first() is some(viewer) {
@@ -95,21 +105,21 @@ pub fn overhear(
   }
 
   compromises = own.flat_map(screening => screening.compromises)
-  prove every made in compromises { was_made(week, run.film, made) }
+  prove every made in compromises { was_made(@week, run.film, made) }
 
   anecdotes = [
-    rng.choice(polled.filter_map(viewer => recommendation(run, viewer, earlier))),
+    rng.choice(polled.filter_map(viewer => recommendation(run, viewer, @earlier))),
     rng.choice(
-      rng.sample(run.buzz.heard.keys(), poll_size).filter_map(id => warning(town, run, id))
+      rng.sample(run.buzz.heard.keys(), poll_size).filter_map(id => warning(@town, run, id))
     ),
     rng.choice(compromises).map(made => Remark.compromise(made)),
   ]
   prove every found in anecdotes {
-    if found is some(remark) { is_true(remark, town, run, week, regular, earlier) }
+    if found is some(remark) { @is_true(remark, run) }
   }
 
   if rng.choice(anecdotes.filter_map(found => found)) is some(anecdote) { remarks.push(anecdote) }
-  if callers.commonest_request(edit rng, town, run, regular) is some(asked) {
+  if callers.commonest_request(edit rng, @town, run, @regular) is some(asked) {
     remarks.push(:request(asked))
   }
 

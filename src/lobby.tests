@@ -1,6 +1,5 @@
 import ./callers { Wish }
 import ./census
-import ./cinema { Cinema }
 import ./films { FilmId, Genre, Rating }
 import ./fixtures {
   easygoing, friday_showing, id_in, plain_run, regular_week, town_of, town_of_parties,
@@ -34,9 +33,8 @@ fn after_a_week(appeal: Int, days: [Day] = Day.all) -> Overheard {
   schedule.fill(runs[0].film, Slots { screen: :large, days: copy days, starts: [19 * hour] })
   schedule.fill(runs[1].film, Slots { screen: :small, days: copy Day.all[..], starts: [19 * hour] })
   week = regular_week(edit rng, town, schedule, edit runs)
-  for _ in 0..10 {
-    remarks += overhear(edit rng, town, runs[0], week, schedule.showings, [])
-  }
+  lobby = Lobby { town, week, regular: schedule.showings }
+  for _ in 0..10 { remarks += lobby.overhear(edit rng, runs[0]) }
 
   own = week.filter(screening => screening.showing.screen is :large)
   showings = own.map(screening => screening.showing)
@@ -149,7 +147,7 @@ test "someone is warned off a film only from the age at which they'd be let in" 
   run.film.rating = rating
   run.buzz.watch(critic, :disliked)
   for _ in 0..21 { run.buzz.spread(edit rng, town) }
-  expect overhear(edit rng, town, run, [], [], []).has(:warned_off(listener, critic))
+  expect Lobby { town }.overhear(edit rng, run).has(:warned_off(listener, critic))
     == (age == youngest)
 }
 
@@ -181,7 +179,7 @@ fn poll_of(seed: Int, couples: [(Guest, Guest)]) -> Remark? {
     week[at + 1].admit(edit rng, town, couple_at(town, 2 * at), edit run)
   }
 
-  overhear(edit rng, town, run, week, [], []).first_where(remark => remark is :exit_poll(_, _, _))
+  Lobby { town, week }.overhear(edit rng, run).first_where(remark => remark is :exit_poll(_, _, _))
 }
 
 fn couple_at(town: Town, first: Int) -> Party {
@@ -238,7 +236,7 @@ fn is_compromise_heard(couple: [Person], drama_ads: Int, horror_ads: Int) -> Boo
   week = regular_week(edit rng, town, schedule, edit runs)
   for edit run in runs { run.weeks_played += 1 }
   expect not runs[0].buzz.verdicts.is_empty()
-  overhear(edit rng, town, runs[0], week, schedule.showings, [])
+  Lobby { town, week, regular: schedule.showings }.overhear(edit rng, runs[0])
     .any(remark => remark is :compromise(_))
 }
 
@@ -273,15 +271,13 @@ test "in a real game, a compromise is true of the week that it's told of" (seed:
   }
 
   town = copy cinema.town
-  for week in 0..3 {
+  for _ in 0..3 {
     before = copy cinema.runs
     _ = cinema.play_week()
     films = [0, 1].map(at => FilmWeek { before: before[at], after: cinema.runs[at] })
     for (seen, other) in [(films[0], films[1]), (films[1], films[0])] {
       for _ in 0..5 {
-        screenings = cinema.past_weeks[week].screenings
-        (regular, earlier) = (cinema.schedule.showings, cinema.past_weeks[..week])
-        for remark in overhear(edit rng, town, seen.after, screenings, regular, earlier) {
+        for remark in Lobby.after_week(cinema).overhear(edit rng, seen.after) {
           :compromise(Compromise { fan, wanted, objector }) = remark else continue
           expect wanted == other.before.film and town.people[fan].age >= wanted.rating.minimum_age
           expect other.interests(town, fan).any(level => level >= 30)

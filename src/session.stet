@@ -4,6 +4,7 @@ import ./cinema { Cinema, Refusal }
 import ./commands { Command, Mistake }
 import ./gossip
 import ./guide
+import ./lobby { Lobby }
 import ./pages
 import ./reports
 import ./schedule { Clash }
@@ -86,18 +87,10 @@ fn Session.obey(edit self, command: Command) -> List<Text> {
 fn Session.play_week(edit self) -> List<Text> {
   var lines = @cinema.play_week().map(film => pages.returned(film))
   week = @cinema.past_weeks.last() else panic("a week was just played")
-  earlier = @cinema.past_weeks[..@cinema.past_weeks.size - 1]
 
   // The gossip has its own random numbers, so that its wording can't change the game.
   var rng = random.stream(@seed, @cinema.week())
-  talk = gossip.page(
-    edit rng,
-    @cinema.town,
-    @cinema.runs,
-    week.screenings,
-    @cinema.schedule.showings,
-    earlier,
-  )
+  talk = gossip.page(edit rng, Lobby.after_week(@cinema), @cinema.runs)
   @last_report = reports.figures(@cinema, week) + [""] + talk
 
   lines += @last_report + [""]
