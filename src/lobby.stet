@@ -90,12 +90,7 @@ pub fn Lobby.overhear(self, edit rng: Rng, run: Run) -> List<Remark> {
   claim every remark in result { @is_true(remark, run) }
 
   own = @week.filter(screening => screening.showing.film == run.film.id)
-  parties = own.flat_map(screening => screening.parties)
-  polled = rng.sample(parties.flat_map(party => party.members), poll_size)
-  prove every id in polled {
-    any each in own { each.audience().has(id) }
-  }
-
+  polled = pick_viewers(edit rng, own)
   prove every id in polled { had_ticket(@week, run.film.id, id) }
 
   var remarks = List<Remark>()
@@ -106,24 +101,51 @@ pub fn Lobby.overhear(self, edit rng: Rng, run: Run) -> List<Remark> {
 
   compromises = own.flat_map(screening => screening.compromises)
   prove every made in compromises { was_made(@week, run.film, made) }
+  if @anecdote(edit rng, run, polled, compromises) is some(told) { remarks.push(told) }
 
-  anecdotes = [
-    rng.choice(polled.filter_map(viewer => recommendation(run, viewer, @earlier))),
-    rng.choice(
-      rng.sample(run.buzz.heard.keys(), poll_size).filter_map(id => warning(@town, run, id))
-    ),
-    rng.choice(compromises).map(made => Remark.compromise(made)),
-  ]
-  prove every found in anecdotes {
-    if found is some(remark) { @is_true(remark, run) }
-  }
-
-  if rng.choice(anecdotes.filter_map(found => found)) is some(anecdote) { remarks.push(anecdote) }
   if callers.commonest_request(edit rng, @town, run, @regular) is some(asked) {
     remarks.push(:request(asked))
   }
 
   remarks
+}
+
+// Picks the people whom the usher asks.
+fn pick_viewers(edit rng: Rng, screenings: [Screening]) -> List<PersonId> {
+  claim every id in result {
+    any each in screenings { each.audience().has(id) }
+  }
+
+  parties = screenings.flat_map(screening => screening.parties)
+  rng.sample(parties.flat_map(party => party.members), poll_size)
+}
+
+// Finds a story of each kind, where there is one, and picks one of those.
+fn Lobby.anecdote(
+  self,
+  edit rng: Rng,
+  run: Run,
+  polled: [PersonId],
+  compromises: [Compromise],
+) -> Remark? {
+  proved require every id in polled {
+    had_ticket(@week, run.film.id, id) and run.buzz.verdicts.has(id)
+  }
+
+  proved require every made in compromises { was_made(@week, run.film, made) }
+
+  claim if result is some(remark) { @is_true(remark, run) }
+
+  recommended = rng.choice(polled.filter_map(id => recommendation(run, id, @earlier)))
+  listeners = rng.sample(run.buzz.heard.keys(), poll_size)
+  warned = rng.choice(listeners.filter_map(id => warning(@town, run, id)))
+  compromised = rng.choice(compromises).map(made => Remark.compromise(made))
+  stories = [recommended, warned, compromised]
+  prove every found in stories {
+    if found is some(remark) { @is_true(remark, run) }
+  }
+
+  rng.choice(stories.filter_map(found => found))
 }
 
 fn verdict_of(run: Run, viewer: PersonId) -> Verdict {
