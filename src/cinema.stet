@@ -34,6 +34,13 @@ pub type Refusal =
   | offer_ends_this_week(Film)
   | too_young(Film, Crowd)
 
+// Whether a booked film has the showings that it needs for the coming week.
+pub type Coverage =
+  | enough
+  | too_few_evenings(scheduled: Int, set_aside: Int)
+  | all_set_aside
+  | no_showings
+
 pub type Cinema {
   pub readonly town: Town,
   pub readonly runs: List<Run> = [],
@@ -346,6 +353,18 @@ pub fn Cinema.this_weeks_schedule(self) -> Schedule {
   if @preview is some(due) { @schedule.with_room_for(due.showing()) } else { @schedule }
 }
 
+pub fn Cinema.coverage(self, run: Run) -> Coverage {
+  id = run.film.id
+  screened = @this_weeks_schedule()
+  evenings = screened.evenings(id)
+  if evenings < run.evenings_owed() {
+    return :too_few_evenings(evenings, @schedule.evenings(id) - evenings)
+  }
+
+  if screened.has_film(id) { return :enough }
+  if @schedule.has_film(id) { :all_set_aside } else { :no_showings }
+}
+
 // Opens the doors for a week. Returns the films that went back because they had no showings.
 pub fn Cinema.play_week(edit self) -> List<Film> {
   // A week is played exactly when every film in its minimum run has the evenings that it's owed,
@@ -399,17 +418,16 @@ pub fn Cinema.play_week(edit self) -> List<Film> {
     }
   }
 
-  screened = @this_weeks_schedule()
   for run in @runs {
-    id = run.film.id
-    evenings = screened.evenings(id)
-    if evenings < run.evenings_owed() {
-      fail Refusal.too_few_evenings(run, evenings, @schedule.evenings(id) - evenings)
+    match @coverage(run) {
+      :too_few_evenings(scheduled, set_aside) =>
+        fail Refusal.too_few_evenings(run, scheduled, set_aside)
+      :all_set_aside => fail Refusal.all_set_aside(run.film)
+      :enough | :no_showings => {}
     }
-
-    if @schedule.has_film(id) and not screened.has_film(id) { fail Refusal.all_set_aside(run.film) }
   }
 
+  screened = @this_weeks_schedule()
   returned = @runs.filter(run => not @schedule.has_film(run.film.id)).map(run => run.film)
   var playing = @runs.filter(run => @schedule.has_film(run.film.id))
   prove every showing in @schedule.showings {

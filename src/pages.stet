@@ -71,7 +71,10 @@ pub fn showtimes(cinema: Cinema) -> List<Text> {
 
   lines += layout.week_grid(cells)
   if cinema.preview is some(preview) { lines += preview_key(preview, set_aside) }
-  for run in cinema.runs { lines.push("  {run.film.label()}: {coverage(cinema, run)}") }
+  for run in cinema.runs {
+    lines.push("  {run.film.label()}: {coverage(cinema, run, screened.showings)}")
+  }
+
   lines
 }
 
@@ -97,15 +100,16 @@ pub fn replaced(preview: Preview) -> List<Text> {
 
 pub fn called_off(film: Film) -> Text { "The preview of {film.label()} is called off." }
 
-fn coverage(cinema: Cinema, run: Run) -> Text {
-  screened = cinema.this_weeks_schedule()
-  count = screened.showings.count(showing => showing.film == run.film.id)
+fn coverage(cinema: Cinema, run: Run, screened: [Showing]) -> Text {
+  count = screened.count(showing => showing.film == run.film.id)
   showings = count.with_noun("showing", "showings")
-  missing = run.evenings_owed() - screened.evenings(run.film.id)
-  if missing > 0 { return "{showings}, and OWES {missing} more in the evening" }
-  if count > 0 { return showings }
-  if cinema.schedule.has_film(run.film.id) { return "all set aside, so you can't open" }
-  "no showings, so it goes back when you open"
+  match cinema.coverage(run) {
+    :enough => showings
+    :too_few_evenings(scheduled, _) =>
+      "{showings}, and OWES {run.evenings_owed() - scheduled} more in the evening"
+    :all_set_aside => "all set aside, so you can't open"
+    :no_showings => "no showings, so it goes back when you open"
+  }
 }
 
 pub fn clash(problem: Clash) -> List<Text> {
