@@ -42,7 +42,7 @@ test "a loud film opens big whatever its appeal, and a bad one then collapses" {
 fn opening_tickets(take cinema: Cinema, film: Film) -> Int {
   _ = cinema.play_week()
   if cinema.played_preview(film.id) is some(played) { expect played.guests() >= 39 }
-  cinema.dedicate(cinema.book(film.id).id, :large)
+  cinema.dedicate(cinema.book(film.id).film.id, :large)
   _ = cinema.play_week()
   cinema.past_weeks[1].tickets()
 }

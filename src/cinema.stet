@@ -178,11 +178,13 @@ pub fn Cinema.evenings_owed(self) -> Int { @runs.sum(run => run.evenings_owed())
 
 fn Cinema.find_run(self, id: FilmId) -> Size? { @runs.find_where(run => run.film.id == id) }
 
-pub fn Cinema.book(edit self, id: FilmId) -> Film {
+pub data Booking { film: Film, called_off_preview: Bool }
+
+pub fn Cinema.book(edit self, id: FilmId) -> Booking {
   // An offer can be taken up for three weeks.
   claim if succeeds {
     any offer in @slate {
-      offer.film == result and 0 <= @past_weeks.size + 1 - offer.first_week < 3
+      offer.film == result.film and 0 <= @past_weeks.size + 1 - offer.first_week < 3
     }
   }
 
@@ -195,6 +197,7 @@ pub fn Cinema.book(edit self, id: FilmId) -> Film {
 
   // Booking a film calls off its own preview, and no other.
   claim @preview == if succeeds and (old @preview)?.film.id == id { none } else { old @preview }
+  claim if succeeds { result.called_off_preview == (@preview != old @preview) }
 
   if @find_run(id) is some(at) { fail Refusal.already_booked(@runs[at].film) }
   offers = @offers()
@@ -203,8 +206,9 @@ pub fn Cinema.book(edit self, id: FilmId) -> Film {
   evenings_free = evenings_per_week - @evenings_owed()
   if run.evenings_owed() > evenings_free { fail Refusal.overbooked(offer.film, evenings_free) }
   @runs.push(run)
-  if @preview?.film.id == id { @preview = none }
-  offer.film
+  called_off_preview = @preview?.film.id == id
+  if called_off_preview { @preview = none }
+  Booking { film: offer.film, called_off_preview }
 }
 
 // Sends a film back to its distributor.

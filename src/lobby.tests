@@ -267,7 +267,7 @@ fn FilmWeek.interests(self, town: Town, id: PersonId) -> List<Int> {
 test "in a real game, a compromise is true of the week that it's told of" (seed: u8) {
   var cinema = Cinema.new(seed), rng = random.new(seed)
   for at, number in [1, 2 + seed % 4] {
-    cinema.dedicate(cinema.book(FilmId(number)).id, Screen.all[at])
+    cinema.dedicate(cinema.book(FilmId(number)).film.id, Screen.all[at])
   }
 
   town = copy cinema.town

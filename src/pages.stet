@@ -1,5 +1,5 @@
 // The pages that the player reads while planning a week.
-import ./cinema { Cinema, Refusal, evenings_per_week }
+import ./cinema { Booking, Cinema, Refusal, evenings_per_week }
 import ./contracts { Contract, RunWeek }
 import ./films { Film }
 import ./layout { paragraph }
@@ -124,8 +124,10 @@ fn occupancy(showing: Showing) -> Text {
   "#{Int(showing.film)} ({clock(showing.start)} to {clock(showing.cleared())})"
 }
 
-pub fn booked(film: Film) -> List<Text> {
-  paragraph("Booked {film.label()}, for at least {minimum(film.contract)}.")
+pub fn booked(booking: Booking) -> List<Text> {
+  film = booking.film
+  lines = paragraph("Booked {film.label()}, for at least {minimum(film.contract)}.")
+  if booking.called_off_preview { lines + [called_off(film)] } else { lines }
 }
 
 pub fn returned(film: Film) -> Text { "{film.label()} goes back to {film.distributor}." }

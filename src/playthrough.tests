@@ -222,7 +222,7 @@ test "a season can have a preview in every week but the last" {
     }
 
     if cinema.runs.is_empty() {
-      cinema.dedicate(cinema.book(cinema.offers()[0].film.id).id, :large)
+      cinema.dedicate(cinema.book(cinema.offers()[0].film.id).film.id, :large)
     }
 
     newest = cinema.offers().last() else panic("every week has a new offer")

@@ -6,7 +6,7 @@ import ./previews { Invitation }
 // Film 4 in town 1, after three weeks on the large screen.
 fn after_three_weeks() -> Cinema {
   var cinema = Cinema.new(1)
-  cinema.dedicate(cinema.book(FilmId(4)).id, :large)
+  cinema.dedicate(cinema.book(FilmId(4)).film.id, :large)
   for _ in 0..3 { _ = cinema.play_week() }
   cinema
 }
@@ -54,7 +54,7 @@ test "the cards count the guests' own verdicts, and later viewers don't change t
   })
 
   _ = cinema.play_week()
-  cinema.dedicate(cinema.book(id).id, :large)
+  cinema.dedicate(cinema.book(id).film.id, :large)
   verdicts = cinema.runs[0].buzz.verdicts.values()
   _ = cinema.play_week()
   expect cinema.played_preview(id) is some(played)

@@ -39,11 +39,7 @@ fn Session.obey(edit self, command: Command) -> List<Text> {
     :rules => guide.rules()
     :offers => pages.offers(@cinema, "ON OFFER", @cinema.offers())
     :films => pages.bookings(@cinema)
-    :book(id) => {
-      called_off = @cinema.preview?.film.id == id
-      film = @cinema.book(id)
-      if called_off { pages.booked(film) + [pages.called_off(film)] } else { pages.booked(film) }
-    }
+    :book(id) => pages.booked(@cinema.book(id))
     :drop(id) => [pages.returned(@cinema.drop(id))]
     :replace(old_id, new_id) => {
       film = @cinema.change_over(old_id, new_id)
