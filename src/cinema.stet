@@ -443,7 +443,7 @@ pub fn Cinema.play_week(edit self) -> List<Film> {
 
   preview = @preview.take()
   (screenings, played) =
-    turnout.play_week(edit @rng, @town, screened, preview, edit playing, edit @slate)
+    turnout.screen_week(edit @rng, @town, screened, preview, edit playing, edit @slate)
   prove every showing in screened.showings { @schedule.showings.has(showing) }
   prove every each in screenings { screened.showings.has(each.showing) }
   @past_weeks.push(Accounts.new(playing, screenings, played))

@@ -86,5 +86,5 @@ pub fn regular_week(
   edit runs: [Run],
 ) -> List<Screening> {
   var offers = List<Offer>()
-  turnout.play_week(edit rng, town, schedule, none, edit runs, edit offers).0
+  turnout.screen_week(edit rng, town, schedule, none, edit runs, edit offers).0
 }

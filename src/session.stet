@@ -70,7 +70,7 @@ fn Session.obey(edit self, command: Command) -> List<Text> {
       preview = @cinema.call_off_preview() else return ["There's no preview to call off."]
       [pages.called_off(preview.film)]
     }
-    :next => @play_week()
+    :next => @play_and_report()
     :report => @last_report
     :ledger => reports.ledger(@cinema)
     :quit => {
@@ -80,7 +80,7 @@ fn Session.obey(edit self, command: Command) -> List<Text> {
   }
 }
 
-fn Session.play_week(edit self) -> List<Text> {
+fn Session.play_and_report(edit self) -> List<Text> {
   var lines = @cinema.play_week().map(film => pages.returned(film))
   week = @cinema.past_weeks.last() else panic("a week was just played")
 

@@ -67,7 +67,7 @@ spec fn may_attend(town: Town, runs: [Run], party: Party, showing: Showing) -> B
 
 // Returns each of the schedule's showings with its audience, and the preview with its guests. It
 // updates the word of mouth of each film that's playing or on offer.
-pub fn play_week(
+pub fn screen_week(
   edit rng: Rng,
   town: Town,
   schedule: Schedule,

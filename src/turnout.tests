@@ -93,7 +93,7 @@ fn previewed_on(day: Day) -> Previewed {
   schedule.dedicate(runs[0].film, :small)
   invitation = Invitation { screen: :large, day, start: 20 * hour, crowd: :young }
   preview = Preview { film: offers[1].film, invitation }
-  (week, some(held)) = play_week(edit rng, town, schedule, preview, edit runs, edit offers)
+  (week, some(held)) = screen_week(edit rng, town, schedule, preview, edit runs, edit offers)
     else panic("the preview wasn't held")
   Previewed { offers, week, guests: audience([held.screening]) }
 }
