@@ -422,6 +422,29 @@ pub fn Cinema.play_week(edit self) -> List<Film> {
     }
   }
 
+  @check_coverage()
+  screened = @this_weeks_schedule()
+
+  returned = send_back_unscheduled(edit @runs, @schedule)
+  prove every showing in @schedule.showings {
+    any run in @runs { showing.is_of(run.film) }
+  }
+
+  withdraw_offers(edit @slate, @runs)
+
+  preview = @preview.take()
+  (screenings, played) =
+    turnout.screen_week(edit @rng, @town, screened, preview, edit @runs, edit @slate)
+  prove every showing in screened.showings { @schedule.showings.has(showing) }
+  prove every each in screenings { screened.showings.has(each.showing) }
+
+  @past_weeks.push(Accounts.new(@runs, screenings, played))
+  age_by_a_week(edit @runs)
+  returned
+}
+
+// Refuses to open if any film lacks the showings that it needs.
+fn Cinema.check_coverage(self) {
   for run in @runs {
     match @coverage(run) {
       :too_few_evenings(scheduled, set_aside) =>
@@ -430,23 +453,23 @@ pub fn Cinema.play_week(edit self) -> List<Film> {
       :enough | :no_showings => {}
     }
   }
+}
 
-  screened = @this_weeks_schedule()
-  returned = @runs.filter(run => not @schedule.has_film(run.film.id)).map(run => run.film)
-  var playing = @runs.filter(run => @schedule.has_film(run.film.id))
-  prove every showing in @schedule.showings {
-    any run in playing { showing.is_of(run.film) }
-  }
+// The next three take just the fields that they change, since Cinema's claims don't hold partway
+// through a week.
 
-  // A film only gets one run.
-  @slate.retain(offer => not playing.any(run => run.film.id == offer.film.id))
-
-  preview = @preview.take()
-  (screenings, played) =
-    turnout.screen_week(edit @rng, @town, screened, preview, edit playing, edit @slate)
-  prove every showing in screened.showings { @schedule.showings.has(showing) }
-  prove every each in screenings { screened.showings.has(each.showing) }
-  @past_weeks.push(Accounts.new(playing, screenings, played))
-  @runs = playing.map(run => Run { ..run, weeks_played: run.weeks_played + 1 })
+// Removes the films that have no showings, and returns them.
+fn send_back_unscheduled(edit runs: List<Run>, schedule: Schedule) -> List<Film> {
+  returned = runs.filter(run => not schedule.has_film(run.film.id)).map(run => run.film)
+  runs.retain(run => schedule.has_film(run.film.id))
   returned
+}
+
+// A film only gets one run, so its offer ends when it opens.
+fn withdraw_offers(edit offers: List<Offer>, playing: [Run]) {
+  offers.retain(offer => not playing.any(run => run.film.id == offer.film.id))
+}
+
+fn age_by_a_week(edit runs: [Run]) {
+  for edit run in runs { run.weeks_played += 1 }
 }
