@@ -115,32 +115,58 @@ pub fn screen_week(
       played = previews.hold(edit rng, town, due, edit offer, edit been_out)
     }
 
-    var today = schedule.showings_on(day).map(showing => Screening.new(showing))
-
-    // Nobody is always first in line.
-    rng.shuffle(edit queue)
-    for party in queue {
-      invariant showings_of(today) == schedule.showings_on(day)
-      invariant every id: PersonId {
-        tickets_held(week, id) + tickets_held(today, id) + guest_seats(played, id)
-          == Int(been_out.has(id))
-      }
-
-      invariant are_same_bookings(old runs, runs)
-        and viewers_match_tickets(old runs, runs, week + today)
-      invariant all_belong(town, old runs, today)
-
-      if not rng.chance(chance_of_outing(day)) { continue }
-      if party.members.any(id => been_out.has(id)) { continue }
-      if go_out(edit rng, town, party, edit today, edit runs) { been_out.extend(party.members) }
-    }
-
-    for edit run in runs { run.buzz.spread(edit rng, town) }
-    for edit offer in offers { offer.buzz.spread(edit rng, town) }
-    week += today
+    showings = schedule.showings_on(day)
+    week += sell_tickets(edit rng, town, day, showings, edit queue, edit been_out, edit runs)
+    spread_talk(edit rng, town, edit runs, edit offers)
   }
 
   (week, played)
+}
+
+// Returns a day's showings with their audiences. The parties get their turns in a new order each
+// day, so that nobody is always first in line.
+fn sell_tickets(
+  edit rng: Rng,
+  town: Town,
+  day: Day,
+  showings: [Showing],
+  edit queue: [Party],
+  edit been_out: Set<PersonId>,
+  edit runs: [Run],
+) -> List<Screening> {
+  proved require are_distinct(runs) and every party in queue { town.parties.has(party) }
+
+  claim showings_of(result) == showings
+  claim every id: PersonId {
+    Int(been_out.has(id)) == Int((old been_out).has(id)) + tickets_held(result, id)
+  }
+
+  claim are_same_bookings(old runs, runs) and viewers_match_tickets(old runs, runs, result)
+  claim all_belong(town, old runs, result) and every party in queue { town.parties.has(party) }
+
+  var today = showings.map(showing => Screening.new(showing))
+  rng.shuffle(edit queue)
+  for party in queue {
+    invariant showings_of(today) == showings
+    invariant every id: PersonId {
+      Int(been_out.has(id)) == Int((old been_out).has(id)) + tickets_held(today, id)
+    }
+
+    invariant are_same_bookings(old runs, runs) and viewers_match_tickets(old runs, runs, today)
+    invariant all_belong(town, old runs, today)
+
+    if not rng.chance(chance_of_outing(day)) { continue }
+    if party.members.any(id => been_out.has(id)) { continue }
+    if go_out(edit rng, town, party, edit today, edit runs) { been_out.extend(party.members) }
+  }
+
+  today
+}
+
+// Passes a day's talk about each film, whether it's playing or was only previewed.
+fn spread_talk(edit rng: Rng, town: Town, edit runs: [Run], edit offers: [Offer]) {
+  for edit run in runs { run.buzz.spread(edit rng, town) }
+  for edit offer in offers { offer.buzz.spread(edit rng, town) }
 }
 
 // Returns whether the party saw a film. If its first choice is full, it tries the others in turn.
