@@ -31,18 +31,6 @@ pub data Statement { film: Film, week: RunWeek, tickets: Size, takings: Usd, spl
 // `week` is all of the week's screenings, including those of other films.
 fn settle(run: Run, week: [Screening]) -> Statement {
   claim result.film == run.film and result.week == run.weeks_played + 1
-
-  // The takings are the price of each ticket that was sold for this film.
-  claim result.takings.units
-    == 100 * week
-      .filter(each => each.showing.film == run.film.id)
-      .sum(each => each.headcount * ticket_price(each.showing))
-
-  // The distributor gets its percentage for this week of the run, and the house gets the rest.
-  claim result.split.distributor.units * 100
-    == result.takings.units * run.film.contract.cut(run.weeks_played + 1)
-  claim result.split.house.units == result.takings.units - result.split.distributor.units
-
   claim result.is_exact(week)
 
   own = week.filter(each => each.showing.film == run.film.id)
@@ -56,8 +44,9 @@ fn settle(run: Run, week: [Screening]) -> Statement {
   }
 }
 
-// The figures follow from the tickets and the contract. This has its own prices, and works out the
-// cut for itself, so that a slip in the code can't change both.
+// The takings are the price of each ticket that was sold for this film. The distributor gets its
+// percentage for this week of the run, and the house gets the rest. This has its own prices, and
+// works out the cut for itself, so that a slip in the code can't change both.
 spec fn Statement.is_exact(self, week: [Screening]) -> Bool {
   own = week.filter(each => each.showing.film == @film.id)
   dollars = own.sum(each => each.headcount * if each.showing.start < 17 * 60 { 6 } else { 9 })

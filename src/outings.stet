@@ -32,6 +32,7 @@ spec fn newcomers_interest(town: Town, id: PersonId, run: Run) -> Int {
   town.people[id].tastes[Int(run.film.genre)] + ads + min(talk, 40)
 }
 
+// Nobody is let in under age, or is taken back to a film that they didn't love.
 pub spec fn will_accept(town: Town, id: PersonId, run: Run) -> Bool {
   0 <= Int(id) < town.people.size
     and town.people[id].age >= run.film.rating.minimum_age
@@ -50,10 +51,6 @@ pub spec fn wants(town: Town, party: Party, run: Run) -> Bool {
 
 pub fn accepts(town: Town, id: PersonId, run: Run) -> Bool {
   claim result == will_accept(town, id, run)
-
-  // Nobody is let in under age, or is taken back to a film that they didn't love.
-  claim if result { town.people[id].age >= run.film.rating.minimum_age }
-  claim if result { run.buzz.verdicts.get(id) is none | some(:loved) }
 
   town.people[id].age >= run.film.rating.minimum_age and interest(town, id, run) >= willing
 }

@@ -70,16 +70,6 @@ pub fn Screening.admit(
   proved require @has_room(party)
   proved require if compromise is some(made) { made.is_within(party) }
 
-  // The whole party is seated, and they're the only ones to gain an opinion of the film.
-  claim @parties == old @parties + [party]
-  claim every id: PersonId {
-    @audience().count_of(id) == (old self).audience().count_of(id) + Int(party.members.has(id))
-  }
-
-  claim every id: PersonId {
-    run.buzz.verdicts.has(id) == (party.members.has(id) or (old run.buzz.verdicts).has(id))
-  }
-
   @seat(edit rng, town, party, edit run)
   if compromise is some(made) { @compromises.push(made) }
 }
@@ -89,6 +79,7 @@ pub fn Screening.seat(edit self, edit rng: Rng, town: Town, party: Party, edit r
   proved require outings.suits(town, party, run, @showing)
   proved require @has_room(party)
 
+  // The whole party is seated, and they're the only ones to gain an opinion of the film.
   claim @parties == old @parties + [party]
   claim every id: PersonId {
     @audience().count_of(id) == (old self).audience().count_of(id) + Int(party.members.has(id))
