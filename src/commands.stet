@@ -101,8 +101,8 @@ fn parse_invitation(screen_name: Str, words: [Str], crowd_name: Str) -> Invitati
 // Reads "FILM SCREEN TIMES DAYS", of which any may be left out. A number at the front is a film.
 fn parse_selection(words: [Str]) -> Selection {
   var film: FilmId? = none, screen: Screen? = none, at = 0
-  if words.first()?.trim_prefix("#").parse_digits(10) is some(number) {
-    film = FilmId(number)
+  if words.first() is some(word) and film_number(word) is some(id) {
+    film = id
     at += 1
   }
 
@@ -115,13 +115,17 @@ fn parse_selection(words: [Str]) -> Selection {
   Selection { film, screen, days, starts }
 }
 
+type WordKind = day | time
+
 fn parse_days_and_times(words: [Str]) -> (List<Day>, List<Showtime>) {
-  var days = List<Day>(), starts = List<Showtime>()
+  var days = List<Day>(), starts = List<Showtime>(), kinds = List<WordKind>()
   for word in words {
     if times.parse_days(word) is some(named) {
       for day in named { days.push_unique(day) }
+      kinds.push(:day)
     } else if times.parse_showtime(word) is some(start) {
       starts.push_unique(start)
+      kinds.push(:time)
     } else {
       fail Mistake {
         advice: "Times run from noon to 11pm, as in 7:30. Days look like sat or mon-thu.",
@@ -129,8 +133,10 @@ fn parse_days_and_times(words: [Str]) -> (List<Day>, List<Showtime>) {
     }
   }
 
-  // "7 fri 2 sat" looks like two showings, but would be four.
-  if words.chunks_by(word => times.parse_showtime(word) is none).size > 2 {
+  // The days have to come together, and so do the times. "7 fri 2 sat" looks like two showings,
+  // but would be four.
+  kinds.dedup()
+  if kinds.size > 2 {
     fail Mistake { advice: "Every time goes with every day, so use a command for each pairing." }
   }
 

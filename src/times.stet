@@ -47,7 +47,7 @@ fn parse_minutes(digits: Str) -> Int? {
 
 // Reads "fri", "friday", "mon-thu", "weekend", "weekdays" or "daily".
 pub fn parse_days(word: Str) -> List<Day>? {
-  if word == "daily" { return Day.all.filter(_ => true) }
+  if word == "daily" { return copy Day.all[..] }
   if word == "weekend" { return Day.all.filter(day => day.is_weekend()) }
   if word == "weekdays" { return Day.all.filter(day => not day.is_weekend()) }
   (first_name, last_name) = word.cut('-')
