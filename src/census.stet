@@ -1,5 +1,6 @@
 // Invents a town. It's made of circles, which are three households with similar tastes.
 import random { Rng }
+import ./draw
 import ./films { Genre }
 import ./town { LifeStage, Party, Person, PersonId, Taste, Town, Window }
 import ./times { Day, hour }
@@ -48,13 +49,13 @@ fn add_circle(edit rng: Rng, edit town: Town, circle: Circle) {
     // Each newcomer gets the next id, so can't be in the party already.
     invariant are_different_people(town, gang)
 
-    surname = pick(edit rng, surnames)
+    surname = draw.one_of(edit rng, surnames)
     var members = List<PersonId>()
     for _ in 0..2 {
       invariant are_different_people(town, gang + members)
 
       // Teenagers pair off with someone from another house.
-      family_name = if circle is :school { pick(edit rng, surnames) } else { surname }
+      family_name = if circle is :school { draw.one_of(edit rng, surnames) } else { surname }
       members.push(
         add_person(edit town, invent_person(edit rng, circle.stage, family_name, leanings))
       )
@@ -102,7 +103,7 @@ fn invent_person(edit rng: Rng, stage: LifeStage, surname: Str, leanings: [Int])
   }
 
   age = rng.between(stage.youngest, stage.oldest)
-  Person { name: "{pick(edit rng, first_names)} {surname}", age, stage, tastes, windows }
+  Person { name: "{draw.one_of(edit rng, first_names)} {surname}", age, stage, tastes, windows }
 }
 
 fn invent_window(edit rng: Rng, stage: LifeStage, day: Day) -> Window {
@@ -111,19 +112,16 @@ fn invent_window(edit rng: Rng, stage: LifeStage, day: Day) -> Window {
   Window { from: from * hour + rng.between(-60, 30), until: until * hour + rng.between(-15, 60) }
 }
 
-fn pick(edit rng: Rng, names: Str) -> Text {
-  choices = names.words().list()
-  choices[rng.below(choices.size)]
-}
-
 const first_names = """
   Ada Amir Bea Ben Carla Cyrus Dot Dev Edith Eli Faye Felix Greta Gus Hana Hugo Ida Ivan June Jonah
   Kit Kofi Lena Lou Mabel Milo Nell Nico Opal Otis Pia Priya Quinn Rosa Ray Sadie Sam Tess Theo Uma
   Vera Vic Wanda Walt Yara Yusuf Zoe Zeke
-  """
+  """.words()
+  .list()
 
 const surnames = """
   Abbott Alvarez Baptiste Birch Chen Crabtree Dahl Duffy Ekwueme Finch Fontaine Garza Haddad Holt
   Ito Jessup Kowalski Lindqvist Lomax Mercer Moreno Nakamura Novak Okafor Pike Pruitt Quill Rao
   Rossi Sandoval Stroud Thorne Tran Underhill Vance Weiss Whitlock Yoon Zielinski
-  """
+  """.words()
+  .list()

@@ -2,6 +2,7 @@
 import random { Rng }
 import ./buzz { Verdict }
 import ./callers { Request }
+import ./draw
 import ./films { Genre }
 import ./layout
 import ./lobby { Lobby, Remark }
@@ -91,7 +92,7 @@ fn review(edit rng: Rng, genre: Genre, verdict: Verdict) -> Text {
     ]
   }
 
-  lines[rng.below(lines.size)]
+  draw.one_of(edit rng, lines)
 }
 
 table rave(genre: Genre) -> Str {

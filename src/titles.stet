@@ -1,21 +1,19 @@
 // Invents titles and premises. A genre's phrases are separated by slashes, and any first half fits
 // any second half.
 import random { Rng }
+import ./draw
 import ./films { Genre }
 
-pub fn invent_title(edit rng: Rng, genre: Genre) -> Text {
-  (starts, ends) = title_halves(genre)
-  "{pick(edit rng, starts)} {pick(edit rng, ends)}"
-}
+pub fn invent_title(edit rng: Rng, genre: Genre) -> Text { combine(edit rng, title_halves(genre)) }
 
 pub fn invent_premise(edit rng: Rng, genre: Genre) -> Text {
-  (heroes, plots) = premise_halves(genre)
-  "{pick(edit rng, heroes)} {pick(edit rng, plots)}."
+  "{combine(edit rng, premise_halves(genre))}."
 }
 
-fn pick(edit rng: Rng, phrases: Str) -> Text {
-  choices = phrases.split('/').list()
-  choices[rng.below(choices.size)]
+fn combine(edit rng: Rng, halves: (Str, Str)) -> Text {
+  first = draw.one_of(edit rng, halves.0.split('/').list())
+  second = draw.one_of(edit rng, halves.1.split('/').list())
+  "{first} {second}"
 }
 
 fn title_halves(genre: Genre) -> (Str, Str) {
