@@ -1,6 +1,7 @@
 import ./fixtures { easygoing, friday_showing, plain_run, town_of_parties }
 import ./gossip
 import ./lobby { Lobby }
+import ./replies { flatten }
 import ./screenings { Screening }
 import ./town { Window }
 
@@ -69,6 +70,5 @@ test "a caller names the day that they need, since another weekday may be no use
   var rng = random.new(1)
   page =
     gossip.page(edit rng, Lobby { town, week: [monday], regular: [monday.showing] }, [plain_run(1)])
-  talk = page.join(" ").words().list().join(" ")
-  expect talk.ends_with(`"We could come if you had a Tuesday show at 7."`)
+  expect flatten(page.join("\n")).ends_with(`"We could come if you had a Tuesday show at 7."`)
 }

@@ -1,27 +1,21 @@
 import ./previews
+import ./replies { FilmRow, expect_refused_in, film_row_in, flat_reply_in, flatten, reply_in }
 import ./times { Day }
 
-// Plays these lines in a new game, and returns the reply to the last.
-fn reply_to(lines: [Str], town: Int = 1) -> Text {
-  var session = Session.new(town), reply = List<Text>()
-  for line in lines { reply = session.respond(line) }
-  reply.join("\n")
-}
-
 test "a booked film moves from the offers to your films" {
-  expect reply_to(["offers"]).contains("#4 ")
-  expect not reply_to(["book 4", "offers"]).contains("#4 ")
-  expect reply_to(["book 4", "films"]).contains("Contracts claim 4 of your 28 evening slots.")
-  expect reply_to(["book 4", "drop 4", "films"]).starts_with("You have no films.")
+  expect reply_in(1, ["offers"]).contains("#4 ")
+  expect not reply_in(1, ["book 4", "offers"]).contains("#4 ")
+  expect reply_in(1, ["book 4", "films"]).contains("Contracts claim 4 of your 28 evening slots.")
+  expect reply_in(1, ["book 4", "drop 4", "films"]).starts_with("You have no films.")
 }
 
 test "a refusal says why" {
-  expect reply_to(["book 77"]) == "Film #77 isn't on offer this week. Type offers for the list."
-  expect reply_to(["book 1", "book 2", "book 4", "book 3"]).ends_with("room for 3.")
+  expect reply_in(1, ["book 77"]) == "Film #77 isn't on offer this week. Type offers for the list."
+  expect reply_in(1, ["book 1", "book 2", "book 4", "book 3"]).ends_with("room for 3.")
 }
 
 test "showtimes are laid out by screen, time and day" {
-  expect reply_to(["book 4", "show 4 small 7 mon-wed", "show 4 small 2:15 weekend"]) == """
+  expect reply_in(1, ["book 4", "show 4 small 7 mon-wed", "show 4 small 2:15 weekend"]) == """
     SHOWTIMES FOR WEEK 1
       large screen, 120 seats: dark
       small screen, 40 seats     Fri   Sat   Sun   Mon   Tue   Wed   Thu
@@ -33,37 +27,38 @@ test "showtimes are laid out by screen, time and day" {
 
 test "if one showing clashes, none of the others is added" {
   before = ["book 4", "show 4 large 7 thu"]
-  expect reply_to(before + ["show 4 large 2 9"])
+  expect reply_in(1, before + ["show 4 large 2 9"])
     .starts_with("Nothing was changed. On Thu, #4 (9:00pm")
-  expect reply_to(before + ["show 4 large 2 9", "times"]) == reply_to(before)
+  expect reply_in(1, before + ["show 4 large 2 9", "times"]) == reply_in(1, before)
 }
 
 test "only a booked film is on the schedule" {
-  expect reply_to(["show 4 large 7"]).starts_with("You haven't booked film #4.")
-  expect not reply_to(["book 4", "show 4 large 7", "drop 4", "times"]).contains("#4")
+  expect reply_in(1, ["show 4 large 7"]).starts_with("You haven't booked film #4.")
+  expect not reply_in(1, ["book 4", "show 4 large 7", "drop 4", "times"]).contains("#4")
 }
 
 test "cancel says so if it finds nothing" {
-  expect reply_to(["book 4", "show 4 large 7", "cancel small"]) == "No showing matches that."
-  expect reply_to(["book 4", "show 4 large 7", "cancel mon-thu"]).contains("3 showings")
+  expect reply_in(1, ["book 4", "show 4 large 7", "cancel small"]) == "No showing matches that."
+  expect reply_in(1, ["book 4", "show 4 large 7", "cancel mon-thu"]).contains("3 showings")
 }
 
 test "next says which contract is keeping the doors shut" {
-  expect reply_to(["book 4", "show 4 small 7 weekend", "next"]).replace("\n", " ")
+  expect reply_in(1, ["book 4", "show 4 small 7 weekend", "next"]).replace("\n", " ")
     == "You can't open yet. The contract for #4 The Salt Piano demands 4 showings that start from "
       + "6:00pm to 9:30pm, and you have 2."
 }
 
 test "report repeats the figures that next printed" {
-  expect reply_to(["report"]) == "There are no figures until you've played a week."
+  expect reply_in(1, ["report"]) == "There are no figures until you've played a week."
   week = ["book 4", "show 4 small 7", "next"]
-  expect reply_to(week).starts_with(reply_to(week + ["drop 4", "cancel 4", "book 1", "report"]))
+  expect reply_in(1, week)
+    .starts_with(reply_in(1, week + ["drop 4", "cancel 4", "book 1", "report"]))
 }
 
 test "run and swap reach the screens that they name" {
   lines = ["book 4", "run 4 small"]
-  expect reply_to(lines).contains("large screen, 120 seats: dark")
-  expect reply_to(lines + ["swap"]) == reply_to(["book 4", "run 4 large"])
+  expect reply_in(1, lines).contains("large screen, 120 seats: dark")
+  expect reply_in(1, lines + ["swap"]) == reply_in(1, ["book 4", "run 4 large"])
 }
 
 test "the welcome's first steps work in any town" (seed: Int) {
@@ -82,30 +77,27 @@ test "every example in the help is a command" {
 }
 
 test "the pages give a contract's terms, and where it stands as the film ages" {
-  expect reply_to(["offers"]).contains(
+  expect reply_in(1, ["offers"]).contains(
     "Book by week 3.\n      Minimum 2 weeks of 4 evening showings. You keep 40/52/64/65%."
   )
 
   one_week = ["book 4", "show 4 large 7", "next"]
-  expect reply_to(one_week).ends_with("you'd keep 52%. It has to stay.")
-  expect reply_to(one_week + ["films"]).contains(
+  expect reply_in(1, one_week).ends_with("you'd keep 52%. It has to stay.")
+  expect reply_in(1, one_week + ["films"]).contains(
     "Week 2 of at least 2, with 4 evening showings owed.\n      From this week you keep 52/64/65%."
   )
 
-  expect reply_to(one_week + ["next"]).ends_with("you'd keep 64%. Hold it over?")
-  expect reply_to(one_week + ["next", "films"]).contains("Week 3, held over.")
+  expect reply_in(1, one_week + ["next"]).ends_with("you'd keep 64%. Hold it over?")
+  expect reply_in(1, one_week + ["next", "films"]).contains("Week 3, held over.")
 }
 
 test "the lobby talks about the week that was just played" {
-  expect reply_to(["next", "book 1", "run 1 large", "next"]).contains("The usher asked 12")
+  expect reply_in(1, ["next", "book 1", "run 1 large", "next"]).contains("The usher asked 12")
 }
-
-// The same in town 7, with the reply's lines run together and its columns closed up.
-fn in_town_7(lines: [Str]) -> Text { reply_to(lines, 7).words().list().join(" ") }
 
 test "the showtimes give the preview, its crowd and what it sets aside" {
   lines = ["book 1", "run 1 large", "preview 5 large 7 sun young"]
-  expect reply_to(lines, 7) == """
+  expect reply_in(7, lines) == """
     SHOWTIMES FOR WEEK 1
       large screen, 120 seats    Fri   Sat   Sun   Mon   Tue   Wed   Thu
          2:00pm-3:20pm  #1         .     x     x     .     .     .     .
@@ -118,18 +110,21 @@ test "the showtimes give the preview, its crowd and what it sets aside" {
       - Showings set aside this week: #1 on Sun at 6:30pm, #1 on Sun at 8:15pm.
       #1 Little Teapot: 14 showings, and OWES 2 more in the evening
     """
-  expect in_town_7(lines + ["next"]).ends_with("and you have 12. The preview sets aside 2 more.")
+  expect flat_reply_in(7, lines + ["next"])
+    .ends_with("and you have 12. The preview sets aside 2 more.")
 }
 
 test "a matinee that's set aside costs no wages, and comes back by itself" {
   lines = ["book 1", "run 1 large", "preview 5 large 7 sun young", "preview 5 large 3:40 sun young"]
-  expect in_town_7(lines).starts_with("This replaces the preview of #5 Two Tickets to Lisbon")
-  expect not in_town_7(lines).contains("set aside")
+  expect flat_reply_in(7, lines)
+    .starts_with("This replaces the preview of #5 Two Tickets to Lisbon")
+  expect not flat_reply_in(7, lines).contains("set aside")
 
   earlier = lines[..] + ["preview 5 large 3:39 sun young"]
-  expect in_town_7(earlier).contains("set aside this week: #1 on Sun at 2:00pm.")
-  expect in_town_7(earlier + ["next"]).contains("-$320.00 -$1,400.00")
-  expect in_town_7(earlier + ["next", "times"]) == in_town_7(lines[..2] + ["next", "times"])
+  expect flat_reply_in(7, earlier).contains("set aside this week: #1 on Sun at 2:00pm.")
+  expect flat_reply_in(7, earlier + ["next"]).contains("-$320.00 -$1,400.00")
+  expect flat_reply_in(7, earlier + ["next", "times"])
+    == flat_reply_in(7, lines[..2] + ["next", "times"])
 }
 
 test "a preview that's refused says why, and leaves the one that's arranged" {
@@ -141,40 +136,41 @@ test "a preview that's refused says why, and leaves the one that's arranged" {
     ("preview 5 small 7 sun", "and crowd"),
   )
   arrange = "preview 5 small 7 sun young"
-  expect in_town_7([arrange, line]).contains(reason)
-  expect in_town_7([arrange, line, "times"]) == in_town_7([arrange])
+  expect flat_reply_in(7, [arrange, line]).contains(reason)
+  expect flat_reply_in(7, [arrange, line, "times"]) == flat_reply_in(7, [arrange])
 }
 
 test "a preview that's called off costs nothing, and changes nothing" {
   (arrange, notice) =
     ("preview 5 small 7 sun young", "The preview of #5 Two Tickets to Lisbon is called off.")
-  expect in_town_7(["preview off"]) == "There's no preview to call off."
-  expect in_town_7([arrange, "preview off"]) == notice
-  expect in_town_7([arrange, "preview off", "next"]).contains("with $3,600.00 in the bank")
+  expect flat_reply_in(7, ["preview off"]) == "There's no preview to call off."
+  expect flat_reply_in(7, [arrange, "preview off"]) == notice
+  expect flat_reply_in(7, [arrange, "preview off", "next"]).contains("with $3,600.00 in the bank")
 
-  expect in_town_7([arrange, "book 4"]) == in_town_7(["book 4"])
-  expect in_town_7([arrange, "book 5"]).ends_with(notice)
-  expect in_town_7([arrange, "book 5", arrange]).starts_with("You've already booked #5")
-  expect in_town_7([arrange, "book 5", "run 5 small", "next"])
-    == in_town_7(["book 5", "run 5 small", "next"])
+  expect flat_reply_in(7, [arrange, "book 4"]) == flat_reply_in(7, ["book 4"])
+  expect flat_reply_in(7, [arrange, "book 5"]).ends_with(notice)
+  expect flat_reply_in(7, [arrange, "book 5", arrange]).starts_with("You've already booked #5")
+  expect flat_reply_in(7, [arrange, "book 5", "run 5 small", "next"])
+    == flat_reply_in(7, ["book 5", "run 5 small", "next"])
 }
 
 test "it's too late to preview a film in the last week of its offer" {
   lines = ["book 1", "run 1 large", "next", "next"]
-  expect in_town_7(lines + ["preview 5 small 7 sun young"]).contains("ends this week")
-  expect in_town_7(lines + ["preview 6 small 7 sun young"]).contains("Sneak preview of #6")
+  expect flat_reply_in(7, lines + ["preview 5 small 7 sun young"]).contains("ends this week")
+  expect flat_reply_in(7, lines + ["preview 6 small 7 sun young"]).contains("Sneak preview of #6")
 }
 
 test "the regular schedule changes as before, and the preview stays where it is" {
   line = each("show 1 small 7", "run 1 small", "swap", "cancel sun", "cancel 5", "drop 1", "drop 5")
   (start, arrange) = (["book 1", "run 1 large"], "preview 5 small 7 sun young")
-  expect in_town_7(start + [arrange, line, "times"]) == in_town_7(start + [line, arrange])
+  expect flat_reply_in(7, start + [arrange, line, "times"])
+    == flat_reply_in(7, start + [line, arrange])
 }
 
 const preview_week: List<Str> = ["book 1", "run 1 large", "preview 5 small 7pm sun young", "next"]
 
 test "the report gives a preview's guests, cards and fee, apart from the takings" {
-  expect reply_to(preview_week, 7).cut_text("\n\nIN THE LOBBY").0 == """
+  expect reply_in(7, preview_week).cut_text("\n\nIN THE LOBBY").0 == """
     WEEK 1 AT THE BOX OFFICE
       large screen, 120 seats    Fri   Sat   Sun   Mon   Tue   Wed   Thu
          2:00pm-3:20pm  #1         .    38    19     .     .     .     .
@@ -194,69 +190,68 @@ test "the report gives a preview's guests, cards and fee, apart from the takings
       $5,951.70         $1,050.30  $837.00  -$340.00  -$1,400.00  -$122.70
       The profit is after a preview fee of $270.00.
     """
-  expect not in_town_7(preview_week + [each("times", "next")]).lower_ascii().contains("preview")
+  expect not flat_reply_in(7, preview_week + [each("times", "next")])
+    .lower_ascii()
+    .contains("preview")
 }
 
 test "offers and films repeat the cards under their film, and the ledger lists the preview" {
   cards = "Previewed for 40 guests from the young crowd. "
     + "Cards: 38 loved, 2 liked, 0 shrugged, 0 disliked."
-  offers = in_town_7(preview_week + ["offers"])
+  offers = flat_reply_in(7, preview_week + ["offers"])
   expect offers.count("Cards") == 1
   expect offers.contains(
     "Book by week 3. Minimum 3 weeks of 4 evening showings. You keep 40/52/64/65%. {cards} #6"
   )
-  expect in_town_7(preview_week + ["book 5", "films"]).contains("you keep 40/52/64/65%. {cards}")
-  expect in_town_7(preview_week + ["ledger"]).ends_with(
+  expect flat_reply_in(7, preview_week + ["book 5", "films"])
+    .contains("you keep 40/52/64/65%. {cards}")
+  expect flat_reply_in(7, preview_week + ["ledger"]).ends_with(
     "Preview of #5 Two Tickets to Lisbon in week 1 40 guests from the young crowd, fee $270.00"
   )
 }
 
 test "a previewed film opens on its first week's terms, even if it's dropped and booked again" {
-  expect in_town_7(preview_week + ["preview 5 small 7 sat teens"])
+  expect flat_reply_in(7, preview_week + ["preview 5 small 7 sat teens"])
     .ends_with("already had its one preview.")
-  opening = in_town_7(preview_week + ["book 5", "drop 5", "book 5", "show 5 small 7", "next"])
-  expect opening == in_town_7(preview_week + ["book 5", "show 5 small 7", "next"])
+  opening =
+    flat_reply_in(7, preview_week + ["book 5", "drop 5", "book 5", "show 5 small 7", "next"])
+  expect opening == flat_reply_in(7, preview_week + ["book 5", "show 5 small 7", "next"])
   expect opening.cut_text("#5 Two Tickets to Lisbon").1?.words().list()
     is some(["1", _, "new", _, "60%", ..])
 }
 
 test "a preview that nobody comes to still costs its fee and wages" {
   lines = ["preview 5 small 11pm mon retirees", "next"]
-  report = in_town_7(lines)
+  report = flat_reply_in(7, lines)
   expect report.contains(
     "0 guests from the retirees crowd. Cards: 0 loved, 0 liked, 0 shrugged, 0 disliked."
   )
   expect report.contains("-$1,570.00") and report.ends_with("with $3,430.00 in the bank")
-  expect in_town_7(lines + ["ledger"]).ends_with("0 guests from the retirees crowd, fee $150.00")
-  expect in_town_7(lines + ["preview 5 small 7 sun young"]).contains("already had")
+  expect flat_reply_in(7, lines + ["ledger"])
+    .ends_with("0 guests from the retirees crowd, fee $150.00")
+  expect flat_reply_in(7, lines + ["preview 5 small 7 sun young"]).contains("already had")
 }
 
 test "a film whose only showing is set aside stays booked, and plays after a swap" {
   lines: List<Str> = ["book 1", "run 1 large", "next", "next", "next", "cancel 1"]
     + ["preview 8 large 7 sun young", "show 1 large 7 sun"]
-  expect in_town_7(lines).ends_with("#1 Little Teapot: all set aside, so you can't open")
-  expect in_town_7(lines + ["next"])
+  expect flat_reply_in(7, lines).ends_with("#1 Little Teapot: all set aside, so you can't open")
+  expect flat_reply_in(7, lines + ["next"])
     == "You can't open yet. The preview sets aside every showing of #1 Little Teapot."
-  expect in_town_7(lines + ["next", "films"]).contains("#1 Little Teapot")
-  (downstairs, upstairs) = in_town_7(lines + ["next", "swap", "next"]).cut_text("small screen")
+  expect flat_reply_in(7, lines + ["next", "films"]).contains("#1 Little Teapot")
+  (downstairs, upstairs) =
+    flat_reply_in(7, lines + ["next", "swap", "next"]).cut_text("small screen")
   expect downstairs.contains("#8 . . P") and upstairs?.contains("7:00pm-8:20pm #1") == true
 }
 
 test "the help and the rules explain previews, and name every crowd" {
-  page = in_town_7([each("help", "rules")])
+  page = flat_reply_in(7, [each("help", "rules")])
   expect page.contains("preview") and previews.Crowd.all.all(crowd => page.contains(crowd.name))
-}
-
-// A film's week of its run and its distributor's cut, from the report that ends these lines.
-fn week_and_cut(lines: [Str], film: Str) -> Text? {
-  row = try in_town_7(lines).cut_text("you keep").1?.cut_text(film).1
-  [week, _, _, _, cut, ..] = row.words().list() else return none
-  "{week} {cut}"
 }
 
 test "a new film takes over the old one's times, and opens on its own terms" {
   lines = ["book 3", "run 3 large", "next", "next", "book 6", "replace 3 6"]
-  expect reply_to(lines, 7) == """
+  expect reply_in(7, lines) == """
     #3 Rogue Protocol goes back to Harbor Pictures.
     SHOWTIMES FOR WEEK 3
       large screen, 120 seats    Fri   Sat   Sun   Mon   Tue   Wed   Thu
@@ -266,15 +261,16 @@ test "a new film takes over the old one's times, and opens on its own terms" {
       small screen, 40 seats: dark
       #6 Maximum Payload: 16 showings
     """
-  expect in_town_7(lines + ["book 3"]).starts_with("Film #3 isn't on offer")
-  expect week_and_cut(lines + ["next"], "#6 Maximum Payload") == "1 70%"
-  expect in_town_7(lines + ["next"]).contains("-$320.00 -$1,400.00")
+  expect flat_reply_in(7, lines + ["book 3"]).starts_with("Film #3 isn't on offer")
+  expect film_row_in(7, lines + ["next"], "#6 Maximum Payload")
+    is some(FilmRow { week: 1, cut: 70, .. })
+  expect flat_reply_in(7, lines + ["next"]).contains("-$320.00 -$1,400.00")
 }
 
 test "the new film keeps its own showings, and an unopened one is on offer again" {
   lines: List<Str> = ["book 2", "book 5", "show 2 large 7 fri sat", "show 2 small 2 sun"]
     + ["show 5 small 7 mon-thu", "replace #2 #5"]
-  expect reply_to(lines, 7) == """
+  expect reply_in(7, lines) == """
     #2 The Second Colonel goes back to Harbor Pictures.
     SHOWTIMES FOR WEEK 1
       large screen, 120 seats    Fri   Sat   Sun   Mon   Tue   Wed   Thu
@@ -284,29 +280,24 @@ test "the new film keeps its own showings, and an unopened one is on offer again
          7:00pm-8:35pm  #5         .     .     .     x     x     x     x
       #5 Two Tickets to Lisbon: 7 showings
     """
-  offers = in_town_7(lines + ["offers"])
-  expect offers == in_town_7(["book 5", "offers"])
+  offers = flat_reply_in(7, lines + ["offers"])
+  expect offers == flat_reply_in(7, ["book 5", "offers"])
   expect offers.cut_text("#2 The Second").1?.cut_text("#3").0.contains("Book by week 3.") == true
 }
 
 test "a changeover leaves a third film alone, and frees the old one's evenings" {
   lines = ["book 2", "book 3", "book 5", "show 3 large 6", "show 2 large 9", "replace 3 5"]
-  expect in_town_7(lines)
+  expect flat_reply_in(7, lines)
     .contains("Thu 6:00pm-7:35pm #5 x x x x x x x 9:00pm-10:40pm #2 x x x x x x x small screen")
-  expect in_town_7(lines + ["films"]).ends_with("Contracts claim 11 of your 28 evening slots.")
+  expect flat_reply_in(7, lines + ["films"])
+    .ends_with("Contracts claim 11 of your 28 evening slots.")
 }
 
 test "a new film can still be short of its evenings after a changeover" {
   lines = ["book 5", "book 1", "show 5 small 7", "replace 5 1"]
-  expect in_town_7(lines).ends_with("#1 Little Teapot: 7 showings, and OWES 7 more in the evening")
-  expect in_town_7(lines + ["next"]).starts_with("You can't open yet. The contract for #1")
-}
-
-fn expect_refused(before: [Str], line: Str, reason: Str) {
-  expect in_town_7(before + [line]).contains(reason)
-  for page in ["films", "times", "offers"] {
-    expect reply_to(before + [line, page], 7) == reply_to(before + [page], 7)
-  }
+  expect flat_reply_in(7, lines)
+    .ends_with("#1 Little Teapot: 7 showings, and OWES 7 more in the evening")
+  expect flat_reply_in(7, lines + ["next"]).starts_with("You can't open yet. The contract for #1")
 }
 
 test "a changeover that's refused says why, and changes nothing" {
@@ -318,22 +309,24 @@ test "a changeover that's refused says why, and changes nothing" {
     ("replace 2", "Write it like this: replace 3 6"),
     ("replace 2 5 large", "Write it like this: replace 3 6"),
   )
-  expect_refused(["book 2", "book 5", "run 2 large"], line, reason)
+  expect_refused_in(7, ["book 2", "book 5", "run 2 large"], line, reason)
 }
 
 test "a changeover can't cut a minimum run short" {
   lines = ["book 3", "run 3 large", "next", "book 6"]
-  expect_refused(lines, "replace 3 6", "has played 1 of the 2 weeks that you signed for")
+  expect_refused_in(7, lines, "replace 3 6", "has played 1 of the 2 weeks that you signed for")
 }
 
 test "a changeover is refused if the new film is too long for any of the times" {
   booked = ["book 2", "book 3", "book 5"]
-  expect_refused(
+  expect_refused_in(
+    7,
     booked + ["run 2 large"],
     "replace 2 3",
     "Nothing was changed. On Fri, #3 (8:30pm to 11:30pm) would overlap #3 (6:30pm to 9:30pm)",
   )
-  expect_refused(
+  expect_refused_in(
+    7,
     booked + ["show 2 large 7", "show 5 large 9:59 thu"],
     "replace 2 3",
     "On Thu, #3 (7:00pm to 10:00pm) would overlap #5 (9:59pm to 11:54pm) on the large screen.",
@@ -342,78 +335,73 @@ test "a changeover is refused if the new film is too long for any of the times" 
 
 test "a showing that's set aside changes hands too, and the preview stays" {
   lines = ["book 2", "book 1", "run 2 large", "preview 5 large 2 sun young", "replace 2 1"]
-  page = in_town_7(lines)
+  page = flat_reply_in(7, lines)
   expect page.contains("for the young crowd, on Sun at 2:00pm on the large screen.")
   expect page.ends_with("this week: #1 on Sun at 2:00pm. #1 Little Teapot: 15 showings")
-  expect in_town_7(lines + ["next"]).contains("-$320.00 -$1,400.00")
-  expect in_town_7(lines + ["next", "times"]).ends_with("#1 Little Teapot: 16 showings")
+  expect flat_reply_in(7, lines + ["next"]).contains("-$320.00 -$1,400.00")
+  expect flat_reply_in(7, lines + ["next", "times"]).ends_with("#1 Little Teapot: 16 showings")
 }
 
 test "what the preview sets aside goes by the new film's length" {
   lines = ["book 1", "book 3", "show 1 large 2 sun", "preview 5 large 4 sun young", "replace 1 3"]
-  expect not in_town_7(lines[..4]).contains("set aside")
-  expect in_town_7(lines).contains("set aside this week: #3 on Sun at 2:00pm.")
-  expect in_town_7(lines + ["book 1", "replace 3 1", "times"])
-    == in_town_7(lines[..4] + ["drop 3", "times"])
+  expect not flat_reply_in(7, lines[..4]).contains("set aside")
+  expect flat_reply_in(7, lines).contains("set aside this week: #3 on Sun at 2:00pm.")
+  expect flat_reply_in(7, lines + ["book 1", "replace 3 1", "times"])
+    == flat_reply_in(7, lines[..4] + ["drop 3", "times"])
 }
 
 test "a film that's already playing keeps its age when it takes over another's times" {
   lines = ["book 3", "book 5", "run 3 large", "show 5 small 7", "next", "next", "replace 3 5"]
-  page = in_town_7(lines)
+  page = flat_reply_in(7, lines)
   expect page.contains("9:30pm-11:05pm #5 x x x x x x x small screen")
   expect page.ends_with("7:00pm-8:35pm #5 x x x x x x x #5 Two Tickets to Lisbon: 23 showings")
-  expect week_and_cut(lines + ["next"], "#5 Two Tickets to Lisbon") == "3 36%"
-  expect in_town_7(lines + ["next"]).contains("-$460.00 -$1,400.00")
+  expect film_row_in(7, lines + ["next"], "#5 Two Tickets to Lisbon")
+    is some(FilmRow { week: 3, cut: 36, .. })
+  expect flat_reply_in(7, lines + ["next"]).contains("-$460.00 -$1,400.00")
 }
 
 test "a changeover costs nothing, and the week plays as if the times had been typed in again" {
   start = ["book 3", "run 3 large", "next", "next", "book 6"]
-  expect reply_to(start + ["replace 3 6", "next"], 7)
-    == reply_to(start + ["drop 3", "show 6 large 6:30 9:30", "show 6 large 2 weekend", "next"], 7)
+  expect reply_in(7, start + ["replace 3 6", "next"])
+    == reply_in(7, start + ["drop 3", "show 6 large 6:30 9:30", "show 6 large 2 weekend", "next"])
 }
 
-expect reply_to(["help"]).contains("replace 3 6")
-
-// The tickets that a film sold, from the report that ends these lines.
-fn tickets_sold(lines: [Str], film: Str, town: Int = 7) -> Int? {
-  row = try reply_to(lines, town).cut_text("you keep").1?.cut_text(film).1
-  row.words().get(1)?.to_int()
-}
+expect reply_in(1, ["help"]).contains("replace 3 6")
 
 test "one film on both screens sells the same, whichever screen was typed first" {
   (large, small) = ("show 1 large 7", "show 1 small 7")
   (first, second) = each((small, large), (large, small))
   lines = ["book 1", first, second, each("", "swap"), "next"]
-  expect tickets_sold(lines, "#1 Little Teapot") == 642
-  expect in_town_7(lines).contains("#1 *120 *119 119 27 47 50 54 small screen")
-  expect in_town_7(lines).contains("#1 39 39 28 0 0 0 0")
-  expect reply_to(lines, 7) == reply_to(["book 1", large, small, "next"], 7)
+  expect film_row_in(7, lines, "#1 Little Teapot")?.tickets == 642
+  expect flat_reply_in(7, lines).contains("#1 *120 *119 119 27 47 50 54 small screen")
+  expect flat_reply_in(7, lines).contains("#1 39 39 28 0 0 0 0")
+  expect reply_in(7, lines) == reply_in(7, ["book 1", large, small, "next"])
 }
 
 test "two times give the same report, whichever was typed first" {
   for town in 1..=40 {
-    expect reply_to(["book 1", "show 1 large 6 9", "next"], town)
-      == reply_to(["book 1", "show 1 large 9 6", "next"], town)
+    expect reply_in(town, ["book 1", "show 1 large 6 9", "next"])
+      == reply_in(town, ["book 1", "show 1 large 9 6", "next"])
   }
 }
 
 test "a caller names the time, since the day may have a matinee already" {
   lines = ["book 1", "show 1 large 1pm 7:30 9:30", "next"]
-  expect tickets_sold(lines, "#1 Little Teapot") == 636
-  expect in_town_7(lines).contains(`"We could come if you had a Sunday show at 2."`)
+  expect film_row_in(7, lines, "#1 Little Teapot")?.tickets == 636
+  expect flat_reply_in(7, lines).contains(`"We could come if you had a Sunday show at 2."`)
 }
 
 test "nobody calls for a showing that a preview only set aside" {
   lines: List<Str> = ["book 1", "show 1 large 7:30 9:30", "show 1 large 2 sun"]
     + ["preview 5 large 2 sun young", "next"]
-  expect tickets_sold(lines, "#1 Little Teapot") == 575
-  expect in_town_7(lines).contains("Previewed for 120 guests")
-  expect not in_town_7(lines).contains("if you had a Sunday")
+  expect film_row_in(7, lines, "#1 Little Teapot")?.tickets == 575
+  expect flat_reply_in(7, lines).contains("Previewed for 120 guests")
+  expect not flat_reply_in(7, lines).contains("if you had a Sunday")
 }
 
 // Plays the week, and returns the words for the showing that a caller asks for.
 fn Session.next_request(edit self) -> Text? {
-  report = @respond("next").join(" ").words().list().join(" ")
+  report = flatten(@respond("next").join("\n"))
   expect report.contains("IN THE LOBBY")
   rest = try report.cut_text("We could come if you had a ").1
   rest.cut('.').0
@@ -452,7 +440,8 @@ test "a show or cancel that mixes its times and days is refused, and changes not
     "show 2 small fri 7 sat 2",
     "show 2 small fri 7 sat",
   )
-  expect_refused(
+  expect_refused_in(
+    7,
     ["book 2", "run 2 large"],
     line,
     "Every time goes with every day, so use a command for each pairing.",
@@ -461,55 +450,56 @@ test "a show or cancel that mixes its times and days is refused, and changes not
 
 test "a command for each pairing changes just those showings" {
   lines = ["book 2", "run 2 large", "cancel 2 large 6:30 fri", "cancel 2 large 2 sat"]
-  expect in_town_7(lines).ends_with(": 14 showings")
-  expect in_town_7(lines + ["show 2 small fri sat 2 7"]).ends_with(": 18 showings")
+  expect flat_reply_in(7, lines).ends_with(": 14 showings")
+  expect flat_reply_in(7, lines + ["show 2 small fri sat 2 7"]).ends_with(": 18 showings")
 }
 
 test "a number at the front of cancel is a film, as the help says" {
-  expect in_town_7(["book 2", "run 2 large", "cancel 2 sat"]).ends_with(": 13 showings")
-  expect in_town_7(["book 2", "run 2 large", "cancel 2pm sat"]).ends_with(": 15 showings")
-  expect in_town_7(["help"]).contains("cancel 2 sat a number at the front is a film")
-  expect in_town_7(["help"]).contains("cancel 2pm sat for the time")
+  expect flat_reply_in(7, ["book 2", "run 2 large", "cancel 2 sat"]).ends_with(": 13 showings")
+  expect flat_reply_in(7, ["book 2", "run 2 large", "cancel 2pm sat"]).ends_with(": 15 showings")
+  expect flat_reply_in(7, ["help"]).contains("cancel 2 sat a number at the front is a film")
+  expect flat_reply_in(7, ["help"]).contains("cancel 2pm sat for the time")
 }
 
 test "someone who's back for a second viewing doesn't credit a friend" {
   lines = ["book 4", "run 4 large", "next", "next"]
-  expect tickets_sold(lines, "#4 Don't Open the Cabin", 22) == 171
-  expect not reply_to(lines, 22).contains("Ben Duffy, 14")
+  expect film_row_in(22, lines, "#4 Don't Open the Cabin")?.tickets == 171
+  expect not reply_in(22, lines).contains("Ben Duffy, 14")
 }
 
 test "someone at their first viewing can still credit a friend" {
-  expect reply_to(["book 4", "run 4 large", "next"], 22).contains("wouldn't stop talking about it")
+  expect reply_in(22, ["book 4", "run 4 large", "next"]).contains("wouldn't stop talking about it")
 }
 
 test "a child isn't warned off a 13+ film" {
   lines = ["book 2", "run 2 large", "next"]
-  expect tickets_sold(lines, "#2 The Second Colonel") == 434
-  ages = in_town_7(lines).split_text(`: "`).filter_map(before => before.words().last()?.to_int())
+  expect film_row_in(7, lines, "#2 The Second Colonel")?.tickets == 434
+  ages =
+    flat_reply_in(7, lines).split_text(`: "`).filter_map(before => before.words().last()?.to_int())
   expect ages.size > 0 and ages.all(age => age >= 13)
 }
 
 test "the usher only says what people had heard" {
-  expect in_town_7(["book 2", "run 2 large", "next"])
+  expect flat_reply_in(7, ["book 2", "run 2 large", "next"])
     .contains("The usher asked 12: 1 enjoyed it, and 0 had heard good things.")
 }
 
 test "people call for a later show" {
   lines = ["book 1", "show 1 large 7", "show 1 small 7", "show 1 large 2 weekend", "next"]
-  expect tickets_sold(lines, "#1 Little Teapot") == 693
-  expect in_town_7(lines).contains(`"We could come if you had a Friday show at 8."`)
+  expect film_row_in(7, lines, "#1 Little Teapot")?.tickets == 693
+  expect flat_reply_in(7, lines).contains(`"We could come if you had a Friday show at 8."`)
 }
 
 test "a week that ends at exactly $0 doesn't close the house" {
   lines = ["preview 5 large 7 sun young", "next", "preview 6 large 8 sun teens", "next", "next"]
-  expect in_town_7(lines[..2]).contains("Previewed for 120 guests")
-  expect in_town_7(lines[..4]).contains("Previewed for 110 guests")
-  expect in_town_7(lines).ends_with("WEEK 4 OF 20, with $0.00 in the bank")
-  expect in_town_7(lines + ["next"]).contains("THE END, after 4 weeks, with -$1,400.00")
+  expect flat_reply_in(7, lines[..2]).contains("Previewed for 120 guests")
+  expect flat_reply_in(7, lines[..4]).contains("Previewed for 110 guests")
+  expect flat_reply_in(7, lines).ends_with("WEEK 4 OF 20, with $0.00 in the bank")
+  expect flat_reply_in(7, lines + ["next"]).contains("THE END, after 4 weeks, with -$1,400.00")
 }
 
 test "a viewer who disliked the film says so" {
-  expect in_town_7(["book 2", "run 2 large", "next"])
+  expect flat_reply_in(7, ["book 2", "run 2 large", "next"])
     .contains(`Tess Nakamura, 37: "The poster was the best part."`)
 }
 
@@ -519,36 +509,37 @@ test "an offer names its distributor, and says how loud the ads are" {
     ("#2 ", "From Harbor Pictures, with a fair campaign."),
     ("#5 ", "From Lantern Films, with hardly any ads."),
   )
-  expect in_town_7(["offers"]).cut_text(film).1?.cut('#').0.contains(source) == true
+  expect flat_reply_in(7, ["offers"]).cut_text(film).1?.cut('#').0.contains(source) == true
 }
 
 test "a film with no showings goes back when the week is played" {
   lines = ["book 3", "run 3 large", "next", "next", "cancel 3"]
-  expect in_town_7(lines).ends_with("#3 Rogue Protocol: no showings, so it goes back when you open")
-  report = in_town_7(lines + ["next"])
+  expect flat_reply_in(7, lines)
+    .ends_with("#3 Rogue Protocol: no showings, so it goes back when you open")
+  report = flat_reply_in(7, lines + ["next"])
   expect report.starts_with("#3 Rogue Protocol goes back to Harbor Pictures.")
   expect report.contains("IN THE LOBBY Only the hum of the drinks machine.")
   expect report.ends_with("with $2,223.44 in the bank")
 }
 
 test "the ledger is empty until something has played" {
-  expect in_town_7(["ledger"]) == "THE LEDGER Nothing has played."
+  expect flat_reply_in(7, ["ledger"]) == "THE LEDGER Nothing has played."
 }
 
-test "a question mark asks for the help" { expect reply_to(["?"], 7) == reply_to(["help"], 7) }
+test "a question mark asks for the help" { expect reply_in(7, ["?"]) == reply_in(7, ["help"]) }
 
 test "a mistake says what to type instead" {
-  expect reply_to(["book two"], 7) == "Call a film by its number, as in 3 or #3."
-  expect reply_to(["run 2 big"], 7) == "The screens are called large and small."
-  expect reply_to(["show 2 large sat"], 7) == "Give at least one time, such as 7pm."
+  expect reply_in(7, ["book two"]) == "Call a film by its number, as in 3 or #3."
+  expect reply_in(7, ["run 2 big"]) == "The screens are called large and small."
+  expect reply_in(7, ["show 2 large sat"]) == "Give at least one time, such as 7pm."
 }
 
 test "a film can't be booked twice" {
-  expect reply_to(["book 2", "book 2"], 7) == "You already have #2 The Second Colonel."
+  expect reply_in(7, ["book 2", "book 2"]) == "You already have #2 The Second Colonel."
 }
 
 test "the order of booking may change a week's luck" {
   week = ["run 2 large", "run 5 small", "next"]
-  expect tickets_sold(["book 2", "book 5"] + week, "#2 The Second Colonel") == 422
-  expect tickets_sold(["book 5", "book 2"] + week, "#2 The Second Colonel") == 434
+  expect film_row_in(7, ["book 2", "book 5"] + week, "#2 The Second Colonel")?.tickets == 422
+  expect film_row_in(7, ["book 5", "book 2"] + week, "#2 The Second Colonel")?.tickets == 434
 }
