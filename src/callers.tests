@@ -1,9 +1,9 @@
 import ./fixtures { easygoing, friday_showing, plain_run, town_of_parties }
 import ./gossip
 import ./lobby { Lobby }
-import ./replies { flatten }
 import ./screenings { Screening }
 import ./town { Window }
+import ./typed/replies { flatten }
 
 // In each couple, one partner is only free in this window on this day.
 fn town_of_busy_couples(couples: Size, window: Window, day: Day = :tuesday) -> Town {

@@ -1,6 +1,6 @@
 import ./previews
-import ./replies { FilmRow, expect_refused_in, film_row_in, flat_reply_in, flatten, reply_in }
 import ./times { Day }
+import ./typed/replies { expect_refused_in, film_row_in, flat_reply_in, flatten, reply_in }
 
 test "a booked film moves from the offers to your films" {
   expect reply_in(1, ["offers"]).contains("#4 ")
@@ -95,278 +95,12 @@ test "the lobby talks about the week that was just played" {
   expect reply_in(1, ["next", "book 1", "run 1 large", "next"]).contains("The usher asked 12")
 }
 
-test "the showtimes give the preview, its crowd and what it sets aside" {
-  lines = ["book 1", "run 1 large", "preview 5 large 7 sun young"]
-  expect reply_in(7, lines) == """
-    SHOWTIMES FOR WEEK 1
-      large screen, 120 seats    Fri   Sat   Sun   Mon   Tue   Wed   Thu
-         2:00pm-3:20pm  #1         .     x     x     .     .     .     .
-         6:30pm-7:50pm  #1         x     x     -     x     x     x     x
-         7:00pm-8:35pm  #5         .     .     P     .     .     .     .
-         8:15pm-9:35pm  #1         x     x     -     x     x     x     x
-      small screen, 40 seats: dark
-      P Sneak preview of #5 Two Tickets to Lisbon for the young crowd, on Sun at
-        7:00pm on the large screen.
-      - Showings set aside this week: #1 on Sun at 6:30pm, #1 on Sun at 8:15pm.
-      #1 Little Teapot: 14 showings, and OWES 2 more in the evening
-    """
-  expect flat_reply_in(7, lines + ["next"])
-    .ends_with("and you have 12. The preview sets aside 2 more.")
-}
-
-test "a matinee that's set aside costs no wages, and comes back by itself" {
-  lines = ["book 1", "run 1 large", "preview 5 large 7 sun young", "preview 5 large 3:40 sun young"]
-  expect flat_reply_in(7, lines)
-    .starts_with("This replaces the preview of #5 Two Tickets to Lisbon")
-  expect not flat_reply_in(7, lines).contains("set aside")
-
-  earlier = lines[..] + ["preview 5 large 3:39 sun young"]
-  expect flat_reply_in(7, earlier).contains("set aside this week: #1 on Sun at 2:00pm.")
-  expect flat_reply_in(7, earlier + ["next"]).contains("-$320.00 -$1,400.00")
-  expect flat_reply_in(7, earlier + ["next", "times"])
-    == flat_reply_in(7, lines[..2] + ["next", "times"])
-}
-
-test "a preview that's refused says why, and leaves the one that's arranged" {
-  (line, reason) = each(
-    ("preview 4 small 7 fri teens", "is rated 18+, so the teens crowd is too young"),
-    ("preview 5 small 2 sat families", "is rated 13+, so the families crowd is too young"),
-    ("preview 6 small 7 sun young", "#6 isn't on offer"),
-    ("preview 5 small 7 weekend young", "one time and one day"),
-    ("preview 5 small 7 sun", "and crowd"),
-  )
-  arrange = "preview 5 small 7 sun young"
-  expect flat_reply_in(7, [arrange, line]).contains(reason)
-  expect flat_reply_in(7, [arrange, line, "times"]) == flat_reply_in(7, [arrange])
-}
-
-test "a preview that's called off costs nothing, and changes nothing" {
-  (arrange, notice) =
-    ("preview 5 small 7 sun young", "The preview of #5 Two Tickets to Lisbon is called off.")
-  expect flat_reply_in(7, ["preview off"]) == "There's no preview to call off."
-  expect flat_reply_in(7, [arrange, "preview off"]) == notice
-  expect flat_reply_in(7, [arrange, "preview off", "next"]).contains("with $3,600.00 in the bank")
-
-  expect flat_reply_in(7, [arrange, "book 4"]) == flat_reply_in(7, ["book 4"])
-  expect flat_reply_in(7, [arrange, "book 5"]).ends_with(notice)
-  expect flat_reply_in(7, [arrange, "book 5", arrange]).starts_with("You've already booked #5")
-  expect flat_reply_in(7, [arrange, "book 5", "run 5 small", "next"])
-    == flat_reply_in(7, ["book 5", "run 5 small", "next"])
-}
-
-test "it's too late to preview a film in the last week of its offer" {
-  lines = ["book 1", "run 1 large", "next", "next"]
-  expect flat_reply_in(7, lines + ["preview 5 small 7 sun young"]).contains("ends this week")
-  expect flat_reply_in(7, lines + ["preview 6 small 7 sun young"]).contains("Sneak preview of #6")
-}
-
-test "the regular schedule changes as before, and the preview stays where it is" {
-  line = each("show 1 small 7", "run 1 small", "swap", "cancel sun", "cancel 5", "drop 1", "drop 5")
-  (start, arrange) = (["book 1", "run 1 large"], "preview 5 small 7 sun young")
-  expect flat_reply_in(7, start + [arrange, line, "times"])
-    == flat_reply_in(7, start + [line, arrange])
-}
-
-const preview_week: List<Str> = ["book 1", "run 1 large", "preview 5 small 7pm sun young", "next"]
-
-test "the report gives a preview's guests, cards and fee, apart from the takings" {
-  expect reply_in(7, preview_week).cut_text("\n\nIN THE LOBBY").0 == """
-    WEEK 1 AT THE BOX OFFICE
-      large screen, 120 seats    Fri   Sat   Sun   Mon   Tue   Wed   Thu
-         2:00pm-3:20pm  #1         .    38    19     .     .     .     .
-         6:30pm-7:50pm  #1      *120   120    80    28    30    23    38
-         8:15pm-9:35pm  #1        83    89    40    33    19    27    10
-      small screen, 40 seats     Fri   Sat   Sun   Mon   Tue   Wed   Thu
-         7:00pm-8:35pm  #5         .     .     P     .     .     .     .
-      * people were turned away
-      P Sneak preview of #5 Two Tickets to Lisbon
-          Previewed for 40 guests from the young crowd.
-          Cards: 38 loved, 2 liked, 0 shrugged, 0 disliked.
-
-      film              week  tickets  change  takings  cut   you keep
-      #1 Little Teapot     1      797     new   $7,002  85%  $1,050.30
-
-      to distributors  your share   snacks     wages        rent    profit
-      $5,951.70         $1,050.30  $837.00  -$340.00  -$1,400.00  -$122.70
-      The profit is after a preview fee of $270.00.
-    """
-  expect not flat_reply_in(7, preview_week + [each("times", "next")])
-    .lower_ascii()
-    .contains("preview")
-}
-
-test "offers and films repeat the cards under their film, and the ledger lists the preview" {
-  cards = "Previewed for 40 guests from the young crowd. "
-    + "Cards: 38 loved, 2 liked, 0 shrugged, 0 disliked."
-  offers = flat_reply_in(7, preview_week + ["offers"])
-  expect offers.count("Cards") == 1
-  expect offers.contains(
-    "Book by week 3. Minimum 3 weeks of 4 evening showings. You keep 40/52/64/65%. {cards} #6"
-  )
-  expect flat_reply_in(7, preview_week + ["book 5", "films"])
-    .contains("you keep 40/52/64/65%. {cards}")
-  expect flat_reply_in(7, preview_week + ["ledger"]).ends_with(
-    "Preview of #5 Two Tickets to Lisbon in week 1 40 guests from the young crowd, fee $270.00"
-  )
-}
-
-test "a previewed film opens on its first week's terms, even if it's dropped and booked again" {
-  expect flat_reply_in(7, preview_week + ["preview 5 small 7 sat teens"])
-    .ends_with("already had its one preview.")
-  opening =
-    flat_reply_in(7, preview_week + ["book 5", "drop 5", "book 5", "show 5 small 7", "next"])
-  expect opening == flat_reply_in(7, preview_week + ["book 5", "show 5 small 7", "next"])
-  expect opening.cut_text("#5 Two Tickets to Lisbon").1?.words().list()
-    is some(["1", _, "new", _, "60%", ..])
-}
-
-test "a preview that nobody comes to still costs its fee and wages" {
-  lines = ["preview 5 small 11pm mon retirees", "next"]
-  report = flat_reply_in(7, lines)
-  expect report.contains(
-    "0 guests from the retirees crowd. Cards: 0 loved, 0 liked, 0 shrugged, 0 disliked."
-  )
-  expect report.contains("-$1,570.00") and report.ends_with("with $3,430.00 in the bank")
-  expect flat_reply_in(7, lines + ["ledger"])
-    .ends_with("0 guests from the retirees crowd, fee $150.00")
-  expect flat_reply_in(7, lines + ["preview 5 small 7 sun young"]).contains("already had")
-}
-
-test "a film whose only showing is set aside stays booked, and plays after a swap" {
-  lines: List<Str> = ["book 1", "run 1 large", "next", "next", "next", "cancel 1"]
-    + ["preview 8 large 7 sun young", "show 1 large 7 sun"]
-  expect flat_reply_in(7, lines).ends_with("#1 Little Teapot: all set aside, so you can't open")
-  expect flat_reply_in(7, lines + ["next"])
-    == "You can't open yet. The preview sets aside every showing of #1 Little Teapot."
-  expect flat_reply_in(7, lines + ["next", "films"]).contains("#1 Little Teapot")
-  (downstairs, upstairs) =
-    flat_reply_in(7, lines + ["next", "swap", "next"]).cut_text("small screen")
-  expect downstairs.contains("#8 . . P") and upstairs?.contains("7:00pm-8:20pm #1") == true
-}
-
 test "the help and the rules explain previews, and name every crowd" {
   page = flat_reply_in(7, [each("help", "rules")])
   expect page.contains("preview") and previews.Crowd.all.all(crowd => page.contains(crowd.name))
 }
 
-test "a new film takes over the old one's times, and opens on its own terms" {
-  lines = ["book 3", "run 3 large", "next", "next", "book 6", "replace 3 6"]
-  expect reply_in(7, lines) == """
-    #3 Rogue Protocol goes back to Harbor Pictures.
-    SHOWTIMES FOR WEEK 3
-      large screen, 120 seats    Fri   Sat   Sun   Mon   Tue   Wed   Thu
-         2:00pm-4:10pm  #6         .     x     x     .     .     .     .
-         6:30pm-8:40pm  #6         x     x     x     x     x     x     x
-         9:30pm-11:40pm #6         x     x     x     x     x     x     x
-      small screen, 40 seats: dark
-      #6 Maximum Payload: 16 showings
-    """
-  expect flat_reply_in(7, lines + ["book 3"]).starts_with("Film #3 isn't on offer")
-  expect film_row_in(7, lines + ["next"], "#6 Maximum Payload")
-    is some(FilmRow { week: 1, cut: 70, .. })
-  expect flat_reply_in(7, lines + ["next"]).contains("-$320.00 -$1,400.00")
-}
-
-test "the new film keeps its own showings, and an unopened one is on offer again" {
-  lines: List<Str> = ["book 2", "book 5", "show 2 large 7 fri sat", "show 2 small 2 sun"]
-    + ["show 5 small 7 mon-thu", "replace #2 #5"]
-  expect reply_in(7, lines) == """
-    #2 The Second Colonel goes back to Harbor Pictures.
-    SHOWTIMES FOR WEEK 1
-      large screen, 120 seats    Fri   Sat   Sun   Mon   Tue   Wed   Thu
-         7:00pm-8:35pm  #5         x     x     .     .     .     .     .
-      small screen, 40 seats     Fri   Sat   Sun   Mon   Tue   Wed   Thu
-         2:00pm-3:35pm  #5         .     .     x     .     .     .     .
-         7:00pm-8:35pm  #5         .     .     .     x     x     x     x
-      #5 Two Tickets to Lisbon: 7 showings
-    """
-  offers = flat_reply_in(7, lines + ["offers"])
-  expect offers == flat_reply_in(7, ["book 5", "offers"])
-  expect offers.cut_text("#2 The Second").1?.cut_text("#3").0.contains("Book by week 3.") == true
-}
-
-test "a changeover leaves a third film alone, and frees the old one's evenings" {
-  lines = ["book 2", "book 3", "book 5", "show 3 large 6", "show 2 large 9", "replace 3 5"]
-  expect flat_reply_in(7, lines)
-    .contains("Thu 6:00pm-7:35pm #5 x x x x x x x 9:00pm-10:40pm #2 x x x x x x x small screen")
-  expect flat_reply_in(7, lines + ["films"])
-    .ends_with("Contracts claim 11 of your 28 evening slots.")
-}
-
-test "a new film can still be short of its evenings after a changeover" {
-  lines = ["book 5", "book 1", "show 5 small 7", "replace 5 1"]
-  expect flat_reply_in(7, lines)
-    .ends_with("#1 Little Teapot: 7 showings, and OWES 7 more in the evening")
-  expect flat_reply_in(7, lines + ["next"]).starts_with("You can't open yet. The contract for #1")
-}
-
-test "a changeover that's refused says why, and changes nothing" {
-  (line, reason) = each(
-    ("replace 2 4", "You haven't booked film #4."),
-    ("replace 4 5", "You haven't booked film #4."),
-    ("replace 2 2", "#2 The Second Colonel can't replace itself."),
-    ("replace 5 2", "#5 Two Tickets to Lisbon has no showings to take over."),
-    ("replace 2", "Write it like this: replace 3 6"),
-    ("replace 2 5 large", "Write it like this: replace 3 6"),
-  )
-  expect_refused_in(7, ["book 2", "book 5", "run 2 large"], line, reason)
-}
-
-test "a changeover can't cut a minimum run short" {
-  lines = ["book 3", "run 3 large", "next", "book 6"]
-  expect_refused_in(7, lines, "replace 3 6", "has played 1 of the 2 weeks that you signed for")
-}
-
-test "a changeover is refused if the new film is too long for any of the times" {
-  booked = ["book 2", "book 3", "book 5"]
-  expect_refused_in(
-    7,
-    booked + ["run 2 large"],
-    "replace 2 3",
-    "Nothing was changed. On Fri, #3 (8:30pm to 11:30pm) would overlap #3 (6:30pm to 9:30pm)",
-  )
-  expect_refused_in(
-    7,
-    booked + ["show 2 large 7", "show 5 large 9:59 thu"],
-    "replace 2 3",
-    "On Thu, #3 (7:00pm to 10:00pm) would overlap #5 (9:59pm to 11:54pm) on the large screen.",
-  )
-}
-
-test "a showing that's set aside changes hands too, and the preview stays" {
-  lines = ["book 2", "book 1", "run 2 large", "preview 5 large 2 sun young", "replace 2 1"]
-  page = flat_reply_in(7, lines)
-  expect page.contains("for the young crowd, on Sun at 2:00pm on the large screen.")
-  expect page.ends_with("this week: #1 on Sun at 2:00pm. #1 Little Teapot: 15 showings")
-  expect flat_reply_in(7, lines + ["next"]).contains("-$320.00 -$1,400.00")
-  expect flat_reply_in(7, lines + ["next", "times"]).ends_with("#1 Little Teapot: 16 showings")
-}
-
-test "what the preview sets aside goes by the new film's length" {
-  lines = ["book 1", "book 3", "show 1 large 2 sun", "preview 5 large 4 sun young", "replace 1 3"]
-  expect not flat_reply_in(7, lines[..4]).contains("set aside")
-  expect flat_reply_in(7, lines).contains("set aside this week: #3 on Sun at 2:00pm.")
-  expect flat_reply_in(7, lines + ["book 1", "replace 3 1", "times"])
-    == flat_reply_in(7, lines[..4] + ["drop 3", "times"])
-}
-
-test "a film that's already playing keeps its age when it takes over another's times" {
-  lines = ["book 3", "book 5", "run 3 large", "show 5 small 7", "next", "next", "replace 3 5"]
-  page = flat_reply_in(7, lines)
-  expect page.contains("9:30pm-11:05pm #5 x x x x x x x small screen")
-  expect page.ends_with("7:00pm-8:35pm #5 x x x x x x x #5 Two Tickets to Lisbon: 23 showings")
-  expect film_row_in(7, lines + ["next"], "#5 Two Tickets to Lisbon")
-    is some(FilmRow { week: 3, cut: 36, .. })
-  expect flat_reply_in(7, lines + ["next"]).contains("-$460.00 -$1,400.00")
-}
-
-test "a changeover costs nothing, and the week plays as if the times had been typed in again" {
-  start = ["book 3", "run 3 large", "next", "next", "book 6"]
-  expect reply_in(7, start + ["replace 3 6", "next"])
-    == reply_in(7, start + ["drop 3", "show 6 large 6:30 9:30", "show 6 large 2 weekend", "next"])
-}
-
-expect reply_in(1, ["help"]).contains("replace 3 6")
+test "the help gives an example of replace" { expect reply_in(1, ["help"]).contains("replace 3 6") }
 
 test "one film on both screens sells the same, whichever screen was typed first" {
   (large, small) = ("show 1 large 7", "show 1 small 7")

@@ -1,5 +1,5 @@
 // Types lines at a new game, for tests of what the player reads. Each call names its town.
-import ./session { Session }
+import ../session { Session }
 
 // Returns the reply to the last line.
 pub fn reply_in(town: Int, lines: [Str]) -> Text {
