@@ -1,8 +1,4 @@
-import ./fixtures { plain_run }
-
-fn friday_at(start: Showtime) -> Showing {
-  Showing { film: FilmId(1), runtime: 100, screen: :large, day: :friday, start }
-}
+import ./fixtures { friday_showing, plain_run }
 
 fn schedule_of(showings: [Showing]) -> Schedule {
   var schedule = Schedule.new()
@@ -11,41 +7,43 @@ fn schedule_of(showings: [Showing]) -> Schedule {
 }
 
 test "a screen is taken until it has been cleaned" {
-  var schedule = schedule_of([friday_at(18 * hour)])
-  expect schedule.add(friday_at(each(16 * hour + 1, 18 * hour, 20 * hour - 1))) fails Clash { .. }
-  schedule.add(friday_at(16 * hour))
-  schedule.add(friday_at(20 * hour))
+  var schedule = schedule_of([friday_showing(1, 18 * hour)])
+  expect schedule.add(
+    friday_showing(1, each(16 * hour + 1, 18 * hour, 20 * hour - 1))
+  ) fails Clash { .. }
+  schedule.add(friday_showing(1, 16 * hour))
+  schedule.add(friday_showing(1, 20 * hour))
 }
 
 test "the same time is free on the other screen, and on another day" {
-  first = friday_at(18 * hour)
-  _ = schedule_of([first, Showing { ..first, screen: :small }, Showing { ..first, day: :monday }])
+  first = friday_showing(1, 18 * hour)
+  _ = schedule_of([first, Showing { ..first, screen: :large }, Showing { ..first, day: :monday }])
 }
 
 test "canceling removes the showings that match every part of the selection" {
-  early = friday_at(18 * hour)
+  early = friday_showing(1, 18 * hour)
   kept = [
-    friday_at(21 * hour),
-    Showing { ..early, screen: :small },
+    friday_showing(1, 21 * hour),
+    Showing { ..early, screen: :large },
     Showing { ..early, day: :monday },
   ]
   var schedule = schedule_of(kept + [early])
   expect schedule.cancel(Selection { film: FilmId(2) }) == 0
-  expect schedule.cancel(Selection { screen: :large, days: [:friday], starts: [18 * hour] }) == 1
+  expect schedule.cancel(Selection { screen: :small, days: [:friday], starts: [18 * hour] }) == 1
   expect schedule.showings == kept
 }
 
 test "evenings run from 6pm to 9:30pm" {
-  expect friday_at(each(18 * hour, 21 * hour + 30)).is_evening()
-  expect not friday_at(each(18 * hour - 1, 21 * hour + 31)).is_evening()
+  expect friday_showing(1, each(18 * hour, 21 * hour + 30)).is_evening()
+  expect not friday_showing(1, each(18 * hour - 1, 21 * hour + 31)).is_evening()
 }
 
 test "a screen of its own meets any film's contract, and leaves the other screen alone" (
   runtime: Runtime,
 ) {
-  other = Showing { ..friday_at(19 * hour), screen: :small }
-  var schedule = schedule_of([friday_at(19 * hour), other])
-  schedule.dedicate(Film { ..plain_run(2).film, runtime }, :large)
+  other = Showing { ..friday_showing(1, 19 * hour), screen: :large }
+  var schedule = schedule_of([friday_showing(1, 19 * hour), other])
+  schedule.dedicate(Film { ..plain_run(2).film, runtime }, :small)
   expect schedule.evenings(FilmId(2)) == 14
   expect schedule.showings.filter(showing => showing.film == FilmId(1)) == [other]
 }
@@ -101,19 +99,19 @@ test "showing and canceling agree with a plain set of places" (steps: List<Step>
 }
 
 test "swapping the screens keeps the times" {
-  (early, late) = (friday_at(18 * hour), friday_at(19 * hour))
-  var schedule = schedule_of([early, Showing { ..late, screen: :small }])
+  (early, late) = (friday_showing(1, 18 * hour), friday_showing(1, 19 * hour))
+  var schedule = schedule_of([early, Showing { ..late, screen: :large }])
   schedule.swap_screens()
-  expect schedule.showings == [Showing { ..early, screen: :small }, late]
+  expect schedule.showings == [Showing { ..early, screen: :large }, late]
 }
 
 test "making room removes just the showings that overlap, cleaning included" {
-  (early, late) = (friday_at(16 * hour), friday_at(20 * hour))
-  elsewhere: List<Showing> = [Showing { ..early, screen: :small }, Showing { ..late, day: :monday }]
+  (early, late) = (friday_showing(1, 16 * hour), friday_showing(1, 20 * hour))
+  elsewhere: List<Showing> = [Showing { ..early, screen: :large }, Showing { ..late, day: :monday }]
   schedule = schedule_of(elsewhere + [early, late])
-  expect schedule.with_room_for(friday_at(18 * hour)).showings == schedule.showings
-  expect schedule.with_room_for(friday_at(18 * hour - 1)).showings == elsewhere + [late]
-  expect schedule.with_room_for(friday_at(18 * hour + 1)).showings == elsewhere + [early]
+  expect schedule.with_room_for(friday_showing(1, 18 * hour)).showings == schedule.showings
+  expect schedule.with_room_for(friday_showing(1, 18 * hour - 1)).showings == elsewhere + [late]
+  expect schedule.with_room_for(friday_showing(1, 18 * hour + 1)).showings == elsewhere + [early]
 }
 
 fn second_film(runtime: Runtime) -> Film { Film { ..plain_run(2).film, runtime } }
@@ -121,7 +119,8 @@ fn second_film(runtime: Runtime) -> Film { Film { ..plain_run(2).film, runtime }
 test "showings that are handed over keep their places, and take the new film's length" (
   runtime: Runtime,
 ) {
-  (early, late) = (friday_at(18 * hour), Showing { ..friday_at(21 * hour), screen: :small })
+  (early, late) =
+    (friday_showing(1, 18 * hour), Showing { ..friday_showing(1, 21 * hour), screen: :large })
   own = Showing { ..early, film: FilmId(2), runtime, day: :monday }
   third = Showing { ..early, film: FilmId(3), start: 21 * hour }
   var schedule = schedule_of([early, own, late, third])
@@ -135,8 +134,8 @@ test "showings that are handed over keep their places, and take the new film's l
 }
 
 test "nothing is handed over unless there's time to clean before the next showing, whoever's it is" {
-  next = Showing { ..friday_at(20 * hour + 30), film: FilmId(each(1, 2, 3)) }
-  before = [friday_at(12 * hour), next, friday_at(18 * hour)]
+  next = Showing { ..friday_showing(1, 20 * hour + 30), film: FilmId(each(1, 2, 3)) }
+  before = [friday_showing(1, 12 * hour), next, friday_showing(1, 18 * hour)]
   var schedule = schedule_of(before)
   expect schedule.hand_over(FilmId(1), second_film(131)) fails Clash { .. }
   expect schedule.showings == before
