@@ -49,7 +49,8 @@ test "a viewer talks for three weeks" {
   expect buzz.talkers.is_empty()
 }
 
-// Otherwise the usher would count them as sent by a friend who only spoke up afterward.
+// Otherwise the usher would say that they had heard good things, when they only heard them
+// afterward.
 test "someone who has seen a film is told nothing more about it" {
   town = street()
   var buzz = Buzz.new(), rng = random.new(1)

@@ -1,4 +1,4 @@
-pub fn town_for(seed: Int) -> Town {
+fn town_for(seed: Int) -> Town {
   var rng = random.new(seed)
   invent(edit rng)
 }

@@ -11,6 +11,18 @@ fn numbers_on_offer(cinema: Cinema) -> List<Int> {
   cinema.offers().map(offer => Int(offer.film.id))
 }
 
+fn Cinema.show_daily(edit self, number: Int, screen: Screen, start: Showtime) {
+  @show(FilmId(number), Slots { screen, days: copy Day.all[..], starts: [start] })
+}
+
+fn sunday_at(start: Showtime, screen: Screen = :small, crowd: Crowd = :young) -> Invitation {
+  Invitation { screen, day: :sunday, start, crowd }
+}
+
+fn Cinema.invite(edit self, number: Int, invitation: Invitation = sunday_at(19 * hour)) {
+  _ = @arrange_preview(FilmId(number), invitation)
+}
+
 test "a film can be booked once, and only while it's on offer" {
   var cinema = cinema_with([2])
   expect numbers_on_offer(cinema) == [1, 3, 4, 5]
@@ -29,10 +41,6 @@ test "a booking can be called off before the film opens" {
   _ = cinema.drop(FilmId(1))
   expect numbers_on_offer(cinema) == [1, 3, 4, 5]
   expect cinema.drop(FilmId(1)) fails :not_booked(_)
-}
-
-fn Cinema.show_daily(edit self, number: Int, screen: Screen, start: Showtime) {
-  @show(FilmId(number), Slots { screen, days: copy Day.all[..], starts: [start] })
 }
 
 test "the doors stay shut until each contract has its evenings" {
@@ -98,14 +106,6 @@ test "the longest films can fill all 28 evenings" {
 
   _ = cinema.play_week()
   expect cinema.past_weeks[0].screenings.size == 28
-}
-
-fn sunday_at(start: Showtime, screen: Screen = :small, crowd: Crowd = :young) -> Invitation {
-  Invitation { screen, day: :sunday, start, crowd }
-}
-
-fn Cinema.invite(edit self, number: Int, invitation: Invitation = sunday_at(19 * hour)) {
-  _ = @arrange_preview(FilmId(number), invitation)
 }
 
 test "a second preview replaces the first, and one can be called off" {

@@ -1,4 +1,4 @@
-pub fn studio_terms() -> Contract {
+fn studio_terms() -> Contract {
   Contract { minimum_weeks: 3, evenings: 7, opening_cut: 75, weekly_drop: 15, final_cut: 35 }
 }
 

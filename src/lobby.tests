@@ -8,6 +8,8 @@ import ./schedule { Schedule, Screen, Slots }
 import ./times { Day, hour }
 import ./town { Party, Person, Taste }
 
+// --- A whole week's talk
+
 // The showings and the audience are those of the first film.
 data Overheard {
   town: Town,
@@ -151,29 +153,31 @@ test "someone is warned off a film only from the age at which they'd be let in" 
     == (age == youngest)
 }
 
-// `tip` is what a friend who saw the film last week told them about it.
-data Guest { verdict: Verdict, tip: Verdict? }
+// --- The usher's poll
 
-fn guests_in(couples: [(Guest, Guest)]) -> List<Guest> {
+// `tip` is what a friend who saw the film last week told them about it.
+data Viewer { verdict: Verdict, tip: Verdict? }
+
+fn viewers_in(couples: [(Viewer, Viewer)]) -> List<Viewer> {
   couples.flat_map(couple => [couple.0, couple.1])
 }
 
 // Seats the couples at a film, with one more couple at another film, and returns the usher's poll.
-fn poll_of(seed: Int, couples: [(Guest, Guest)]) -> Remark? {
-  guests = guests_in(couples)
-  var town = Town { people: List.filled(2 * guests.size + 2, easygoing(60)) }
+fn poll_of(seed: Int, couples: [(Viewer, Viewer)]) -> Remark? {
+  viewers = viewers_in(couples)
+  var town = Town { people: List.filled(2 * viewers.size + 2, easygoing(60)) }
   var rng = random.new(seed), run = plain_run(1), other = plain_run(2)
-  for at, guest in guests {
-    friend = id_in(town, guests.size + at)
+  for at, viewer in viewers {
+    friend = id_in(town, viewers.size + at)
     town.people[friend].friends = [id_in(town, at)]
-    if guest.tip is some(verdict) { run.buzz.watch(friend, verdict) }
+    if viewer.tip is some(verdict) { run.buzz.watch(friend, verdict) }
   }
 
   for _ in 0..30 { run.buzz.spread(edit rng, town) }
-  for at, guest in guests { run.buzz.watch(id_in(town, at), guest.verdict) }
+  for at, viewer in viewers { run.buzz.watch(id_in(town, at), viewer.verdict) }
 
   var week: List<Screening> = [Screening.new(friday_showing(2, 13 * hour))]
-  week[0].admit(edit rng, town, couple_at(town, 2 * guests.size), edit other)
+  week[0].admit(edit rng, town, couple_at(town, 2 * viewers.size), edit other)
   for at in 0..couples.size {
     week.push(Screening.new(friday_showing(1, 19 * hour)))
     week[at + 1].admit(edit rng, town, couple_at(town, 2 * at), edit run)
@@ -188,25 +192,26 @@ fn couple_at(town: Town, first: Int) -> Party {
 
 test "the usher asks up to twelve of this week's viewers, and counts their answers" (
   seed: u8,
-  couples: List<(Guest, Guest)>,
+  couples: List<(Viewer, Viewer)>,
 ) {
-  guests = guests_in(couples)
+  viewers = viewers_in(couples)
   :exit_poll(asked, pleased, heard_praise) = poll_of(seed, couples) else {
-    expect guests.is_empty()
+    expect viewers.is_empty()
     return
   }
 
-  // With twelve guests or fewer, nobody is left out and the counts are exact.
-  left_out = guests.size - asked
-  all_pleased = guests.count(guest => guest.verdict is :loved | :liked)
-  all_heard_praise = guests.count(guest => guest.tip is some(:loved | :liked))
-  expect asked == min(guests.size, 12)
+  // With twelve viewers or fewer, nobody is left out and the counts are exact.
+  left_out = viewers.size - asked
+  all_pleased = viewers.count(viewer => viewer.verdict is :loved | :liked)
+  all_heard_praise = viewers.count(viewer => viewer.tip is some(:loved | :liked))
+  expect asked == min(viewers.size, 12)
   expect all_pleased - left_out <= pleased <= min(all_pleased, asked)
   expect all_heard_praise - left_out <= heard_praise <= min(all_heard_praise, asked)
 }
 
 test "the usher doesn't just ask the first to arrive" {
-  (fan, critic) = (Guest { verdict: :loved, tip: :liked }, Guest { verdict: :disliked, tip: none })
+  (fan, critic) =
+    (Viewer { verdict: :loved, tip: :liked }, Viewer { verdict: :disliked, tip: none })
   couples = List.filled(6, (fan, fan)) + List.filled(6, (critic, critic))
   for seed in 0..20 {
     expect poll_of(seed, couples) is some(:exit_poll(12, pleased, heard_praise))
@@ -214,6 +219,8 @@ test "the usher doesn't just ask the first to arrive" {
       and heard_praise == pleased
   }
 }
+
+// --- Compromises
 
 fn with_tastes(drama: Taste, horror: Taste) -> Person {
   var person = easygoing(0)
@@ -245,6 +252,13 @@ test "a companion who was willing that week isn't blamed once the ads have faded
   fan = with_tastes(drama: 55, horror: 60)
   expect is_compromise_heard([fan, with_tastes(drama: 90, horror: 13)], 0, 16)
   expect not is_compromise_heard([fan, with_tastes(drama: 90, horror: 14)], 0, 16)
+}
+
+test "nobody pines for another film if they were keener on the one that they saw" {
+  // The fan likes horror better than drama, but the drama's ads can outweigh that.
+  couple = [with_tastes(drama: 50, horror: 60), with_tastes(drama: 90, horror: 0)]
+  expect is_compromise_heard(couple, 9, 0)
+  expect not is_compromise_heard(couple, each(10, 40), 0)
 }
 
 // A film before and after a week.
@@ -287,11 +301,4 @@ test "in a real game, a compromise is true of the week that it's told of" (seed:
       }
     }
   }
-}
-
-test "nobody pines for another film if they were keener on the one that they saw" {
-  // The fan likes horror better than drama, but the drama's ads can outweigh that.
-  couple = [with_tastes(drama: 50, horror: 60), with_tastes(drama: 90, horror: 0)]
-  expect is_compromise_heard(couple, 9, 0)
-  expect not is_compromise_heard(couple, each(10, 40), 0)
 }
