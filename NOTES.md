@@ -13,7 +13,8 @@
 8. A changeover never moves a start time, or touches a third film's showings.
 9. A refused command changes nothing, even if only one of its showings would overlap.
 10. The order in which I added or moved my showings never changes a week's figures or gossip.
-11. A caller always names a time, and never a day and time that the film has on its regular schedule.
+11. A caller always names a time, and never a day and time that the film has on its regular
+    schedule.
 12. Anyone who says that a friend brought them in or warned them off is old enough for the film, and
     hadn't seen it before that week, even at a preview.
 
@@ -21,8 +22,8 @@
 
 ### Films
 - The order in which films were booked may change a week's luck.
-- An offer ends with the season at the latest. A minimum run may outlast the season, and the unplayed
-  weeks cost nothing.
+- An offer ends with the season at the latest. A minimum run may outlast the season, and the
+  unplayed weeks cost nothing.
 - A film's age counts from its first week here.
 - A film's appeal is never printed. The critics' stars and the usher's poll are rough guides to it.
 
@@ -34,8 +35,8 @@
 
 ### The town
 - People may share a name, even in a couple.
-- If a group's first choice is full, it tries its others that day. Ties between showings of different
-  films are broken like any others.
+- If a group's first choice is full, it tries its others that day. Ties between showings of
+  different films are broken like any others.
 - A viewer talks for three weeks. A strong verdict may be passed on once more, at half strength.
   It stays at half strength even if the viewer later says it in person.
 

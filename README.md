@@ -5,8 +5,8 @@ upstairs. You book invented films, set their showtimes, and decide from the figu
 gossip which ones to hold over. Distributors take most of a film's early money, and a quiet film may
 need a month for the town's 2,800 or so people to tell each other about it.
 
-You begin with $5,000, and try to end a season of 20 weeks with as much as you can. If you end a week
-in debt, the house closes. A game isn't saved.
+You begin with $5,000, and try to end a season of 20 weeks with as much as you can. If you end a
+week in debt, the house closes. A game isn't saved.
 
 ## Playing
 
@@ -18,8 +18,8 @@ tmp/main              # a new town
 tmp/main --seed 7     # town 7, which has the same people and films every time
 ```
 
-Type one command on each line. `help` lists the commands, and `rules` gives the prices, the costs and
-the hours that people keep.
+Type one command on each line. `help` lists the commands, and `rules` gives the prices, the costs
+and the hours that people keep.
 
 ### A week
 
@@ -58,8 +58,8 @@ The romance sold few tickets, but the talk in the lobby suggests that it will gr
 ```
 
 The schedule carries over, so `next` alone holds both films for another week. `drop` sends a film
-back at no cost, either before it opens or after its minimum run. A film that's past its minimum also
-goes back if you play a week in which it has no showings.
+back at no cost, either before it opens or after its minimum run. A film that's past its minimum
+also goes back if you play a week in which it has no showings.
 
 ### Calls
 
@@ -86,10 +86,10 @@ replace 3 6
 #3 Rogue Protocol goes back to Harbor Pictures.
 ```
 
-The new film gets all of the old one's regular showings, on the same screens and days and at the same
-start times, and it keeps any that it had. This costs nothing. It's refused if the old film has no
-showings or is partway through its minimum run, or if the new one is so long that two showings would
-overlap.
+The new film gets all of the old one's regular showings, on the same screens and days and at the
+same start times, and it keeps any that it had. This costs nothing. It's refused if the old film has
+no showings or is partway through its minimum run, or if the new one is so long that two showings
+would overlap.
 
 ### Sneak previews
 
@@ -126,8 +126,8 @@ Two showings on a screen *overlap* if there are less than 20 minutes between the
 *evening* is a showing that starts from 6pm to 9:30pm and isn't set aside.
 
 ### Who attends
-- A group is seated whole, and only at a showing that every member is old enough for, accepts, and is
-  free for from start to end.
+- A group is seated whole, and only at a showing that every member is old enough for, accepts, and
+  is free for from start to end.
 - Someone who has seen a film accepts it only if they loved it. Anyone else accepts it when their
   interest reaches 30 points, from their taste, its ads and up to 40 for what they've heard.
 - A group buys tickets only if a member who hasn't seen the film reaches 50 points.
@@ -137,7 +137,8 @@ Two showings on a screen *overlap* if there are less than 20 minutes between the
 - Nobody has two seats in a week, even counting a preview, so nobody is in two places at once.
 
 ### Word of mouth
-- A film's viewers are exactly the people who have had a ticket for it or were guests at its preview.
+- A film's viewers are exactly the people who have had a ticket for it or were guests at its
+  preview.
 - Everything that anyone hears about a film is the verdict of one of its viewers.
 - Booking a film, or dropping it unopened, loses none of the talk.
 
@@ -150,8 +151,8 @@ Two showings on a screen *overlap* if there are less than 20 minutes between the
 
 ### Contracts
 - No offer can be taken up after its three weeks, or once the film has opened.
-- Your contracts never demand more than 28 evenings a week, and a film on offer is refused only if it
-  would take them past that.
+- Your contracts never demand more than 28 evenings a week, and a film on offer is refused only if
+  it would take them past that.
 - A contract stays as it was offered.
 - Playing a week ages each booked film that has showings by exactly one week, and nothing else
   changes its age.
@@ -173,8 +174,8 @@ Two showings on a screen *overlap* if there are less than 20 minutes between the
   changes nothing.
 - The old film leaves, and the new one gets all of its showings and keeps its own.
 - No start time moves, and a third film's showings are untouched.
-- The accounts, the preview and the other films' contracts, ages and talk stay as they were. What the
-  preview sets aside goes by the new film's length.
+- The accounts, the preview and the other films' contracts, ages and talk stay as they were. What
+  the preview sets aside goes by the new film's length.
 
 ### Previews
 - A preview is accepted exactly when the film is unbooked, on offer this week and next, not yet
@@ -189,8 +190,8 @@ Two showings on a screen *overlap* if there are less than 20 minutes between the
 ### The lobby
 - A review is that viewer's verdict. Whoever is named as praising or panning a film saw it, and
   really gave that verdict.
-- Someone whom a friend brought in had a ticket that week, so is old enough, and hadn't seen the film
-  before, even at a preview.
+- Someone whom a friend brought in had a ticket that week, so is old enough, and hadn't seen the
+  film before, even at a preview.
 - Someone who was warned off a film is old enough for it, and has never seen it.
 - Someone who "wanted to see" another film was keener on it that day, and came with the companion
   that they name, who wouldn't accept it.
@@ -203,10 +204,10 @@ Tests cover the rest of the game, and nothing in this section is proved.
 
 - **Commands and pages.** Tests check how commands are read, what the pages and refusals say, and
   when the season ends. They check that `book`, `show`, `run`, `swap` and `cancel` do just what you
-  asked.
+  asked, and that any command that's refused leaves your films and showings alone.
 - **Who attends.** Tests check that anyone goes out at all, how keen a group is on each film, and
-  that it takes its best choice that has room. They check the age for each rating, and the points for
-  a friend's verdict.
+  that it takes its best choice that has room. They check the age for each rating, and the points
+  for a friend's verdict.
 - **Word of mouth.** Tests check how a verdict is reached, and how far and for how long it travels.
 - **Showings.** Tests check that the figures and the gossip are the same however you added or moved
   the showings.
@@ -216,9 +217,9 @@ Tests cover the rest of the game, and nothing in this section is proved.
   profit, and that the cash adds up.
 - **Changeovers.** Tests check that an unopened film is on offer again.
 - **Previews.** Tests check that guests are seated in random order, and how their cards are counted.
-- **The lobby.** Tests check that anything is said at all, and the usher's counts. They check that the
-  lobby is given the week just played, the weeks before it and the regular schedule, which its proofs
-  take on trust.
+- **The lobby.** Tests check that anything is said at all, and the usher's counts. They check that
+  the lobby is given the week just played, the weeks before it and the regular schedule, which its
+  proofs take on trust.
 - **Callers.** Tests check which times they can ask for, and that a request is the commonest one
   among groups that no showing serves.
 - **Balance.** Simulated managers check that good quiet films grow and open better after a preview,

@@ -2,7 +2,7 @@
 import random
 import ./cinema { Cinema }
 import ./films { FilmId }
-import ./previews { Invitation }
+import ./previews { Invitation, Preview }
 import ./schedule { Screen, Selection, Showing, Slots }
 import ./session { Session }
 import ./times { Day, Showtime, hour }
@@ -47,6 +47,11 @@ fn attempt(edit cinema: Cinema, move: Move) {
     :call_off_preview => { _ = cinema.call_off_preview() }
     :try_to_open | :honor_contracts_and_open => { _ = cinema.play_week() }
   }
+}
+
+// What a refused move has to leave as it was.
+fn plans_of(cinema: Cinema) -> (Int, List<FilmId>, List<Showing>, Preview?) {
+  (cinema.week(), cinema.runs.map(run => run.film.id), cinema.schedule.showings, cinema.preview)
 }
 
 // Deals out the 6pm and 9pm slots to the films that are owed them, and calls off a preview that's
@@ -106,7 +111,8 @@ test "whatever the player does, the contracts can be honored, and are" (
       honor_contracts(edit cinema)
       attempt(edit cinema, move)
     } else {
-      attempt(edit cinema, move) catch _ {}
+      before = plans_of(cinema)
+      attempt(edit cinema, move) catch _ { expect plans_of(cinema) == before }
     }
 
     for showing in cinema.schedule.showings {

@@ -1,5 +1,5 @@
 #!/usr/bin/env python3
-"""Types each of README.md's examples into a new game in town 7, and looks for the output it shows."""
+"""Types each of README.md's examples into a new game in town 7, and checks what it prints."""
 import os
 import pathlib
 import re
