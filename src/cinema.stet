@@ -431,6 +431,9 @@ pub fn Cinema.play_week(edit self) -> List<Film> {
   }
 
   withdraw_offers(edit @slate, @runs)
+  prove every run in @runs {
+    any was in old @runs { identical(run, was) }
+  }
 
   preview = @preview.take()
   (screenings, played) =
@@ -471,5 +474,9 @@ fn withdraw_offers(edit offers: List<Offer>, playing: [Run]) {
 }
 
 fn age_by_a_week(edit runs: [Run]) {
+  claim every at, run in runs {
+    identical(run, Run { ..(old runs)[at], weeks_played: (old runs)[at].weeks_played + 1 })
+  }
+
   for edit run in runs { run.weeks_played += 1 }
 }
