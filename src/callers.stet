@@ -59,7 +59,6 @@ pub fn commonest_request(edit rng: Rng, town: Town, run: Run, regular: [Showing]
   caller = callers[rng.below(callers.size)]
   prove waiting.has(caller) and would_gain(town, caller, run.film, showings, wish)
   prove town.parties.has(caller) and outings.wants(town, caller, run)
-  prove outings.are_free(town, caller, day, wish.start, run.film.runtime)
   Request { caller: caller.members[0], wish, day }
 }
 

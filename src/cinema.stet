@@ -440,6 +440,7 @@ pub fn Cinema.play_week(edit self) -> List<Film> {
     turnout.screen_week(edit @rng, @town, screened, preview, edit @runs, edit @slate)
   prove every showing in screened.showings { @schedule.showings.has(showing) }
   prove every each in screenings { screened.showings.has(each.showing) }
+  prove @runs.sum(run => run.evenings_owed()) <= evenings_per_week
 
   @past_weeks.push(Accounts.new(@runs, screenings, played))
   age_by_a_week(edit @runs)

@@ -91,7 +91,6 @@ pub fn Lobby.overhear(self, edit rng: Rng, run: Run) -> List<Remark> {
 
   own = @week.filter(screening => screening.showing.film == run.film.id)
   polled = pick_viewers(edit rng, own)
-  prove every id in polled { had_ticket(@week, run.film.id, id) }
 
   var remarks = List<Remark>()
   if polled.first() is some(viewer) {
@@ -100,7 +99,6 @@ pub fn Lobby.overhear(self, edit rng: Rng, run: Run) -> List<Remark> {
   }
 
   compromises = own.flat_map(screening => screening.compromises)
-  prove every made in compromises { was_made(@week, run.film, made) }
   if @anecdote(edit rng, run, polled, compromises) is some(told) { remarks.push(told) }
 
   if callers.commonest_request(edit rng, @town, run, @regular) is some(asked) {

@@ -103,7 +103,10 @@ pub fn screen_week(
     }
 
     invariant are_same_bookings(old runs, runs) and viewers_match_tickets(old runs, runs, week)
+
+    // The queue is only reordered, so just the town's own parties are ever seated.
     invariant all_belong(town, old runs, week) and every party in queue { town.parties.has(party) }
+
     invariant offers_match_guests(old offers, offers, played)
     invariant played?.arranged
       == if preview is some(due) and Int(due.invitation.day) < day_at { preview } else { none }
