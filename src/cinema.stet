@@ -357,9 +357,9 @@ pub fn Cinema.this_weeks_schedule(self) -> Schedule {
   if @preview is some(due) { @schedule.with_room_for(due.showing()) } else { @schedule }
 }
 
-pub fn Cinema.coverage(self, run: Run) -> Coverage {
+// `screened` is this week's schedule, which the caller works out once for all the films.
+pub fn Cinema.coverage(self, run: Run, screened: Schedule) -> Coverage {
   id = run.film.id
-  screened = @this_weeks_schedule()
   evenings = screened.evenings(id)
   if evenings < run.evenings_owed() {
     return :too_few_evenings(evenings, @schedule.evenings(id) - evenings)
@@ -422,8 +422,8 @@ pub fn Cinema.play_week(edit self) -> List<Film> {
     }
   }
 
-  @check_coverage()
   screened = @this_weeks_schedule()
+  @check_coverage(screened)
 
   returned = send_back_unscheduled(edit @runs, @schedule)
   prove every showing in @schedule.showings {
@@ -448,9 +448,9 @@ pub fn Cinema.play_week(edit self) -> List<Film> {
 }
 
 // Refuses to open if any film lacks the showings that it needs.
-fn Cinema.check_coverage(self) {
+fn Cinema.check_coverage(self, screened: Schedule) {
   for run in @runs {
-    match @coverage(run) {
+    match @coverage(run, screened) {
       :too_few_evenings(scheduled, set_aside) =>
         fail Refusal.too_few_evenings(run, scheduled, set_aside)
       :all_set_aside => fail Refusal.all_set_aside(run.film)

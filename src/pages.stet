@@ -7,7 +7,7 @@ import ./money { dollars }
 import ./previews { Invitation, Preview }
 import ./reports
 import ./runs { Run }
-import ./schedule { Clash, Showing, first_evening_start, last_evening_start }
+import ./schedule { Clash, Schedule, Showing, first_evening_start, last_evening_start }
 import ./slate { Offer, season_weeks }
 import ./times { clock }
 
@@ -72,7 +72,7 @@ pub fn showtimes(cinema: Cinema) -> List<Text> {
   lines += layout.week_grid(cells)
   if cinema.preview is some(preview) { lines += preview_key(preview, set_aside) }
   for run in cinema.runs {
-    lines.push("  {run.film.label()}: {coverage(cinema, run, screened.showings)}")
+    lines.push("  {run.film.label()}: {coverage(cinema, run, screened)}")
   }
 
   lines
@@ -100,10 +100,10 @@ pub fn replaced(preview: Preview) -> List<Text> {
 
 pub fn called_off(film: Film) -> Text { "The preview of {film.label()} is called off." }
 
-fn coverage(cinema: Cinema, run: Run, screened: [Showing]) -> Text {
-  count = screened.count(showing => showing.film == run.film.id)
+fn coverage(cinema: Cinema, run: Run, screened: Schedule) -> Text {
+  count = screened.showings.count(showing => showing.film == run.film.id)
   showings = count.with_noun("showing", "showings")
-  match cinema.coverage(run) {
+  match cinema.coverage(run, screened) {
     :enough => showings
     :too_few_evenings(scheduled, _) =>
       "{showings}, and OWES {run.evenings_owed() - scheduled} more in the evening"
